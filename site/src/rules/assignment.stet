@@ -1,0 +1,175 @@
+// Decides which shard goes in which gap. Shards and gaps are just numbers here: `matches[shard]`
+// lists the gaps that a shard could fill, with its favorite first.
+//
+// An assignment has an item for each gap, which is the shard that fills it, if any. So a gap can't
+// hold two shards.
+
+// Every shard is in a gap that it matches, and no shard is in two gaps.
+pub spec fn is_valid(assignment: [Int?], matches: [List<Int>]) -> Bool {
+  every gap in 0..assignment.size {
+    if assignment[gap] is some(shard) {
+      0 <= shard < matches.size
+        and matches[shard].has(gap)
+        and every other in 0..assignment.size { other == gap or assignment[other] != shard }
+    }
+  }
+}
+
+pub fn filled_count(assignment: [Int?]) -> Int { assignment.count(shard => shard is not none) }
+
+// No valid assignment fills more gaps than this one.
+pub spec fn fills_the_most(assignment: [Int?], matches: [List<Int>]) -> Bool {
+  every rival: List<Int?> {
+    if rival.size == assignment.size and is_valid(rival, matches) {
+      filled_count(rival) <= filled_count(assignment)
+    }
+  }
+}
+
+pub spec fn are_gaps(matches: [List<Int>], gap_count: Int) -> Bool {
+  every gaps in matches {
+    every gap in gaps { 0 <= gap < gap_count }
+  }
+}
+
+// This is Kuhn's algorithm. Where shards compete for a gap, the earlier one gets it.
+pub fn assign(matches: [List<Int>], gap_count: Size) -> List<Int?> {
+  proved require are_gaps(matches, gap_count)
+  claim result.size == gap_count
+  claim is_valid(result, matches)
+  claim fills_the_most(result, matches)
+
+  var assignment: List<Int?> = List.filled(gap_count, none)
+  loop {
+    invariant assignment.size == gap_count and is_valid(assignment, matches)
+
+    var tried = List.filled(gap_count, false)
+    if not place_one_more(edit assignment, edit tried, matches) {
+      prove every rival: List<Int?> {
+        if rival.size == assignment.size and is_valid(rival, matches) {
+          filled_count(rival) <= filled_count(assignment)
+        }
+      } by {
+        no_rival_fills_more(assignment, tried, matches, rival)
+      }
+
+      return assignment
+    }
+  }
+}
+
+// Finds a gap for one of the shards that have none, if there's any way to.
+fn place_one_more(
+  edit assignment: List<Int?>,
+  edit tried: List<Bool>,
+  matches: [List<Int>],
+) -> Bool {
+  proved require are_gaps(matches, assignment.size) and is_valid(assignment, matches)
+  proved require tried.size == assignment.size and every was_tried in tried { not was_tried }
+  claim assignment.size == old assignment.size and tried.size == assignment.size
+  claim is_valid(assignment, matches)
+  claim result or is_dead_end(assignment, tried, matches)
+
+  for shard in 0..matches.size {
+    if assignment.has(shard) { continue }
+    for gap in matches[shard] {
+      if vacate(gap, edit assignment, edit tried, matches) {
+        assignment[gap] = shard
+        return true
+      }
+    }
+  }
+
+  false
+}
+
+// Empties a gap by moving its shard to another, which may have to be emptied in turn.
+fn vacate(
+  gap: Int,
+  edit assignment: List<Int?>,
+  edit tried: List<Bool>,
+  matches: [List<Int>],
+) -> Bool {
+  proved require are_gaps(matches, assignment.size) and is_valid(assignment, matches)
+  proved require tried.size == assignment.size and 0 <= gap < assignment.size
+  claim assignment.size == old assignment.size and tried.size == assignment.size
+  claim is_valid(assignment, matches)
+  claim tried[gap]
+  claim every g in 0..tried.size {
+    if (old tried)[g] { tried[g] and assignment[g] == (old assignment)[g] }
+  }
+
+  claim every shard in assignment { shard is none or (old assignment).has(shard) }
+  claim if result { assignment[gap] is none and not (old tried)[gap] }
+  claim if not result {
+    identical(assignment, old assignment) and every g in 0..tried.size {
+      if tried[g] and not (old tried)[g] { is_stuck(g, assignment, tried, matches) }
+    }
+  }
+
+  if tried[gap] { return false }
+  tried[gap] = true
+  shard = assignment[gap] else return true
+  for other in matches[shard] {
+    if vacate(other, edit assignment, edit tried, matches) {
+      assignment.swap(gap, other)
+      return true
+    }
+  }
+
+  false
+}
+
+spec fn has_tried_all(shard: Int, tried: [Bool], matches: [List<Int>]) -> Bool {
+  0 <= shard < matches.size and every gap in matches[shard] { tried.get(gap) == true }
+}
+
+// The gap is filled, and its shard has nowhere left to try.
+spec fn is_stuck(gap: Int, assignment: [Int?], tried: [Bool], matches: [List<Int>]) -> Bool {
+  0 <= gap < assignment.size
+    and assignment[gap] is some(shard)
+    and has_tried_all(shard, tried, matches)
+}
+
+// Every loose shard has tried all its gaps, and all the gaps that were tried are stuck.
+spec fn is_dead_end(assignment: [Int?], tried: [Bool], matches: [List<Int>]) -> Bool {
+  (every shard in 0..matches.size {
+    assignment.has(shard) or has_tried_all(shard, tried, matches)
+  }) and every gap in 0..tried.size { not tried[gap] or is_stuck(gap, assignment, tried, matches) }
+}
+
+// Pairs a gap that a rival fills with one that's filled at a dead end. A gap that was tried is
+// filled itself. For any other, the rival's shard can't be loose, so we take the gap that it's in.
+spec fn partner(gap: Int, assignment: [Int?], tried: [Bool], rival: [Int?]) -> Int {
+  if tried.get(gap) == true { gap } else { assignment.find(rival.get(gap) else none) else gap }
+}
+
+spec fn filled_gaps(assignment: [Int?]) -> [Int] {
+  claim result.size == assignment.count(shard => shard is not none)
+  claim result.all_distinct(gap => gap)
+  claim every gap in result { 0 <= gap < assignment.size and assignment[gap] is not none }
+  claim every gap in 0..assignment.size { assignment[gap] is none or result.has(gap) }
+
+  if assignment.is_empty() { return [] }
+  last = assignment.size - 1
+  earlier = filled_gaps(assignment[..last])
+  if assignment[last] is none { earlier } else { earlier + [last] }
+}
+
+// No two of a rival's gaps have the same partner, so it can't fill more of them.
+proof fn no_rival_fills_more(
+  assignment: [Int?],
+  tried: [Bool],
+  matches: [List<Int>],
+  rival: [Int?],
+) {
+  require tried.size == assignment.size and rival.size == assignment.size
+  require is_dead_end(assignment, tried, matches) and is_valid(rival, matches)
+  claim filled_count(rival) <= filled_count(assignment)
+
+  pigeonhole(
+    filled_gaps(rival),
+    gap => partner(gap, assignment, tried, rival),
+    filled_gaps(assignment),
+  )
+}

@@ -1,0 +1,33 @@
+type GapNumber = Int where 0 <= it < 5
+type FewMatches = List<List<GapNumber>> where it.size <= 6
+
+// Tries every way of placing the shards, and returns the most gaps that any of them fills.
+fn most_by_brute_force(matches: [List<Int>], taken: [Int]) -> Int {
+  first = matches.first() else return 0
+  var most = most_by_brute_force(matches[1..], taken)
+  for gap in 0..5 {
+    if first.has(gap) and not taken.has(gap) {
+      most = max(most, 1 + most_by_brute_force(matches[1..], taken + [gap]))
+    }
+  }
+
+  most
+}
+
+expect assign([], 2) == [none, none]
+expect assign([[], []], 0) == []
+
+test "a shard that matches several gaps fills only its favorite" {
+  expect assign([[2, 0, 1]], 3) == [none, none, 0]
+}
+
+test "the earlier shard keeps a gap that two could fill" { expect assign([[0], [0]], 1) == [0] }
+
+test "a chain of shards moves over to make room for a fussy one" {
+  expect assign([[0, 1], [1, 2], [0]], 3) == [2, 0, 1]
+}
+
+test "fills as many gaps as trying every assignment does" (few: FewMatches) {
+  matches = few.map(gaps => gaps.map(gap => Int(gap)))
+  expect filled_count(assign(matches, 5)) == most_by_brute_force(matches, [])
+}
