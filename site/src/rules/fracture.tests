@@ -1,0 +1,75 @@
+import ./crack { distance }
+import ./outline { area, turn }
+import ./vector { polar, xy }
+
+// A plate with up to five flaws, struck anywhere. One strike in four is as near the rim as can be.
+fn any_break(form: Form, force: Force, seed: u32) -> (Clay, Strike) {
+  var rng = random.new(seed)
+  flaws = List.filled_by(rng.below(6), _ => polar(900.0 * rng.float(), 360.0 * rng.float()))
+  angle = 360.0 * rng.float()
+  share = if rng.chance(0.25) { 1.0 } else { rng.float().sqrt() }
+  spot = polar((form.radius_at(angle) - graze) * share, angle)
+  (Clay { form, flaws, grain: seed }, Strike { spot, force })
+}
+
+fn do_cross(one: [Point], other: [Point]) -> Bool {
+  for i in 1..one.size {
+    for j in 1..other.size {
+      (a, b, c, d) = (one[i - 1], one[i], other[j - 1], other[j])
+      if turn(a, b, c) * turn(a, b, d) < 0 and turn(c, d, a) * turn(c, d, b) < 0 { return true }
+    }
+  }
+
+  false
+}
+
+test "a tap in the middle gives three wedges, and a smash gives many more pieces" {
+  clay = Clay { form: each(Form.round, Form.oval, Form.octagon, Form.cushion), flaws: [], grain: 7 }
+  wedges = clay.fracture(Strike { spot: xy(0.0, 0.0), force: :tap }).tiling.pieces
+  expect wedges.size == 3 and wedges.all(wedge => wedge.has(Point { x: 0, y: 0 }))
+  expect clay.fracture(Strike { spot: xy(0.0, 0.0), force: :smash }).tiling.pieces.size > 14
+}
+
+test "as many cracks leave the strike as its force promises" (form: Form, force: Force, seed: u32) {
+  (clay, strike) = any_break(form, force, seed)
+  expect clay.fracture(strike).cracks.count(line => line[0] == Point.near(strike.spot))
+    == force.cracks
+}
+
+test "flaws that would curl the first two cracks into each other don't stop the plate breaking" {
+  (clay, strike) = any_break(:oval, :whack, 8)
+  expect clay.fracture(strike).tiling.pieces.size >= 6
+}
+
+test "a crack that sidles up to another finds a corner to stop on" {
+  (clay, strike) = any_break(:oval, :rap, 1311)
+  expect clay.fracture(strike).cracks.count(line => line[0] == Point.near(strike.spot)) == 5
+}
+
+test "the pieces' areas add up to the plate's" (form: Form, force: Force, seed: u32) {
+  (clay, strike) = any_break(form, force, seed)
+  pieces = clay.fracture(strike).tiling.pieces
+  expect pieces.all(piece => area(piece) > 0.0)
+  expect pieces.sum(piece => area(piece)) == area(form.rim())
+}
+
+test "cracks run outward, and stop at the rim or an earlier crack" (
+  form: Form,
+  force: Force,
+  seed: u32,
+) {
+  (clay, strike) = any_break(form, force, seed)
+  struck = Point.near(strike.spot)
+  cracks = clay.fracture(strike).cracks
+  edge = form.rim()
+  for i, line in cracks {
+    // The last step is left out, since it goes sideways to the nearest corner.
+    for step in 1..line.size - 1 {
+      expect distance(line[step], struck) > distance(line[step - 1], struck)
+    }
+
+    end = line[line.size - 1]
+    expect edge.has(end) or cracks[..i].any(earlier => earlier.has(end))
+    expect not cracks[..i].any(earlier => do_cross(earlier, line))
+  }
+}
