@@ -1,0 +1,59 @@
+// A plate flies flat, from left to right, and comes down on the point of a stone.
+import ./strike { Force, Strike }
+import ./vector { xy }
+
+// A plate is 200 mm wide.
+pub const units_per_mm = 10.0
+
+const gravity = 981.0
+const cm_per_force = 50
+
+pub const lowest = 50
+pub const highest = 299
+pub const most_reach = 110
+pub const most_spin = 360
+
+// In centimeters above the stone.
+pub type Height = Int where lowest <= it <= highest
+
+// How far the middle of the plate carries past the stone, in millimeters.
+pub type Reach = Int where -most_reach <= it <= most_reach
+
+// In degrees a second, clockwise as seen from above.
+pub type Spin = Int where -most_spin <= it <= most_spin
+
+pub data Toss { height: Height = 125, reach: Reach = -50, spin: Spin = 0 }
+
+pub fn Toss.force(self) -> Force { Force.all[(@height - lowest) / cm_per_force] }
+
+pub fn Toss.seconds(self) -> F64 { 2.0 * (2.0 * F64(@height) / gravity).sqrt() }
+
+// How far the plate has turned when it lands. A higher arc gives the spin longer to work.
+pub fn Toss.turn(self) -> F64 { F64(@spin) * @seconds() }
+
+pub fn Toss.strike(self) -> Strike {
+  stone = xy(-F64(@reach) * units_per_mm, 0.0)
+  Strike { spot: stone.turned(-@turn()), force: @force() }
+}
+
+// The nearest toss to this one plus these amounts.
+pub fn Toss.adjusted(self, height: F64 = 0.0, reach: F64 = 0.0, spin: F64 = 0.0) -> Toss {
+  Toss {
+    height: (F64(@height) + height).round().to_int_clamped(lowest, highest),
+    reach: (F64(@reach) + reach).round().to_int_clamped(-most_reach, most_reach),
+    spin: (F64(@spin) + spin).round().to_int_clamped(-most_spin, most_spin),
+  }
+}
+
+// Changes the spin so as to move the strike clockwise round the plate. If the spin runs out, a
+// whole turn less lands the same way.
+pub fn Toss.with_strike_moved(self, degrees: F64) -> Toss {
+  var wanted = @turn() - degrees
+  if wanted.abs() > F64(most_spin) * @seconds() { wanted -= 360.0 * wanted.sign() }
+  @adjusted(spin: (wanted - @turn()) / @seconds())
+}
+
+pub proof fn higher_is_never_softer(low: Toss, high: Toss) {
+  require low.height <= high.height
+  claim low.force().cracks <= high.force().cracks
+}
