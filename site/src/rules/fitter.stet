@@ -1,0 +1,89 @@
+// Tries shards in a mosaic's gaps.
+import ./assignment { are_gaps, assign, filled_count, fills_the_most, is_valid }
+import ./outline { Outline }
+import ./pattern { Glaze }
+import ./plate { Shard }
+import ./silhouette { Likeness, Silhouette }
+import ./vector { Vector }
+
+// Nippers and grout can make up for the rest.
+pub const least_overlap = 0.8
+
+// Where a shape's center is put, and how far the shape is turned about it.
+pub data Pose { at: Vector, turn: F64 }
+
+pub data Gap { outline: Outline, glaze: Glaze, silhouette: Silhouette, pose: Pose }
+
+pub fn likeness(shard: Shard, gap: Gap) -> Likeness { shard.silhouette.likeness(gap.silhouette) }
+
+pub fn fits(shard: Shard, gap: Gap) -> Bool {
+  shard.glaze == gap.glaze and likeness(shard, gap).overlap >= least_overlap
+}
+
+// The pose in which a shard best covers a gap.
+pub fn pose_in(shard: Shard, gap: Gap) -> Pose {
+  Pose { at: gap.pose.at, turn: gap.pose.turn + likeness(shard, gap).turn }
+}
+
+// It keeps every shard that it's given, and sets none for good, so an earlier one can move over if
+// that lets a later one in.
+pub type Fitter {
+  pub readonly gaps: List<Gap>,
+  pub readonly shards: List<Shard>,
+  matches: List<List<Int>>,
+  pub readonly assignment: List<Int?>,
+}
+  claim @matches.size == @shards.size and @assignment.size == @gaps.size
+  claim are_gaps(@matches, @gaps.size)
+  claim every s, shard in @shards {
+    every g, gap in @gaps { @matches[s].has(g) == fits(shard, gap) }
+  }
+  claim is_valid(@assignment, @matches) and fills_the_most(@assignment, @matches)
+
+pub fn Fitter.new(take gaps: List<Gap>) -> Fitter {
+  Fitter { assignment: assign([], gaps.size), gaps, shards: [], matches: [] }
+}
+
+pub fn Fitter.filled(self) -> Int { filled_count(@assignment) }
+
+pub fn Fitter.is_open(self, gap: Int) -> Bool { @assignment[gap] is none }
+
+pub fn Fitter.add(edit self, shards: [Shard]) {
+  claim identical(@gaps, old @gaps)
+  claim is_permutation(@shards, old @shards + shards)
+
+  // Breaking another plate never sets the picture back.
+  claim @filled() >= old @filled()
+
+  // Earlier shards win ties for a gap, so the closest fits go first.
+  arrivals = shards.sorted_by(shard => -best_overlap(shard, @gaps))
+  @matches.append(arrivals.map(shard => gaps_for(shard, @gaps)))
+  @shards.append(arrivals)
+  @assignment = assign(@matches, @gaps.size)
+}
+
+fn best_overlap(shard: Shard, gaps: [Gap]) -> F64 {
+  gaps_for(shard, gaps).first().map(g => likeness(shard, gaps[g]).overlap) else 0.0
+}
+
+// The gaps that a shard fits, with the closest fit first.
+fn gaps_for(shard: Shard, gaps: [Gap]) -> List<Int> {
+  claim every g in result { 0 <= g < gaps.size }
+  claim every g, gap in gaps { result.has(g) == fits(shard, gap) }
+
+  var found = List<Int>()
+  for g, gap in gaps {
+    if fits(shard, gap) { found.push(g) }
+  }
+
+  found.sorted_by(g => -likeness(shard, gaps[g]).overlap)
+}
+
+// The same rules from the player's side, with no mention of how matches are kept.
+pub proof fn no_shard_is_misused(fitter: Fitter, gap: Size, other: Size) {
+  require gap < fitter.gaps.size and other < fitter.gaps.size
+  claim if fitter.assignment[gap] is some(shard) {
+    fits(fitter.shards[shard], fitter.gaps[gap])
+      and (other == gap or fitter.assignment[other] != shard)
+  }
+}

@@ -1,0 +1,51 @@
+import ./outline { Coordinate }
+import ./pattern { Pattern }
+import ./shapes { points, rectangle }
+import ./vector { xy }
+
+fn tile(width: Coordinate, glaze: Glaze = :blue) -> Shard {
+  Shard(rectangle(width, 200), Pattern { ground: glaze })
+}
+
+fn gap_for(shard: Shard) -> Gap {
+  pose = Pose { at: xy(7.0, 8.0), turn: 30.0 }
+  Gap { outline: shard.outline, glaze: shard.glaze, silhouette: shard.silhouette, pose }
+}
+
+// The width of the tile in each gap.
+fn widths(fitter: Fitter) -> List<Int?> {
+  fitter.assignment.map(filler => filler.map(shard => Int(fitter.shards[shard].outline[1].x)))
+}
+
+test "a shard has to have the gap's glaze, and four fifths of its shape" {
+  gap = gap_for(tile(400))
+  expect fits(tile(330), gap) and fits(tile(485), gap)
+  expect not fits(tile(310), gap) and not fits(tile(515), gap)
+  expect not fits(tile(400, glaze: :teal), gap)
+}
+
+test "a shard is turned to lie as its gap does" {
+  gap = gap_for(Shard(points([(0, 0), (0, 900), (-300, 0)]), Pattern { ground: :red }))
+  shard = Shard(points([(0, 0), (900, 0), (0, 300)]), Pattern { ground: :red })
+  expect pose_in(shard, gap) == Pose { at: xy(7.0, 8.0), turn: 120.0 }
+}
+
+test "one shard fills only one of two gaps that are alike" {
+  var fitter = Fitter([gap_for(tile(400)), gap_for(tile(400))])
+  fitter.add([tile(400)])
+  expect widths(fitter) == [400, none]
+}
+
+test "of two shards from one plate, the closer fit gets the gap" {
+  var fitter = Fitter([gap_for(tile(400))])
+  fitter.add([tile(350), tile(390)])
+  expect widths(fitter) == [390]
+}
+
+test "a shard from an earlier plate gives up a perfect fit if that fills one more gap" {
+  var fitter = Fitter([gap_for(tile(400)), gap_for(tile(470))])
+  fitter.add([tile(400)])
+  expect widths(fitter) == [400, none]
+  fitter.add([tile(340)])
+  expect widths(fitter) == [340, 400]
+}
