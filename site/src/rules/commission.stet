@@ -1,0 +1,47 @@
+// A mosaic's gaps are traced from shards that its maker once broke, so it can always be finished.
+import ./fitter { Gap, Pose }
+import ./outline { Point, covers }
+import ./plate { Plate }
+import ./toss { Toss }
+import ./vector { Vector }
+
+// The shard that has this spot of the plate goes in the mosaic in this pose.
+pub data Want { spot: Point, pose: Pose }
+
+// Some identical plates, and what the maker got from one.
+pub data Pile { plate: Plate, count: Size = 2, makers_toss: Toss, wants: List<Want> }
+
+// The wanted shards are chalked on the plates. The chalk has rubbed off within `smudge` of where
+// the maker struck, so a larger smudge makes that spot harder to find.
+pub data Commission { piles: List<Pile>, smudge: F64 }
+
+// What's left of one gap's outline on a pile's plates.
+pub data Chalk { key gap: Int, pile: Int, center: Vector, strokes: List<(Point, Point)> }
+
+// Returns the gaps, and the chalk for each.
+pub fn Commission.traced(self) -> (List<Gap>, List<Chalk>) {
+  var gaps = List<Gap>(), chalk = List<Chalk>()
+  for index, pile in @piles {
+    strike = pile.makers_toss.strike()
+    shards = pile.plate.shatter(strike)
+    for want in pile.wants {
+      shard = shards.first_where(shard => covers(shard.outline, want.spot))
+        else panic("a wanted spot is off the plate")
+      strokes = edges_beyond(shard.outline, strike.spot, @smudge)
+      chalk.push(Chalk { gap: gaps.size, pile: index, center: shard.silhouette.center, strokes })
+      gaps.push(Gap {
+        outline: shard.outline,
+        glaze: shard.glaze,
+        silhouette: shard.silhouette,
+        pose: want.pose,
+      })
+    }
+  }
+
+  (gaps, chalk)
+}
+
+fn edges_beyond(outline: [Point], spot: Vector, radius: F64) -> List<(Point, Point)> {
+  edges = List.filled_by(outline.size, i => (outline[i], outline[(i + 1) % outline.size]))
+  edges.filter(((from, to)) => [from, to].all(end => (end.vector() - spot).length() >= radius))
+}

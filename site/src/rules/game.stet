@@ -1,0 +1,73 @@
+// One attempt at one mosaic.
+import ./commission { Chalk, Commission, Pile }
+import ./fitter { Fitter }
+import ./toss { Toss }
+
+pub type Stars = Int where 0 <= it <= 3
+
+pub data Breakage { pile: Int, toss: Toss }
+
+pub type Game {
+  pub readonly piles: List<Pile>,
+  pub readonly chalk: List<Chalk>,
+  pub readonly fitter: Fitter,
+  pub readonly broken: List<Breakage>,
+}
+  // Nobody breaks more plates than there are.
+  claim every index, pile in @piles { @broken.count(it => it.pile == index) <= pile.count }
+
+pub fn Game.new(commission: Commission) -> Game {
+  (gaps, chalk) = commission.traced()
+  Game { piles: commission.piles, chalk, fitter: Fitter(gaps), broken: [] }
+}
+
+pub fn Game.left_in(self, pile: Int) -> Int {
+  @piles[pile].count - @broken.count(it => it.pile == pile)
+}
+
+pub fn Game.plates_left(self) -> Int { @piles.sum(pile => Int(pile.count)) - @broken.size }
+pub fn Game.is_complete(self) -> Bool { @fitter.filled() == @fitter.gaps.size }
+pub fn Game.is_over(self) -> Bool { @is_complete() or @plates_left() == 0 }
+
+// The chalk for the gaps that are still open.
+pub fn Game.chalk_on(self, pile: Int) -> List<Chalk> {
+  @chalk.filter(mark => mark.pile == pile and @fitter.is_open(mark.gap))
+}
+
+pub fn Game.would_break(self, pile: Int, toss: Toss) -> Bool {
+  not @is_complete()
+    and @left_in(pile) > 0
+    and @piles[pile].plate.clay.can_be_struck_at(toss.strike().spot)
+}
+
+// Returns whether the plate broke. One that misses the stone goes back on its pile.
+pub fn Game.toss(edit self, pile: Int, toss: Toss) -> Bool {
+  require 0 <= pile < @piles.size
+  claim if not result { identical(self, old self) }
+  claim if result { @left_in(pile) == old @left_in(pile) - 1 }
+  claim @fitter.filled() >= old @fitter.filled()
+
+  // The fitter gets each of the plate's shards, and gets it only once.
+  claim if result {
+    is_permutation(@fitter.shards, old @fitter.shards + @piles[pile].plate.shatter(toss.strike()))
+  }
+
+  if not @would_break(pile, toss) { return false }
+  @fitter.add(@piles[pile].plate.shatter(toss.strike()))
+  @broken.push(Breakage { pile, toss })
+  true
+}
+
+// The pile to offer next. One with chalk on it comes first, and then the one that's in hand.
+pub fn Game.next_pile(self, current: Int) -> Int? {
+  stocked = List.filled_by(@piles.size, pile => Int(pile)).filter(pile => @left_in(pile) > 0)
+  stocked.min_by(pile => (@chalk_on(pile).is_empty(), pile != current))
+}
+
+pub fn Game.stars(self) -> Stars {
+  if @is_complete() {
+    return if @broken.size <= @piles.size { 3 } else { 2 }
+  }
+
+  if 2 * @fitter.filled() >= @fitter.gaps.size { 1 } else { 0 }
+}
