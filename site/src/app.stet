@@ -1,11 +1,12 @@
-import ./content/cupboard
-import ./views/china { WholePlate }
+import ./content/regatta { mosaic }
+import ./rules/game { Game }
+import ./views/wall { Wall }
+
+var game = Game(mosaic.commission)
 
 view Page() {
-  <main class="flow narrow">
+  <main class="flow narrow dark">
     <h1>"Break It for the Mosaic"</h1>
-    <svg id="plate" viewBox="-1200 -1200 2400 2400" role="img" aria-label="The Picnic plate">
-      <WholePlate plate={cupboard.picnic} place={:bench}/>
-    </svg>
+    <Wall title="Regatta" picture={mosaic.picture} fitter={@game.fitter}/>
   </main>
 }

@@ -1,5 +1,7 @@
 import test_tabs { css, open_tab }
 
-test "the plate is drawn with its ground and each coat" with test_tabs {
-  expect open_tab("/").count(css("#plate .glazed path")) == 7
+test "the first mosaic has three numbered gaps that want red" with test_tabs {
+  tab = open_tab("/")
+  expect tab.texts(css("#mosaic .tag")) == ["1", "2", "3"]
+  expect tab.count(css(".wash[fill='#c6372f']")) == 3
 }

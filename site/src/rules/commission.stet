@@ -3,10 +3,11 @@ import ./fitter { Gap, Pose }
 import ./outline { Point, covers }
 import ./plate { Plate }
 import ./toss { Toss }
-import ./vector { Vector }
+import ./vector { Vector, polar }
 
-// The shard that has this spot of the plate goes in the mosaic in this pose.
-pub data Want { spot: Point, pose: Pose }
+// The shard that has this spot of the plate goes in the mosaic. The place that was struck is put at
+// `root`, and the shard points away from there along `heading`, as a petal or a fin would.
+pub data Want { spot: Point, root: Vector, heading: F64 }
 
 // Some identical plates, and what the maker got from one.
 pub data Pile { plate: Plate, count: Size = 2, makers_toss: Toss, wants: List<Want> }
@@ -33,12 +34,16 @@ pub fn Commission.traced(self) -> (List<Gap>, List<Chalk>) {
         outline: shard.outline,
         glaze: shard.glaze,
         silhouette: shard.silhouette,
-        pose: want.pose,
+        pose: want.pose(shard.silhouette.center - strike.spot),
       })
     }
   }
 
   (gaps, chalk)
+}
+
+fn Want.pose(self, from_strike: Vector) -> Pose {
+  Pose { at: @root + polar(from_strike.length(), @heading), turn: @heading - from_strike.angle() }
 }
 
 fn edges_beyond(outline: [Point], spot: Vector, radius: F64) -> List<(Point, Point)> {

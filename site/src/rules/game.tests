@@ -1,5 +1,4 @@
 import ./commission { Want }
-import ./fitter { Pose }
 import ./fracture { Clay }
 import ./outline { Point }
 import ./pattern { Glaze, Pattern }
@@ -11,7 +10,7 @@ const too_hard = Toss { height: 290, reach: -30 }
 
 fn plain_pile(glaze: Glaze) -> Pile {
   clay = Clay { form: :round, flaws: [], grain: 7 }
-  want = Want { spot: Point { x: -500, y: 0 }, pose: Pose { at: xy(0.0, 0.0), turn: 0.0 } }
+  want = Want { spot: Point { x: -500, y: 0 }, root: xy(0.0, 0.0), heading: 0.0 }
   Pile {
     plate: Plate { name: glaze.name, clay, pattern: Pattern { ground: glaze } },
     makers_toss: right,

@@ -1,0 +1,50 @@
+// The mosaic, with its gaps and the shards that fill them.
+import ../content/design { Patch }
+import ../rules/fitter { Fitter, Gap, pose_in }
+import ../rules/plate { Shard }
+import ./china { ShardFace }
+import ./paths
+import ./picture { Picture }
+import ./tag { Tag }
+
+const size = 4000.0
+
+pub view Wall(title: Str, picture: [Patch], fitter: Fitter) {
+  <div class="frame">
+    <Picture patches={picture}/>
+    <svg id="mosaic" viewBox="0 0 {size} {size}" role="img" aria-label="The {title} mosaic">
+      for number, gap in fitter.gaps key number {
+        <g class="gap" id="gap-{number}">
+          <Hollow gap={gap}/>
+          if fitter.assignment[number] is some(shard) {
+            <SetShard shard={fitter.shards[shard]} gap={gap} number={number}/>
+          } else {
+            <Tag gap={number} at={gap.pose.at}/>
+          }
+        </g>
+      }
+    </svg>
+  </div>
+}
+
+// Bare mortar, washed with the glaze that's wanted.
+view Hollow(gap: Gap) {
+  live edge = paths.closed(gap.outline)
+
+  <g class="hollow" transform={paths.posed(gap.silhouette.center, gap.pose)}>
+    <path class="mortar" d={@edge}/>
+    <path class="wash" d={@edge} fill={gap.glaze.color} stroke={gap.glaze.color}/>
+  </g>
+}
+
+// Whatever overhangs the gap is nipped off.
+view SetShard(shard: Shard, gap: Gap, number: Int) {
+  <clipPath id="nipped-{number}">
+    <path d={paths.closed(gap.outline)} transform={paths.posed(gap.silhouette.center, gap.pose)}/>
+  </clipPath>
+  <g clip-path="url(#nipped-{number})">
+    <g class="set" transform={paths.posed(shard.silhouette.center, pose_in(shard, gap))}>
+      <ShardFace shard={shard} place={:wall} number={number}/>
+    </g>
+  </g>
+}
