@@ -1,12 +1,25 @@
 import ./content/regatta { mosaic }
-import ./rules/game { Game }
+import ./play
+import ./views/bench { Bench }
+import ./views/controls { Controls }
+import ./views/shelf { Shelf }
 import ./views/wall { Wall }
 
-var game = Game(mosaic.commission)
-
 view Page() {
-  <main class="flow narrow dark">
-    <h1>"Break It for the Mosaic"</h1>
-    <Wall title="Regatta" picture={mosaic.picture} fitter={@game.fitter}/>
-  </main>
+  <div class="workshop dark">
+    <header>
+      <h1>"Break It " <em>"for the Mosaic"</em></h1>
+      <button class="ghost" on.click={play.start_over()}>"Start over"</button>
+    </header>
+    <main>
+      <div class="bench-area"><Bench/></div>
+      <div class="hand-area">
+        <Shelf/>
+        if not play.game.is_over() { <Controls/> }
+      </div>
+      <div class="wall-area">
+        <Wall title="Regatta" picture={mosaic.picture} fitter={play.game.fitter}/>
+      </div>
+    </main>
+  </div>
 }

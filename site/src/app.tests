@@ -1,7 +1,43 @@
 import test_tabs { css, open_tab }
+import ./player { aim, open_gaps, readings, toss }
 
-test "the first mosaic has three numbered gaps that want red" with test_tabs {
+with test_tabs
+
+test "the first mosaic has three gaps that want red, and each is chalked on the plate" {
   tab = open_tab("/")
-  expect tab.texts(css("#mosaic .tag")) == ["1", "2", "3"]
+  expect open_gaps(tab) == ["1", "2", "3"]
   expect tab.count(css(".wash[fill='#c6372f']")) == 3
+  expect tab.texts(css("#bench .tag")) == ["1", "2", "3"]
+  expect tab.attribute(css(".flaw"), "transform") == "translate(-480 330)"
+}
+
+test "the sliders move the mark that shows where the stone will strike" {
+  tab = open_tab("/")
+  expect readings(tab) == ["125 cm, 4 cracks", "50 mm short", "none"]
+  expect tab.attribute(css(".strike"), "transform") == "translate(500 0)"
+
+  // This flight takes four thirds of a second, so the plate turns 60 degrees.
+  aim(tab, 218, 40, 45)
+  expect readings(tab) == ["218 cm, 6 cracks", "40 mm long", "45°/s clockwise"]
+  expect tab.attribute(css(".strike"), "transform") == "translate(-200 346.4)"
+  expect (tab.attribute(css(".starts"), "d") else "").bytes.count(c => c == 'M') == 6
+}
+
+test "the right toss fills the gaps, and leaves the spare shard on the bench" {
+  tab = open_tab("/")
+  toss(tab, 125, -25, -50)
+  expect open_gaps(tab) == []
+  expect tab.count(css(".set")) == 3 and tab.count(css(".leftover")) == 1
+  expect tab.is_visible("Picnic, 2 left")
+  tab.click("Start over")
+  expect open_gaps(tab) == ["1", "2", "3"] and tab.is_visible("Picnic, 3 left")
+}
+
+test "taking aim again clears a broken plate away" {
+  tab = open_tab("/")
+  toss(tab, 290, 0, 0)
+  expect tab.is_visible("Next plate") and tab.count(css(".leftover")) > 7
+  tab.type("Spin", "-9")
+  expect tab.is_visible("Toss the plate") and tab.count(css(".leftover")) == 0
+  expect readings(tab) == ["290 cm, 7 cracks", "dead center", "9°/s counterclockwise"]
 }

@@ -1,0 +1,29 @@
+.workshop {
+  display: grid;
+  /* The width follows the window's height, so that the whole game is in view. */
+  grid-template-columns: minmax(0, max(56rem, 205dvh - 25rem));
+  align-content: start;
+  justify-content: center;
+  gap: 0.8rem;
+  min-height: 100dvh;
+  padding: 0.8rem 1.5rem;
+  background: radial-gradient(110% 90% at 70% 15%, #46342a, var(--ink) 80%);
+}
+
+header { display: flex; flex-wrap: wrap; align-items: center; justify-content: space-between; gap: 0.3rem 1rem }
+h1 { font-size: clamp(1.2rem, 2.2vw, 1.8rem); letter-spacing: 0 }
+h1 em { color: var(--gold); font-weight: 400 }
+
+main {
+  display: grid;
+  grid-template:
+    "yard yard wall" auto
+    "bench hand wall" 1fr
+    "bench hand maker" auto
+    / minmax(0, 34fr) minmax(14.5rem, 20fr) minmax(0, 46fr);
+  gap: 0.8rem 1.2rem;
+}
+
+.bench-area { grid-area: bench; align-self: center }
+.hand-area { grid-area: hand; display: grid; gap: 1rem; align-content: center }
+.wall-area { grid-area: wall }

@@ -1,0 +1,17 @@
+// Steps and questions that the page's tests share.
+import test_tabs { BrowserTab, css }
+
+pub fn aim(tab: BrowserTab, height: Int, reach: Int, spin: Int) {
+  tab.type("Height", "{height}")
+  tab.type("Reach", "{reach}")
+  tab.type("Spin", "{spin}")
+}
+
+pub fn toss(tab: BrowserTab, height: Int, reach: Int, spin: Int) {
+  aim(tab, height, reach, spin)
+  tab.click("Toss the plate")
+}
+
+pub fn readings(tab: BrowserTab) -> List<Text> { tab.texts(css(".reading")) }
+
+pub fn open_gaps(tab: BrowserTab) -> List<Text> { tab.texts(css("#mosaic .tag")) }

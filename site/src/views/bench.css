@@ -1,0 +1,13 @@
+#bench { display: block; width: 100%; border-radius: 50%; background: radial-gradient(closest-side, #17110e 78%, transparent); user-select: none }
+
+path { stroke-linecap: round; stroke-linejoin: round }
+
+.chip { fill: #d3b88c; stroke: #6b5233; stroke-width: 8 }
+.hairlines { fill: none; stroke: #3a2a18; stroke-width: 11 }
+
+.chalk-shadow { stroke: #2a1d18; stroke-width: 44; opacity: 0.8 }
+.chalk { stroke: var(--chalk); stroke-width: 16 }
+
+.orbit { fill: none; stroke: var(--aim); stroke-width: 14; stroke-dasharray: 0 44; stroke-linecap: round }
+.halo { stroke: var(--ink); stroke-width: 62 }
+.starts { stroke: var(--aim); stroke-width: 30 }

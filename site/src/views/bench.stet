@@ -1,0 +1,74 @@
+// A close look at the plate in hand, from above and with its pattern upright.
+import ../play
+import ../rules/commission { Chalk }
+import ../rules/fracture { Clay }
+import ../rules/strike { Strike }
+import ../rules/vector { Vector, polar }
+import ./china { ShardFace, WholePlate }
+import ./paths
+import ./tag { Tag }
+
+const size = 2400.0
+
+pub view Bench() {
+  <svg
+    id="bench"
+    viewBox="{-size / 2.0} {-size / 2.0} {size} {size}"
+    role="img"
+    aria-label="The {play.plate.name} plate"
+  >
+    if play.wreck is some(first_shard) {
+      <Leftovers first_shard={first_shard}/>
+    } else {
+      <WholePlate plate={play.plate} place={:bench}/>
+      for i, flaw in play.plate.clay.flaws key i { <Flaw at={flaw}/> }
+    }
+    <ChalkMarks marks={play.game.chalk_on(play.pile)}/>
+    if play.wreck is none {
+      <StrikeMark strike={play.toss.strike()} clay={play.plate.clay}/>
+    }
+  </svg>
+}
+
+view Leftovers(first_shard: Int) {
+  for number in first_shard..play.game.fitter.shards.size {
+    if play.game.fitter.assignment.has(number) { continue }
+    <g class="leftover">
+      <ShardFace shard={play.game.fitter.shards[number]} place={:bench} number={number}/>
+    </g>
+  }
+}
+
+view Flaw(at: Vector) {
+  <g class="flaw" transform="translate({paths.pair(at)})">
+    <path class="chip" d="M-52-14L-18-50L34-40L56 8L18 48L-36 36Z"/>
+    <path class="hairlines" d="M-84-38L-30-6L4 2L40-22L72-66M4 2L22 40L14 88M4 2L52 14L88 34"/>
+  </g>
+}
+
+view ChalkMarks(marks: [Chalk]) {
+  live lines =
+    marks.flat_map(mark => mark.strokes).map(((from, to)) => paths.line([from, to])).join("")
+
+  <path class="chalk-shadow" d={@lines}/>
+  <path class="chalk" d={@lines}/>
+  for mark in marks { <Tag gap={mark.gap} at={mark.center}/> }
+}
+
+// Where the stone will strike, and the way that each crack will set off. The spin moves it round
+// the dotted ring.
+view StrikeMark(strike: Strike, clay: Clay) {
+  live starts =
+    clay.headings(strike.force).map(heading => "M0 0L{paths.pair(polar(230.0, heading))}")
+
+  <circle class="orbit" r={strike.spot.length().round()}/>
+  <g class="strike" transform="translate({paths.pair(strike.spot)})">
+    lines = if clay.can_be_struck_at(strike.spot) {
+      @starts.join("")
+    } else {
+      "M-55-55L55 55M55-55L-55 55"
+    }
+    <path class="halo" d={lines}/>
+    <path class="starts" d={lines}/>
+  </g>
+}
