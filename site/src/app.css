@@ -24,6 +24,7 @@ main {
   gap: 0.8rem 1.2rem;
 }
 
+.yard-area { grid-area: yard }
 .bench-area { grid-area: bench; align-self: center }
 .hand-area { grid-area: hand; display: grid; gap: 1rem; align-content: center }
 .wall-area { grid-area: wall }

@@ -4,6 +4,7 @@ import ./views/bench { Bench }
 import ./views/controls { Controls }
 import ./views/shelf { Shelf }
 import ./views/wall { Wall }
+import ./views/yard { Yard }
 
 view Page() {
   <div class="workshop dark">
@@ -12,6 +13,7 @@ view Page() {
       <button class="ghost" on.click={play.start_over()}>"Start over"</button>
     </header>
     <main>
+      <div class="yard-area"><Yard/></div>
       <div class="bench-area"><Bench/></div>
       <div class="hand-area">
         <Shelf/>

@@ -3,39 +3,80 @@ import ./content/regatta
 import ./rules/game { Game }
 import ./rules/toss { Toss }
 
+pub table Phase | is_moving: Bool {
+  aiming        | false
+  flying        | true
+  // The plate has missed the stone, and is falling into the straw.
+  dropping      | true
+  // The shards that weren't used are lying on the bench.
+  settled       | false
+}
+
 pub var game = Game(regatta.mosaic.commission)
 pub var pile = 0
 pub var toss = Toss {}
+pub var phase = Phase.aiming
+
+// How far a moving phase has got, from 0 to 1.
+pub var progress = 0.0
 
 // While a broken plate lies on the bench, this is the number of its first shard.
 pub var wreck: Int? = none
 
 pub live plate = @game.piles[@pile].plate
-pub live will_break = @game.would_break(@pile, @toss)
+pub live will_break = @plate.clay.can_be_struck_at(@toss.strike().spot)
+pub live can_aim = not @phase.is_moving and not @game.is_over()
 
 // Taking aim also clears the last plate away.
 pub fn aim(next: Toss) {
-  if @game.is_over() { return }
-  if @wreck is not none { take_next_plate() }
+  if not @can_aim { return }
+  if @phase == :settled { take_next_plate() }
   @toss = next
 }
 
 pub fn take_plate(from: Int) {
-  if @game.is_over() or @game.left_in(from) == 0 { return }
+  if not @can_aim or @game.left_in(from) == 0 { return }
   @pile = from
   @wreck = none
+  @phase = :aiming
 }
 
-pub fn take_next_plate() { take_plate(@game.next_pile(@pile) else return) }
+fn take_next_plate() { take_plate(@game.next_pile(@pile) else return) }
 
-pub fn let_fly() {
+pub fn go_on() {
+  if @phase == :aiming { let_fly() } else { take_next_plate() }
+}
+
+action let_fly() {
+  skip if running
+
+  await animate(:flying, @toss.seconds())
   first_shard = @game.fitter.shards.size
-  if @game.toss(@pile, @toss) { @wreck = first_shard }
+  if @game.toss(@pile, @toss) {
+    @wreck = first_shard
+    @phase = :settled
+  } else {
+    await animate(:dropping, 0.9)
+    @phase = :aiming
+  }
+}
+
+fn animate(next: Phase, seconds: F64) {
+  @phase = next
+  @progress = 0.0
+  if Window.matches_media("(prefers-reduced-motion: reduce)") { return }
+  start = await Window.next_frame()
+  while @progress < 1.0 {
+    now = await Window.next_frame()
+    @progress = min(1.0, (now - start) / 1000.0 / seconds)
+  }
 }
 
 pub fn start_over() {
+  let_fly.stop()
   @game = Game(regatta.mosaic.commission)
   @pile = 0
   @toss = Toss {}
   @wreck = none
+  @phase = :aiming
 }

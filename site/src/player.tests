@@ -1,5 +1,5 @@
 // Steps and questions that the page's tests share.
-import test_tabs { BrowserTab, css }
+import test_tabs { BrowserTab, css, wait }
 
 pub fn aim(tab: BrowserTab, height: Int, reach: Int, spin: Int) {
   tab.type("Height", "{height}")
@@ -9,7 +9,9 @@ pub fn aim(tab: BrowserTab, height: Int, reach: Int, spin: Int) {
 
 pub fn toss(tab: BrowserTab, height: Int, reach: Int, spin: Int) {
   aim(tab, height, reach, spin)
+  tab.set_frame_rate(5)
   tab.click("Toss the plate")
+  wait(8s)
 }
 
 pub fn readings(tab: BrowserTab) -> List<Text> { tab.texts(css(".reading")) }

@@ -6,7 +6,7 @@ import ./vector { xy }
 pub const units_per_mm = 10.0
 
 const gravity = 981.0
-const cm_per_force = 50
+pub const cm_per_force = 50
 
 pub const lowest = 50
 pub const highest = 299

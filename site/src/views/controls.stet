@@ -28,12 +28,9 @@ pub view Controls() {
       setting={play.toss.spin}
       on.slide={play.aim(play.toss.adjusted(spin: value))}
     />
-    <button
-      id="go"
-      class="primary"
-      on.click={if play.wreck is none { play.let_fly() } else { play.take_next_plate() }}
-    >
-      if play.wreck is none { "Toss the plate" } else { "Next plate" }
+    // A button that was really disabled would lose the focus between one toss and the next.
+    <button id="go" class="primary" aria-disabled={play.phase.is_moving} on.click={play.go_on()}>
+      if play.phase == :settled { "Next plate" } else { "Toss the plate" }
     </button>
   </div>
 }
@@ -47,6 +44,7 @@ view Slider(name: Str, reading: Str, low: Int, high: Int, setting: Int, on.slide
       type="range"
       aria-label={name}
       aria-valuetext={reading}
+      disabled={not play.can_aim}
       min={low}
       max={high}
       value={setting}

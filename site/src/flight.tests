@@ -1,0 +1,46 @@
+// What the page does while a plate is in the air.
+import test_tabs { css, open_tab, wait }
+import ./player { aim, open_gaps }
+
+with test_tabs
+
+test "the plate flies along its arc, turning as it goes" {
+  tab = open_tab("/")
+  aim(tab, 218, 50, 45)
+  expect tab.attribute(css(".arc"), "d") == "M84 196Q279.5 -56.9 475 196"
+  expect tab.texts(css(".reached")) == ["whack · 6 cracks"]
+  expect (tab.attribute(css("#yard .landing"), "transform") else "").ends_with("rotate(60)")
+  tab.click("Toss the plate")
+  wait(680ms)
+  (yard, plate) = (tab.bounding_box(css("#yard")), tab.bounding_box(css(".flyer .lip")))
+  scale = 640.0 / yard.width
+  expect ((plate.x + plate.width / 2.0 - yard.x) * scale).is_near(279.5, 12.0)
+  expect ((plate.y + plate.height / 2.0 - yard.y) * scale).is_near(69.6, 1.0)
+}
+
+test "pressing Toss again in midair breaks only one plate" {
+  tab = open_tab("/")
+  tab.press_in("Toss the plate", "enter")
+  wait(300ms)
+  tab.press("enter")
+  expect tab.is_disabled("Spin")
+  wait(10s)
+  expect tab.is_visible("Picnic, 2 left") and tab.is_focused("Next plate")
+}
+
+test "starting over in the middle of a toss calls it off" {
+  tab = open_tab("/")
+  aim(tab, 125, -25, -50)
+  tab.click("Toss the plate")
+  wait(each(500ms, 1500ms, 3s))
+  tab.click("Start over")
+  wait(10s)
+  expect open_gaps(tab) == ["1", "2", "3"]
+  expect tab.is_visible("Picnic, 3 left") and tab.is_enabled("Toss the plate")
+}
+
+test "a plate that misses the stone comes back whole" {
+  tab = open_tab("/")
+  player.toss(tab, 125, 105, 0)
+  expect tab.is_visible("Picnic, 3 left") and tab.is_enabled("Toss the plate")
+}
