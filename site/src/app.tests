@@ -13,7 +13,7 @@ test "the first mosaic has three gaps that want red, and each is chalked on the 
 
 test "the sliders move the mark that shows where the stone will strike" {
   tab = open_tab("/")
-  expect readings(tab) == ["125 cm, 4 cracks", "50 mm short", "none"]
+  expect readings(tab) == ["220 cm, 6 cracks", "50 mm short", "none"]
   expect tab.attribute(css(".strike"), "transform") == "translate(500 0)"
 
   // This flight takes four thirds of a second, so the plate turns 60 degrees.

@@ -17,7 +17,7 @@ pub data Pile { plate: Plate, count: Size = 2, makers_toss: Toss, wants: List<Wa
 pub data Commission { piles: List<Pile>, smudge: F64 }
 
 // What's left of one gap's outline on a pile's plates.
-pub data Chalk { key gap: Int, pile: Int, center: Vector, strokes: List<(Point, Point)> }
+pub data Chalk { key gap: Int, pile: Int, center: Vector, dots: List<Point> }
 
 // Returns the gaps, and the chalk for each.
 pub fn Commission.traced(self) -> (List<Gap>, List<Chalk>) {
@@ -28,8 +28,8 @@ pub fn Commission.traced(self) -> (List<Gap>, List<Chalk>) {
     for want in pile.wants {
       shard = shards.first_where(shard => covers(shard.outline, want.spot))
         else panic("a wanted spot is off the plate")
-      strokes = edges_beyond(shard.outline, strike.spot, @smudge)
-      chalk.push(Chalk { gap: gaps.size, pile: index, center: shard.silhouette.center, strokes })
+      dots = shard.outline.filter(corner => (corner.vector() - strike.spot).length() >= @smudge)
+      chalk.push(Chalk { gap: gaps.size, pile: index, center: shard.silhouette.center, dots })
       gaps.push(Gap {
         outline: shard.outline,
         glaze: shard.glaze,
@@ -44,9 +44,4 @@ pub fn Commission.traced(self) -> (List<Gap>, List<Chalk>) {
 
 fn Want.pose(self, from_strike: Vector) -> Pose {
   Pose { at: @root + polar(from_strike.length(), @heading), turn: @heading - from_strike.angle() }
-}
-
-fn edges_beyond(outline: [Point], spot: Vector, radius: F64) -> List<(Point, Point)> {
-  edges = List.filled_by(outline.size, i => (outline[i], outline[(i + 1) % outline.size]))
-  edges.filter(((from, to)) => [from, to].all(end => (end.vector() - spot).length() >= radius))
 }

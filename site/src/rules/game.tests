@@ -50,8 +50,7 @@ test "the next plate comes from a pile that's still needed, if there is one" {
 
 test "chalk stops short of the maker's strike, and goes once its gap is filled" {
   [mark] = played([]).chalk_on(0) else panic("there's one gap for each pile")
-  nearest =
-    mark.strokes.map(((from, _)) => (from.vector() - xy(300.0, 0.0)).length()).min() else 0.0
+  nearest = mark.dots.map(dot => (dot.vector() - xy(300.0, 0.0)).length()).min() else 0.0
   expect 300.0 <= nearest < 345.0
   expect played([(0, right)]).chalk_on(0).is_empty()
 }

@@ -22,7 +22,7 @@ pub type Reach = Int where -most_reach <= it <= most_reach
 // In degrees a second, clockwise as seen from above.
 pub type Spin = Int where -most_spin <= it <= most_spin
 
-pub data Toss { height: Height = 125, reach: Reach = -50, spin: Spin = 0 }
+pub data Toss { height: Height = 220, reach: Reach = -50, spin: Spin = 0 }
 
 pub fn Toss.force(self) -> Force { Force.all[(@height - lowest) / cm_per_force] }
 

@@ -5,8 +5,8 @@ path { stroke-linecap: round; stroke-linejoin: round }
 .chip { fill: #d3b88c; stroke: #6b5233; stroke-width: 8 }
 .hairlines { fill: none; stroke: #3a2a18; stroke-width: 11 }
 
-.chalk-shadow { stroke: #2a1d18; stroke-width: 44; opacity: 0.8 }
-.chalk { stroke: var(--chalk); stroke-width: 16 }
+.chalk-shadow { stroke: #2a1d18; stroke-width: 50; opacity: 0.7 }
+.chalk { stroke: var(--chalk); stroke-width: 23 }
 
 .orbit { fill: none; stroke: var(--aim); stroke-width: 14; stroke-dasharray: 0 44; stroke-linecap: round }
 .halo { stroke: var(--ink); stroke-width: 62 }

@@ -47,11 +47,10 @@ view Flaw(at: Vector) {
 }
 
 view ChalkMarks(marks: [Chalk]) {
-  live lines =
-    marks.flat_map(mark => mark.strokes).map(((from, to)) => paths.line([from, to])).join("")
+  live dots = marks.flat_map(mark => mark.dots).map(dot => paths.line([dot, dot])).join("")
 
-  <path class="chalk-shadow" d={@lines}/>
-  <path class="chalk" d={@lines}/>
+  <path class="chalk-shadow" d={@dots}/>
+  <path class="chalk" d={@dots}/>
   for mark in marks { <Tag gap={mark.gap} at={mark.center}/> }
 }
 
