@@ -1,5 +1,5 @@
 // What the page does while a plate is in the air.
-import test_tabs { css, open_tab, wait }
+import test_tabs { becomes_true, css, open_tab, wait }
 import ./player { aim, open_gaps }
 
 with test_tabs
@@ -43,4 +43,18 @@ test "a plate that misses the stone comes back whole" {
   tab = open_tab("/")
   player.toss(tab, 125, 105, 0)
   expect tab.is_visible("Picnic, 3 left") and tab.is_enabled("Toss the plate")
+}
+
+test "the plate cracks, and then its shards all travel before any gap is filled" {
+  tab = open_tab("/")
+  aim(tab, 125, -25, -50)
+  tab.click("Toss the plate")
+  expect becomes_true(2s, () => tab.count(css(".cracks")) == 1)
+
+  // The strike is 250 units from the middle, and 50.5 degrees round.
+  expect (tab.attribute(css(".cracks"), "d") else "").split_text("M159 193L").list().size == 1 + 4
+  expect becomes_true(2s, () => tab.count(css(".traveler")) == 4)
+  expect open_gaps(tab) == ["1", "2", "3"] and tab.count(css(".leftover")) == 0
+  wait(3s)
+  expect open_gaps(tab) == [] and tab.count(css(".traveler")) == 0
 }

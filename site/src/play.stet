@@ -2,12 +2,16 @@
 import ./content/regatta
 import ./rules/game { Game }
 import ./rules/toss { Toss }
+import ./rules/wreck { Wreck }
 
 pub table Phase | is_moving: Bool {
   aiming        | false
   flying        | true
   // The plate has missed the stone, and is falling into the straw.
   dropping      | true
+  cracking      | true
+  parting       | true
+  fitting       | true
   // The shards that weren't used are lying on the bench.
   settled       | false
 }
@@ -20,8 +24,9 @@ pub var phase = Phase.aiming
 // How far a moving phase has got, from 0 to 1.
 pub var progress = 0.0
 
-// While a broken plate lies on the bench, this is the number of its first shard.
-pub var wreck: Int? = none
+// The plate that has just broken. `game` only catches up once its shards have settled, so that
+// nothing on the page gives the result away.
+pub var wreck: Wreck? = none
 
 pub live plate = @game.piles[@pile].plate
 pub live will_break = @plate.clay.can_be_struck_at(@toss.strike().spot)
@@ -51,9 +56,12 @@ action let_fly() {
   skip if running
 
   await animate(:flying, @toss.seconds())
-  first_shard = @game.fitter.shards.size
-  if @game.toss(@pile, @toss) {
-    @wreck = first_shard
+  if Wreck.of_toss(@game, @pile, @toss) is some(broken) {
+    @wreck = broken
+    await animate(:cracking, 0.8)
+    await animate(:parting, 0.45)
+    await animate(:fitting, 2.3)
+    @game = broken.after
     @phase = :settled
   } else {
     await animate(:dropping, 0.9)

@@ -1,4 +1,4 @@
-#bench { display: block; width: 100%; border-radius: 50%; background: radial-gradient(closest-side, #17110e 78%, transparent); user-select: none }
+#bench { display: block; width: 100%; overflow: visible; background: radial-gradient(closest-side, #17110e 78%, transparent); user-select: none }
 
 path { stroke-linecap: round; stroke-linejoin: round }
 
@@ -7,6 +7,8 @@ path { stroke-linecap: round; stroke-linejoin: round }
 
 .chalk-shadow { stroke: #2a1d18; stroke-width: 50; opacity: 0.7 }
 .chalk { stroke: var(--chalk); stroke-width: 23 }
+
+.cracks { fill: none; stroke: #120c09; stroke-width: 22 }
 
 .orbit { fill: none; stroke: var(--aim); stroke-width: 14; stroke-dasharray: 0 44; stroke-linecap: round }
 .halo { stroke: var(--ink); stroke-width: 62 }

@@ -2,13 +2,16 @@
 import ../play
 import ../rules/commission { Chalk }
 import ../rules/fracture { Clay }
+import ../rules/outline { Point }
 import ../rules/strike { Strike }
 import ../rules/vector { Vector, polar }
+import ../rules/wreck { Traveler }
 import ./china { ShardFace, WholePlate }
+import ./journey
 import ./paths
 import ./tag { Tag }
 
-const size = 2400.0
+pub const size = 2400.0
 
 pub view Bench() {
   <svg
@@ -17,24 +20,40 @@ pub view Bench() {
     role="img"
     aria-label="The {play.plate.name} plate"
   >
-    if play.wreck is some(first_shard) {
-      <Leftovers first_shard={first_shard}/>
+    if play.wreck is some(wreck) and play.phase != :cracking {
+      if play.phase == :parting {
+        <Shards lying={wreck.fresh()} apart={journey.eased(play.progress, 0.0, 0.6)}/>
+      }
+      if play.phase == :settled { <Shards lying={wreck.leftovers()} apart={1.0}/> }
     } else {
       <WholePlate plate={play.plate} place={:bench}/>
+      <ChalkMarks marks={play.game.chalk_on(play.pile)}/>
       for i, flaw in play.plate.clay.flaws key i { <Flaw at={flaw}/> }
-    }
-    <ChalkMarks marks={play.game.chalk_on(play.pile)}/>
-    if play.wreck is none {
-      <StrikeMark strike={play.toss.strike()} clay={play.plate.clay}/>
+      if play.wreck is some(wreck) {
+        <Cracks cracks={wreck.cracks} from={play.toss.strike().spot}/>
+      } else {
+        <StrikeMark strike={play.toss.strike()} clay={play.plate.clay}/>
+      }
     }
   </svg>
 }
 
-view Leftovers(first_shard: Int) {
-  for number in first_shard..play.game.fitter.shards.size {
-    if play.game.fitter.assignment.has(number) { continue }
-    <g class="leftover">
-      <ShardFace shard={play.game.fitter.shards[number]} place={:bench} number={number}/>
+// Cracks only run outward, so a growing circle uncovers them from start to end.
+view Cracks(cracks: [List<Point>], from: Vector) {
+  live lines = cracks.map(crack => paths.line(crack)).join("")
+
+  <clipPath id="shock"><circle cx={from.x} cy={from.y} r={2000.0 * play.progress}/></clipPath>
+  <path class="cracks" d={@lines} clip-path="url(#shock)"/>
+}
+
+view Shards(lying: [Traveler], apart: F64) {
+  for traveler in lying {
+    shard = traveler.shard
+    <g
+      class="leftover"
+      transform={paths.posed(shard.silhouette.center, journey.scattered(shard, amount: apart))}
+    >
+      <ShardFace shard={shard} place={:bench} number={traveler.number}/>
     </g>
   }
 }

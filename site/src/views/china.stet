@@ -5,7 +5,7 @@ import ../rules/plate { Plate, Shard }
 import ./paths
 
 // Each piece of china has a clip path, whose id is made from its place and its number there.
-pub type Place = shelf | yard | bench | wall
+pub type Place = shelf | yard | bench | air | wall
 
 pub view WholePlate(plate: Plate, place: Place, number: Int = 0) {
   live rim = plate.clay.form.rim()

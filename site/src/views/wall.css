@@ -6,7 +6,7 @@
   box-shadow: 0 14px 36px rgb(0 0 0 / 0.5);
 }
 
-#mosaic { position: absolute; inset: 0; width: 100%; height: 100% }
+#mosaic { position: absolute; inset: 0; width: 100%; height: 100%; overflow: visible; pointer-events: none }
 
 .mortar { fill: #4a423c; stroke: var(--grout); stroke-width: 44; stroke-linejoin: round }
 .wash { fill-opacity: 0.3; stroke-width: 20; stroke-dasharray: 50 42; stroke-linecap: round; stroke-linejoin: round }

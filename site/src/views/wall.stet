@@ -1,27 +1,38 @@
 // The mosaic, with its gaps and the shards that fill them.
 import ../content/design { Patch }
+import ../play
 import ../rules/fitter { Fitter, Gap, pose_in }
 import ../rules/plate { Shard }
 import ./china { ShardFace }
 import ./paths
 import ./picture { Picture }
 import ./tag { Tag }
+import ./travelers { Travelers }
 
 const size = 4000.0
 
 pub view Wall(title: Str, picture: [Patch], fitter: Fitter) {
+  live airborne = if play.phase == :fitting and play.wreck is some(wreck) {
+    wreck.travelers.map(it => it.number)
+  } else {
+    []
+  }
+
   <div class="frame">
     <Picture patches={picture}/>
     <svg id="mosaic" viewBox="0 0 {size} {size}" role="img" aria-label="The {title} mosaic">
       for number, gap in fitter.gaps key number {
         <g class="gap" id="gap-{number}">
           <Hollow gap={gap}/>
-          if fitter.assignment[number] is some(shard) {
+          if fitter.assignment[number] is some(shard) and not @airborne.has(shard) {
             <SetShard shard={fitter.shards[shard]} gap={gap} number={number}/>
           } else {
             <Tag gap={number} at={gap.pose.at}/>
           }
         </g>
+      }
+      if play.phase == :fitting and play.wreck is some(wreck) {
+        <Travelers wreck={wreck} mosaic_size={size}/>
       }
     </svg>
   </div>

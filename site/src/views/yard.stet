@@ -4,7 +4,8 @@ import ../play
 import ../rules/strike { Force }
 import ../rules/toss { Toss, cm_per_force, lowest, units_per_mm }
 import ../rules/vector { Vector, xy }
-import ./china { WholePlate }
+import ../rules/wreck { Traveler }
+import ./china { ShardFace, WholePlate }
 import ./paths
 import ./scenery { Courtyard, Hand, Stone }
 
@@ -53,7 +54,13 @@ pub view Yard() {
         fall = xy(0.0, (ground - stone.y) * min(1.0, 7.0 * play.progress))
         <Flyer at={along_arc(play.toss, 1.0) + fall} turn={play.toss.turn()}/>
       }
-      :settled => {}
+      :cracking | :parting => if play.wreck is some(wreck) {
+        <Debris
+          shards={wreck.fresh()}
+          progress={if play.phase == :cracking { play.progress } else { 1.0 }}
+        />
+      }
+      :fitting | :settled => {}
     }
   </svg>
 }
@@ -88,6 +95,21 @@ view Arc(toss: Toss) {
   <g class="handle" transform="translate({paths.pair(@apex)})">
     <circle r="14"/>
     <path d="M-9 0H9M0-9V9M-6-3L-9 0L-6 3M6-3L9 0L6 3M-3-6L0-9L3-6M-3 6L0 9L3 6"/>
+  </g>
+}
+
+// The shards hop away from the stone, and farther for a harder blow.
+view Debris(shards: [Traveler], progress: F64) {
+  live burst = 0.18 * F64(play.toss.force().cracks) * progress
+  live drop = (ground - stone.y) * progress - 130.0 * progress * (1.0 - progress)
+
+  <g transform={lying_flat(along_arc(play.toss, 1.0) + xy(0.0, @drop), play.toss.turn())}>
+    for traveler in shards {
+      away = traveler.shard.silhouette.center - play.toss.strike().spot
+      <g transform="translate({paths.pair(away * @burst)})">
+        <ShardFace shard={traveler.shard} place={:yard} number={traveler.number}/>
+      </g>
+    }
   </g>
 }
 

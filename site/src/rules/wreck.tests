@@ -1,0 +1,47 @@
+import ./commission { Commission, Pile, Want }
+import ./fracture { Clay }
+import ./pattern { Pattern }
+import ./plate { Plate }
+import ./toss { Spin }
+import ./vector { polar, xy }
+
+// Its three wedges are much alike, so their shards often compete.
+fn three_wedges() -> Game {
+  clay = Clay { form: :round, flaws: [], grain: 7 }
+  wants = clay.headings(:tap).map(crack => Want {
+    spot: Point.near(polar(500.0, crack + 50.0)),
+    root: xy(0.0, 0.0),
+    heading: crack,
+  })
+
+  plate = Plate { name: "Plain", clay, pattern: Pattern { ground: :red } }
+  Game(Commission {
+    piles: [Pile { plate, makers_toss: Toss { height: 60, reach: 8 }, wants }],
+    smudge: 0.0,
+  })
+}
+
+fn tapped(game: Game, spin: Spin) -> Wreck? {
+  Wreck.of_toss(game, 0, Toss { height: 60, reach: 30, spin })
+}
+
+test "the errands turn the old assignment into the new one" {
+  var moves = 0
+  for spin in -300..300 by 50 {
+    before = (tapped(three_wedges(), spin) else panic("that toss hits the stone")).after
+    for next_spin in -300..300 by 150 {
+      wreck = tapped(before, next_spin) else continue
+      var assignment = copy before.fitter.assignment
+      for traveler in wreck.travelers {
+        if traveler.errand is :fills(gap) | :moves_over(_, gap) {
+          assignment[gap] = traveler.number
+        }
+      }
+
+      expect assignment == wreck.after.fitter.assignment and wreck.fresh().size == 3
+      moves += wreck.travelers.size - 3
+    }
+  }
+
+  expect moves > 0
+}
