@@ -18,8 +18,8 @@ main {
   display: grid;
   grid-template:
     "yard yard wall" auto
-    "bench hand wall" 1fr
-    "bench hand maker" auto
+    "bench hand wall" auto
+    "bench hand maker" 1fr
     / minmax(0, 34fr) minmax(14.5rem, 20fr) minmax(0, 46fr);
   gap: 0.8rem 1.2rem;
 }
@@ -27,4 +27,5 @@ main {
 .yard-area { grid-area: yard }
 .bench-area { grid-area: bench; align-self: center }
 .hand-area { grid-area: hand; display: grid; gap: 1rem; align-content: center }
+.maker-area { grid-area: maker }
 .wall-area { grid-area: wall }

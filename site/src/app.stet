@@ -2,6 +2,8 @@ import ./content/regatta { mosaic }
 import ./play
 import ./views/bench { Bench }
 import ./views/controls { Controls }
+import ./views/ending { Ending }
+import ./views/maker { Maker }
 import ./views/shelf { Shelf }
 import ./views/wall { Wall }
 import ./views/yard { Yard }
@@ -17,11 +19,12 @@ view Page() {
       <div class="bench-area"><Bench/></div>
       <div class="hand-area">
         <Shelf/>
-        if not play.game.is_over() { <Controls/> }
+        if play.game.is_over() { <Ending/> } else { <Controls/> }
       </div>
       <div class="wall-area">
         <Wall title="Regatta" picture={mosaic.picture} fitter={play.game.fitter}/>
       </div>
+      <div class="maker-area"><Maker title="Regatta" brief={mosaic.brief}/></div>
     </main>
   </div>
 }

@@ -17,3 +17,7 @@ pub fn toss(tab: BrowserTab, height: Int, reach: Int, spin: Int) {
 pub fn readings(tab: BrowserTab) -> List<Text> { tab.texts(css(".reading")) }
 
 pub fn open_gaps(tab: BrowserTab) -> List<Text> { tab.texts(css("#mosaic .tag")) }
+
+pub fn remark(tab: BrowserTab) -> Text { tab.texts(css(".remark")).join("") }
+
+pub fn stars(tab: BrowserTab) -> Int { tab.count(css(".award .earned")) }

@@ -1,5 +1,8 @@
-// What the page says about a toss.
+// What the page says about a toss, and what the mosaic's maker says about a game.
+import ./rules/advice { Advice }
+import ./rules/game { Game }
 import ./rules/toss { Toss }
+import ./rules/wreck { Wreck }
 
 pub fn height(toss: Toss) -> Text { "{toss.height} cm, {toss.force().cracks} cracks" }
 
@@ -11,4 +14,40 @@ pub fn reach(toss: Toss) -> Text {
 pub fn spin(toss: Toss) -> Text {
   if toss.spin == 0 { return "none" }
   "{toss.spin.abs()}°/s {if toss.spin < 0 { "counterclockwise" } else { "clockwise" }}"
+}
+
+pub fn hint(game: Game, pile: Int) -> Text? {
+  if game.chalk_on(pile).is_empty() {
+    return "I have all that I chalked on this plate, though a lucky shard might fit elsewhere."
+  }
+
+  advice.for_pile(game, pile).map(given => advised(given))
+}
+
+pub fn report(wreck: Wreck, pile: Int) -> Text {
+  used = wreck.fresh().size - wreck.leftovers().size
+  count =
+    "{if used == 0 { "None" } else { "{used}" }} of the {wreck.fresh().size} shards found a gap."
+  match advice.for_pile(wreck.after, pile) {
+    some(given) => "{count} {advised(given)}"
+    none => "{count} That's all I need from the {wreck.after.piles[pile].plate.name} plates."
+  }
+}
+
+fn advised(given: Advice) -> Text {
+  match given {
+    :harder => "That plate landed too softly. Toss higher, for more cracks."
+    :softer => "That plate landed too hard. Toss lower, for fewer cracks."
+    :elsewhere(mm) => "That was the right force, but {mm} mm from the right spot."
+  }
+}
+
+pub fn verdict(game: Game) -> Text {
+  plates = game.broken.size.with_noun("plate", "plates")
+  match game.stars() {
+    3 => "Every gap filled from {plates}, and not one wasted. I couldn't have done better."
+    2 => "Every gap filled from {plates}. Lovely! It can be done with {game.piles.size}."
+    1 => "That was the last plate, and we got at least halfway. I'll find you another stack."
+    else => "That was the last plate. Never mind, the attic is full of them."
+  }
 }

@@ -12,7 +12,8 @@ pub type Lay = whole | rows(angle: Int) | waves | rings(x: Int, y: Int)
 // A part of the picture that the maker has already tiled. Its outline is an SVG path.
 pub data Patch { color: Literal, lay: Lay, outline: Text }
 
-pub data Design { picture: List<Patch>, commission: Commission }
+// The brief is what the maker says before the first toss.
+pub data Design { brief: Text, picture: List<Patch>, commission: Commission }
 
 pub fn patch(color: Literal, lay: Lay, outline: Str) -> Patch { Patch { color, lay, outline } }
 

@@ -3,7 +3,11 @@ import ../rules/toss { Toss }
 import ./cupboard
 import ./design { Design, Patch, circle, patch, want }
 
-pub const mosaic = Design { picture, commission: Commission { piles: [sails], smudge: 0.0 } }
+pub const mosaic = Design {
+  brief: "My boats need sails, so I've chalked three on this plate. The blue mark shows where the stone will strike. Line it up with the chalk, and toss!",
+  picture,
+  commission: Commission { piles: [sails], smudge: 0.0 },
+}
 
 const sails = Pile {
   plate: cupboard.picnic,

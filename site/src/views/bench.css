@@ -10,6 +10,7 @@ path { stroke-linecap: round; stroke-linejoin: round }
 
 .cracks { fill: none; stroke: #120c09; stroke-width: 22 }
 
+.last-strike { fill: var(--ink); stroke: var(--aim); stroke-width: 16 }
 .orbit { fill: none; stroke: var(--aim); stroke-width: 14; stroke-dasharray: 0 44; stroke-linecap: round }
 .halo { stroke: var(--ink); stroke-width: 62 }
 .starts { stroke: var(--aim); stroke-width: 30 }

@@ -1,5 +1,6 @@
 // A close look at the plate in hand, from above and with its pattern upright.
 import ../play
+import ../rules/advice
 import ../rules/commission { Chalk }
 import ../rules/fracture { Clay }
 import ../rules/outline { Point }
@@ -32,6 +33,9 @@ pub view Bench() {
       if play.wreck is some(wreck) {
         <Cracks cracks={wreck.cracks} from={play.toss.strike().spot}/>
       } else {
+        if advice.last_strike(play.game, play.pile) is some(last) {
+          <circle class="last-strike" cx={last.spot.x.round()} cy={last.spot.y.round()} r="44"/>
+        }
         <StrikeMark strike={play.toss.strike()} clay={play.plate.clay}/>
       }
     }

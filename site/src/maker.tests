@@ -1,0 +1,40 @@
+// What the maker says, and how a game ends.
+import test_tabs { css, open_tab }
+import ./player { open_gaps, remark, stars, toss }
+
+with test_tabs
+
+test "the maker says which way the force was wrong, until the plates run out" {
+  tab = open_tab("/")
+  toss(tab, 290, 0, 0)
+  expect remark(tab)
+    == "None of the {tab.count(css(".leftover"))} shards found a gap. That plate landed too hard. Toss lower, for fewer cracks."
+  toss(tab, 60, 0, 0)
+  expect remark(tab).ends_with("That plate landed too softly. Toss higher, for more cracks.")
+  toss(tab, 290, 0, 0)
+  expect tab.is_visible("Out of plates") and stars(tab) == 0
+  tab.press("enter")
+  expect tab.is_visible("0 of 3 gaps filled") and tab.is_focused("Toss the plate")
+}
+
+test "a near miss is measured and marked on the next plate, and mending it earns two stars" {
+  tab = open_tab("/")
+  toss(tab, 125, -70, -50)
+  expect tab.is_visible("{3 - open_gaps(tab).size} of 3 gaps filled")
+  tab.click("Next plate")
+  expect remark(tab) == "That was the right force, but 45 mm from the right spot."
+  expect tab.attribute(css(".last-strike"), "cx") == "445"
+    and tab.attribute(css(".last-strike"), "cy") == "540"
+  expect tab.texts(css("#bench .tag")) == open_gaps(tab)
+  toss(tab, 125, -25, -50)
+  expect remark(tab) == "Every gap filled from 2 plates. Lovely! It can be done with 1."
+  expect tab.is_visible("Finished!") and tab.is_visible("3 of 3 gaps filled") and stars(tab) == 2
+}
+
+test "the maker warns of a miss before it's thrown" {
+  tab = open_tab("/")
+  tab.type("Reach", "91")
+  expect remark(tab).starts_with("That misses the stone")
+  tab.type("Reach", "89")
+  expect remark(tab).starts_with("My boats need sails")
+}

@@ -1,0 +1,21 @@
+// The label under the mosaic, where its maker keeps count and gives advice.
+import ../play
+import ../words
+
+pub view Maker(title: Str, brief: Str) {
+  live remark = if play.game.is_over() {
+    words.verdict(play.game)
+  } else if play.phase == :settled and play.wreck is some(wreck) {
+    words.report(wreck, play.pile)
+  } else if not play.will_break {
+    "That misses the stone, and lands whole in the straw. Bring the reach nearer to dead center."
+  } else {
+    words.hint(play.game, play.pile) else brief
+  }
+
+  <header>
+    <h2>{title}</h2>
+    <p class="tally">"{play.game.fitter.filled()} of {play.game.fitter.gaps.size} gaps filled"</p>
+  </header>
+  <p class="remark" role="status">{@remark}</p>
+}
