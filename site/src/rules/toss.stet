@@ -1,6 +1,6 @@
 // A plate flies flat, from left to right, and comes down on the point of a stone.
 import ./strike { Force, Strike }
-import ./vector { xy }
+import ./vector { wrapped, xy }
 
 // A plate is 200 mm wide.
 pub const units_per_mm = 10.0
@@ -45,12 +45,10 @@ pub fn Toss.adjusted(self, height: F64 = 0.0, reach: F64 = 0.0, spin: F64 = 0.0)
   }
 }
 
-// Changes the spin so as to move the strike clockwise round the plate. If the spin runs out, a
-// whole turn less lands the same way.
-pub fn Toss.with_strike_moved(self, degrees: F64) -> Toss {
-  var wanted = @turn() - degrees
-  if wanted.abs() > F64(most_spin) * @seconds() { wanted -= 360.0 * wanted.sign() }
-  @adjusted(spin: (wanted - @turn()) / @seconds())
+// The same arc, with the least spin that puts the strike in this direction from the plate's middle.
+pub fn Toss.spun_toward(self, angle: F64) -> Toss {
+  unspun_angle = if @reach > 0 { 180.0 } else { 0.0 }
+  Toss { ..self, spin: 0 }.adjusted(spin: wrapped(unspun_angle - angle) / @seconds())
 }
 
 pub proof fn higher_is_never_softer(low: Toss, high: Toss) {

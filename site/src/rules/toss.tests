@@ -1,4 +1,4 @@
-import ./vector { Vector, wrapped }
+import ./vector { Vector }
 
 fn strikes_near(toss: Toss, spot: Vector) -> Bool { (toss.strike().spot - spot).length() < 5.0 }
 
@@ -20,10 +20,10 @@ test "four times the height gives twice the turn" {
     .is_near(2.0 * Toss { height: 60, spin: 50 }.turn(), 1e-9)
 }
 
-test "the strike can always be moved round the plate" (height: Height, spin: Spin) {
-  degrees = each(-180.0, -30.0, 100.0)
-  before = Toss { height, reach: 50, spin }
-  after = before.with_strike_moved(degrees)
-  expect after.height == height and after.reach == 50
-  expect wrapped(after.strike().spot.angle() - before.strike().spot.angle() - degrees).abs() < 1.0
+test "the strike can be spun to any side of the plate" (height: Height, spin: Spin) {
+  angle = each(-180.0, -30.0, 0.0, 100.0)
+  before = Toss { height, reach: each(-50, 50), spin }
+  after = before.spun_toward(angle)
+  expect after.height == height and after.reach == before.reach
+  expect wrapped(after.strike().spot.angle() - angle).abs() < 1.0
 }

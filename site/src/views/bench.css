@@ -1,4 +1,12 @@
-#bench { display: block; width: 100%; overflow: visible; background: radial-gradient(closest-side, #17110e 78%, transparent); user-select: none }
+#bench {
+  display: block;
+  width: 100%;
+  overflow: visible;
+  background: radial-gradient(closest-side, #17110e 78%, transparent);
+  cursor: grab;
+  touch-action: none;
+  user-select: none;
+}
 
 path { stroke-linecap: round; stroke-linejoin: round }
 

@@ -5,7 +5,7 @@ import ../rules/commission { Chalk }
 import ../rules/fracture { Clay }
 import ../rules/outline { Point }
 import ../rules/strike { Strike }
-import ../rules/vector { Vector, polar }
+import ../rules/vector { Vector, polar, xy }
 import ../rules/wreck { Traveler }
 import ./china { ShardFace, WholePlate }
 import ./journey
@@ -15,11 +15,28 @@ import ./tag { Tag }
 pub const size = 2400.0
 
 pub view Bench() {
+  var held_by: Int? = none
+
+  fn take_hold(event: PointerEvent) {
+    if event.button != 0 or not play.can_aim { return }
+    @held_by = event.id
+    drag(event)
+  }
+
+  fn drag(event: PointerEvent) {
+    if @held_by != event.id { return }
+    play.aim(play.toss.spun_toward((xy(event.x, event.y) - event.width / 2.0).angle()))
+  }
+
   <svg
     id="bench"
     viewBox="{-size / 2.0} {-size / 2.0} {size} {size}"
     role="img"
     aria-label="The {play.plate.name} plate"
+    on.pointerdown={take_hold(event)}
+    on.pointermove={drag(event)}
+    on.pointerup={@held_by = none}
+    on.pointercancel={@held_by = none}
   >
     if play.wreck is some(wreck) and play.phase != :cracking {
       if play.phase == :parting {

@@ -41,7 +41,7 @@ pub view Hand() {
   <path
     fill="#f0c39b"
     stroke="#8c5533"
-    d="M-52 20Q-34 16-24 4L20 4Q32 4 28 12Q10 34-18 34Q-32 34-44 42Z"
+    d="M-52 20Q-38 16-30 5L-16-7Q-8-10-9-2L-13 8L2 10L24 1Q32 1 29 8Q36 10 30 16L8 29Q-8 36-24 34Q-34 35-44 42ZM29 8L8 18M-13 8Q-14 16-22 19"
   />
   <path fill="#34598f" d="M-100 32L-52 15L-38 46L-100 76Z"/>
   <path fill="#f6efe0" d="M-58 16L-49 13L-35 46L-44 51Z"/>

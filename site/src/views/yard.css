@@ -1,4 +1,12 @@
-#yard { display: block; width: 100%; border-radius: 0.7rem; box-shadow: 0 10px 28px rgb(0 0 0 / 0.4); user-select: none }
+#yard {
+  display: block;
+  width: 100%;
+  border-radius: 0.7rem;
+  box-shadow: 0 10px 28px rgb(0 0 0 / 0.4);
+  cursor: move;
+  touch-action: none;
+  user-select: none;
+}
 
 .band rect { fill: transparent; stroke: rgb(140 95 50 / 0.13); transition: fill 0.15s }
 .band text { fill: #82603c; font: italic 13px var(--font-heading); text-anchor: end }

@@ -30,12 +30,35 @@ fn lying_flat(at: Vector, turn: F64) -> Text {
   "translate({paths.pair(at)}) scale({plate_scale}) scale(1 {flatness}) rotate({turn.round_to(1)})"
 }
 
+// A drag that's under way, with where it began and the toss that it began from.
+data Grip { pointer: Int, from: Vector, toss: Toss }
+
+fn position(event: PointerEvent) -> Vector { xy(event.x, event.y) * (width / event.width) }
+
 pub view Yard() {
+  var grip: Grip? = none
+
+  fn take_hold(event: PointerEvent) {
+    if event.button != 0 or not play.can_aim { return }
+    @grip = Grip { pointer: event.id, from: position(event), toss: play.toss }
+  }
+
+  fn drag(event: PointerEvent) {
+    held = @grip else return
+    if event.id != held.pointer { return }
+    moved = position(event) - held.from
+    play.aim(held.toss.adjusted(height: -moved.y / scale_per_cm, reach: moved.x))
+  }
+
   <svg
     id="yard"
     viewBox="0 0 {width} 270"
     role="img"
     aria-label="The plate's arc, from your hand to the stone"
+    on.pointerdown={take_hold(event)}
+    on.pointermove={drag(event)}
+    on.pointerup={@grip = none}
+    on.pointercancel={@grip = none}
   >
     <Courtyard/>
     <HeightMarks/>

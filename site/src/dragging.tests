@@ -1,0 +1,39 @@
+import test_tabs { css, open_blank_tab, open_tab }
+import ./player { readings }
+
+with test_tabs
+
+test "dragging in the yard sets the height and the reach, up to their limits" {
+  tab = open_tab("/")
+  tab.point_at(css("#yard"), 250.0, 70.0)
+  tab.pointer_down()
+  tab.point_at(css("#yard"), 630.0, 2.0)
+  expect readings(tab) == ["299 cm, 7 cracks", "110 mm long", "none"]
+  tab.point_at(css("#yard"), 280.0, 128.0)
+  tab.pointer_up()
+  tab.point_at(css("#yard"), 10.0, 10.0)
+  expect readings(tab) == ["120 cm, 4 cracks", "20 mm short", "none"]
+}
+
+test "dragging round the plate changes only the spin" {
+  tab = open_tab("/")
+  tab.type("Height", "123")
+  tab.point_at(css("#bench"), 0.0, -900.0)
+  tab.pointer_down()
+  expect readings(tab) == ["123 cm, 4 cracks", "50 mm short", "90°/s clockwise"]
+  tab.point_at(css("#bench"), 800.0, 800.0)
+  tab.pointer_up()
+  tab.point_at(css("#bench"), -800.0, 0.0)
+  expect readings(tab)[2] == "45°/s counterclockwise"
+}
+
+test "a drag that the browser cancels goes no further" {
+  tab = open_blank_tab()
+  tab.add_touch_screen()
+  tab.visit("/")
+  tab.finger_down(css("#yard"), 250.0, 70.0)
+  tab.finger_move(css("#yard"), 280.0, 128.0)
+  tab.cancel_touch()
+  tab.point_at(css("#yard"), 10.0, 10.0)
+  expect readings(tab) == ["120 cm, 4 cracks", "20 mm short", "none"]
+}
