@@ -10,11 +10,7 @@
   background: radial-gradient(110% 90% at 70% 15%, #46342a, var(--ink) 80%);
 }
 
-header { display: flex; flex-wrap: wrap; align-items: center; justify-content: space-between; gap: 0.3rem 1rem }
-h1 { font-size: clamp(1.2rem, 2.2vw, 1.8rem); letter-spacing: 0 }
-h1 em { color: var(--gold); font-weight: 400 }
-
-main {
+.game {
   display: grid;
   grid-template:
     "yard yard wall" auto
@@ -22,6 +18,8 @@ main {
     "bench hand maker" 1fr
     / minmax(0, 34fr) minmax(14.5rem, 20fr) minmax(0, 46fr);
   gap: 0.8rem 1.2rem;
+  margin: 0;
+  padding: 0;
 }
 
 .yard-area { grid-area: yard }

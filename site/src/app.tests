@@ -1,5 +1,5 @@
 import test_tabs { css, open_tab }
-import ./player { aim, open_gaps, readings, toss }
+import ./player { aim, open_gaps, pick, readings, remark, stars, toss }
 
 with test_tabs
 
@@ -40,4 +40,31 @@ test "taking aim again clears a broken plate away" {
   tab.type("Spin", "-9")
   expect tab.is_visible("Toss the plate") and tab.count(css(".leftover")) == 0
   expect readings(tab) == ["290 cm, 7 cracks", "dead center", "9°/s counterclockwise"]
+}
+
+test "a mosaic with two piles is played in either order, and leads on to the next" {
+  tab = open_tab("/")
+  pick(tab, "Goldfish")
+  expect tab.texts(css("#bench .tag")) == ["1", "2", "3"]
+  tab.click("Ivy, 2 left")
+  expect tab.texts(css("#bench .tag")) == ["4", "5", "6", "7"]
+  toss(tab, 225, -45, 15)
+  expect open_gaps(tab) == ["1", "2", "3"] and tab.is_visible("4 of 7 gaps filled")
+  expect remark(tab) == "4 of the 13 shards found a gap. That's all I need from the Ivy plates."
+  tab.click("Next plate")
+  expect tab.attribute("Marmalade, 2 left", "aria-pressed") == "true"
+  toss(tab, 175, 30, -25)
+  expect stars(tab) == 3
+  tab.click("On to the Sunflower")
+  expect tab.is_visible("0 of 13 gaps filled")
+}
+
+test "an empty pile can't be chosen" {
+  tab = open_tab("/")
+  pick(tab, "Goldfish")
+  for spin in [0, 9] { toss(tab, 60, 80, spin) }
+  expect tab.is_disabled("Marmalade, 0 left")
+  expect remark(tab).ends_with("That was the last of the Marmalade plates.")
+  tab.click("Next plate")
+  expect tab.attribute("Ivy, 2 left", "aria-pressed") == "true"
 }

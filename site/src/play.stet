@@ -1,5 +1,5 @@
 // The page's state, and everything that the player can do to it.
-import ./content/regatta
+import ./content/series { Mosaic }
 import ./rules/game { Game }
 import ./rules/toss { Toss }
 import ./rules/wreck { Wreck }
@@ -16,7 +16,8 @@ pub table Phase | is_moving: Bool {
   settled       | false
 }
 
-pub var game = Game(regatta.mosaic.commission)
+pub var mosaic = Mosaic.regatta
+pub var game = Game(@mosaic.design().commission)
 pub var pile = 0
 pub var toss = Toss {}
 pub var phase = Phase.aiming
@@ -28,6 +29,7 @@ pub var progress = 0.0
 // nothing on the page gives the result away.
 pub var wreck: Wreck? = none
 
+pub live design = @mosaic.design()
 pub live plate = @game.piles[@pile].plate
 pub live will_break = @plate.clay.can_be_struck_at(@toss.strike().spot)
 pub live can_aim = not @phase.is_moving and not @game.is_over()
@@ -80,9 +82,10 @@ fn animate(next: Phase, seconds: F64) {
   }
 }
 
-pub fn start_over() {
+pub fn start(next: Mosaic) {
   let_fly.stop()
-  @game = Game(regatta.mosaic.commission)
+  @mosaic = next
+  @game = Game(next.design().commission)
   @pile = 0
   @toss = Toss {}
   @wreck = none

@@ -1,6 +1,8 @@
 // Steps and questions that the page's tests share.
 import test_tabs { BrowserTab, css, wait }
 
+pub fn pick(tab: BrowserTab, title: Str) { tab.click(css(".choice-title", text: title)) }
+
 pub fn aim(tab: BrowserTab, height: Int, reach: Int, spin: Int) {
   tab.type("Height", "{height}")
   tab.type("Reach", "{reach}")

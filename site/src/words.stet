@@ -28,9 +28,11 @@ pub fn report(wreck: Wreck, pile: Int) -> Text {
   used = wreck.fresh().size - wreck.leftovers().size
   count =
     "{if used == 0 { "None" } else { "{used}" }} of the {wreck.fresh().size} shards found a gap."
+  plates = "the {wreck.after.piles[pile].plate.name} plates"
   match advice.for_pile(wreck.after, pile) {
+    none => "{count} That's all I need from {plates}."
+    some(_) if wreck.after.left_in(pile) == 0 => "{count} That was the last of {plates}."
     some(given) => "{count} {advised(given)}"
-    none => "{count} That's all I need from the {wreck.after.piles[pile].plate.name} plates."
   }
 }
 

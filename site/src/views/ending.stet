@@ -1,6 +1,12 @@
 // This takes the place of the controls when a game is over.
+import ../content/series { Mosaic }
 import ../play
 import ./stars { StarRow }
+
+fn begin(mosaic: Mosaic) {
+  play.start(mosaic)
+  Window.focus("go")
+}
 
 pub view Ending() {
   <div class="ending">
@@ -8,15 +14,11 @@ pub view Ending() {
     <h2>
       if play.game.is_complete() { "Finished!" } else { "Out of plates" }
     </h2>
-    <button
-      class="primary"
-      autofocus
-      on.click={
-        play.start_over()
-        Window.focus("go")
-      }
-    >
-      "Try again"
-    </button>
+    if play.game.is_complete() and play.mosaic.next() is some(next) {
+      <button class="primary" autofocus on.click={begin(next)}>"On to the {next.title}"</button>
+      <button on.click={begin(play.mosaic)}>"Try again"</button>
+    } else {
+      <button class="primary" autofocus on.click={begin(play.mosaic)}>"Try again"</button>
+    }
   </div>
 }

@@ -2,7 +2,7 @@
 import ../play
 import ../words
 
-pub view Maker(title: Str, brief: Str) {
+pub view Maker() {
   live remark = if play.game.is_over() {
     words.verdict(play.game)
   } else if play.phase == :settled and play.wreck is some(wreck) {
@@ -10,11 +10,11 @@ pub view Maker(title: Str, brief: Str) {
   } else if not play.will_break {
     "That misses the stone, and lands whole in the straw. Bring the reach nearer to dead center."
   } else {
-    words.hint(play.game, play.pile) else brief
+    words.hint(play.game, play.pile) else play.design.brief
   }
 
   <header>
-    <h2>{title}</h2>
+    <h2>{play.mosaic.title}</h2>
     <p class="tally">"{play.game.fitter.filled()} of {play.game.fitter.gaps.size} gaps filled"</p>
   </header>
   <p class="remark" role="status">{@remark}</p>

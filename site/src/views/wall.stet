@@ -1,7 +1,6 @@
 // The mosaic, with its gaps and the shards that fill them.
-import ../content/design { Patch }
 import ../play
-import ../rules/fitter { Fitter, Gap, pose_in }
+import ../rules/fitter { Gap, pose_in }
 import ../rules/plate { Shard }
 import ./china { ShardFace }
 import ./paths
@@ -11,7 +10,7 @@ import ./travelers { Travelers }
 
 const size = 4000.0
 
-pub view Wall(title: Str, picture: [Patch], fitter: Fitter) {
+pub view Wall() {
   live airborne = if play.phase == :fitting and play.wreck is some(wreck) {
     wreck.travelers.map(it => it.number)
   } else {
@@ -19,8 +18,14 @@ pub view Wall(title: Str, picture: [Patch], fitter: Fitter) {
   }
 
   <div class="frame">
-    <Picture patches={picture}/>
-    <svg id="mosaic" viewBox="0 0 {size} {size}" role="img" aria-label="The {title} mosaic">
+    <Picture patches={play.design.picture}/>
+    <svg
+      id="mosaic"
+      viewBox="0 0 {size} {size}"
+      role="img"
+      aria-label="The {play.mosaic.title} mosaic"
+    >
+      fitter = play.game.fitter
       for number, gap in fitter.gaps key number {
         <g class="gap" id="gap-{number}">
           <Hollow gap={gap}/>

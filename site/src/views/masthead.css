@@ -1,0 +1,7 @@
+header { display: flex; flex-wrap: wrap; align-items: center; justify-content: space-between; gap: 0 1rem }
+
+h1 { margin: 0; font-size: clamp(1.2rem, 2.2vw, 1.8rem); letter-spacing: 0 }
+h1 em { color: var(--gold); font-weight: 400 }
+
+.choices { margin: 0; border: 0; box-shadow: none }
+.tools { display: flex }
