@@ -1,5 +1,6 @@
 // The page's state, and everything that the player can do to it.
 import ./content/series { Mosaic }
+import ./record
 import ./rules/game { Game }
 import ./rules/toss { Toss }
 import ./rules/wreck { Wreck }
@@ -16,7 +17,7 @@ pub table Phase | is_moving: Bool {
   settled       | false
 }
 
-pub var mosaic = Mosaic.regatta
+pub var mosaic = record.first_unfinished() else Mosaic.regatta
 pub var game = Game(@mosaic.design().commission)
 pub var pile = 0
 pub var toss = Toss {}
@@ -65,6 +66,7 @@ action let_fly() {
     await animate(:fitting, 2.3)
     @game = broken.after
     @phase = :settled
+    if @game.is_over() { record.note(@mosaic, @game.stars()) }
   } else {
     await animate(:dropping, 0.9)
     @phase = :aiming

@@ -4,4 +4,6 @@ h1 { margin: 0; font-size: clamp(1.2rem, 2.2vw, 1.8rem); letter-spacing: 0 }
 h1 em { color: var(--gold); font-weight: 400 }
 
 .choices { margin: 0; border: 0; box-shadow: none }
+.choice { display: grid; justify-items: center; line-height: 1.25 }
+.choice small { font-size: 0.7rem }
 .tools { display: flex }

@@ -2,6 +2,8 @@ import icons { Icon }
 import widgets/tabs
 import ../content/series { Mosaic }
 import ../play
+import ../record
+import ./stars { StarRow }
 
 pub view Masthead() {
   <header>
@@ -14,7 +16,12 @@ pub view Masthead() {
       selected={play.mosaic}
       on.select={if value != play.mosaic { play.start(value) }}
     >
-      view label(mosaic) { <span class="choice-title">{mosaic.title}</span> }
+      view label(mosaic) {
+        <span class="choice">
+          <span class="choice-title">{mosaic.title}</span>
+          <small><StarRow earned={record.best(mosaic)}/></small>
+        </span>
+      }
     </tabs.Tabs>
     <div class="tools">
       <button class="ghost" on.click={play.start(play.mosaic)}>

@@ -1,0 +1,35 @@
+import test_tabs { BrowserTab, css, open_tab }
+import ./player { pick, toss }
+
+with test_tabs
+
+fn stars_of_tabs(tab: BrowserTab) -> List<Int> {
+  [1, 2, 3, 4, 5].map(nth => tab.count(css("[role=tab]:nth-of-type({nth}) .earned")))
+}
+
+test "the best stars outlast a reload and a worse game, and play resumes at the next mosaic" {
+  tab = open_tab("/")
+  toss(tab, 125, -25, -50)
+  tab.reload()
+  expect stars_of_tabs(tab) == [3, 0, 0, 0, 0] and tab.texts(css("h2")) == ["Goldfish"]
+  pick(tab, "Regatta")
+  toss(tab, 290, 0, 0)
+  toss(tab, 125, -25, -50)
+  expect player.stars(tab) == 2 and stars_of_tabs(tab) == [3, 0, 0, 0, 0]
+}
+
+test "a game that's left halfway earns nothing" {
+  tab = open_tab("/")
+  pick(tab, "Sunflower")
+  toss(tab, 275, -10, 70)
+  expect stars_of_tabs(tab) == [0, 0, 0, 0, 0]
+}
+
+test "a record that can't be read is treated as empty" {
+  tab = open_tab("/")
+  tab.store(:local, "record", `{"stars":{"goldfish":2}}`)
+  expect stars_of_tabs(tab) == [0, 2, 0, 0, 0]
+  tab.store(:local, "record", `{"stars":{"goldfish":9}}`)
+  tab.reload()
+  expect stars_of_tabs(tab) == [0, 0, 0, 0, 0] and tab.is_enabled("Toss the plate")
+}
