@@ -4,6 +4,7 @@ import ./record
 import ./rules/game { Game }
 import ./rules/toss { Toss }
 import ./rules/wreck { Wreck }
+import ./sound
 
 pub table Phase | is_moving: Bool {
   aiming        | false
@@ -58,16 +59,20 @@ pub fn go_on() {
 action let_fly() {
   skip if running
 
+  sound.lift()
   await animate(:flying, @toss.seconds())
   if Wreck.of_toss(@game, @pile, @toss) is some(broken) {
     @wreck = broken
+    sound.crash(broken.fresh().size)
     await animate(:cracking, 0.8)
     await animate(:parting, 0.45)
+    sound.chimes(broken.used_count(), delay: 0.6)
     await animate(:fitting, 2.3)
     @game = broken.after
     @phase = :settled
     if @game.is_over() { record.note(@mosaic, @game.stars()) }
   } else {
+    sound.thud()
     await animate(:dropping, 0.9)
     @phase = :aiming
   }

@@ -33,3 +33,11 @@ test "a record that can't be read is treated as empty" {
   tab.reload()
   expect stars_of_tabs(tab) == [0, 0, 0, 0, 0] and tab.is_enabled("Toss the plate")
 }
+
+test "the sound stays off after a reload" {
+  tab = open_tab("/")
+  tab.click("Turn sound off")
+  tab.reload()
+  tab.click("Turn sound on")
+  expect tab.is_visible("Turn sound off")
+}

@@ -25,7 +25,7 @@ pub fn hint(game: Game, pile: Int) -> Text? {
 }
 
 pub fn report(wreck: Wreck, pile: Int) -> Text {
-  used = wreck.fresh().size - wreck.leftovers().size
+  used = wreck.used_count()
   count =
     "{if used == 0 { "None" } else { "{used}" }} of the {wreck.fresh().size} shards found a gap."
   plates = "the {wreck.after.piles[pile].plate.name} plates"

@@ -40,8 +40,11 @@ fn likeliest_gap(shard: Shard, game: Game) -> Int? {
   open.max_by(gap => likeness(shard, game.fitter.gaps[gap]).overlap)
 }
 
+// The shards that came from this plate.
 pub fn Wreck.fresh(self) -> List<Traveler> {
   @travelers.filter(it => it.errand is not :moves_over(_, _))
 }
 
 pub fn Wreck.leftovers(self) -> List<Traveler> { @travelers.filter(it => it.errand is :tries(_)) }
+
+pub fn Wreck.used_count(self) -> Int { @travelers.count(it => it.errand is :fills(_)) }

@@ -3,6 +3,7 @@ import widgets/tabs
 import ../content/series { Mosaic }
 import ../play
 import ../record
+import ../sound
 import ./stars { StarRow }
 
 pub view Masthead() {
@@ -26,6 +27,13 @@ pub view Masthead() {
     <div class="tools">
       <button class="ghost" on.click={play.start(play.mosaic)}>
         <Icon name={icons.rotate_ccw}/>"Start over"
+      </button>
+      <button
+        class="ghost icon"
+        aria-label={if sound.is_muted { "Turn sound on" } else { "Turn sound off" }}
+        on.click={sound.toggle()}
+      >
+        <Icon name={if sound.is_muted { icons.volume_x } else { icons.volume_2 }}/>
       </button>
     </div>
   </header>
