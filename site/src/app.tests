@@ -68,3 +68,11 @@ test "an empty pile can't be chosen" {
   tab.click("Next plate")
   expect tab.attribute("Ivy, 2 left", "aria-pressed") == "true"
 }
+
+test "the help opens, gives the rule for fitting, and closes" {
+  tab = open_tab("/")
+  tab.click("How to play")
+  expect tab.has_text(css("dialog"), "at least 80% alike")
+  tab.press("escape")
+  expect tab.count(css("dialog")) == 0
+}

@@ -11,7 +11,8 @@
 path { stroke-linecap: round; stroke-linejoin: round }
 
 .chip { fill: #d3b88c; stroke: #6b5233; stroke-width: 8 }
-.hairlines { fill: none; stroke: #3a2a18; stroke-width: 11 }
+.pit { fill: #6b5233 }
+.stress { fill: rgb(30 15 5 / 0.16); stroke: rgb(30 15 5 / 0.5); stroke-width: 7 }
 
 .chalk-shadow { stroke: #2a1d18; stroke-width: 50; opacity: 0.7 }
 .chalk { stroke: var(--chalk); stroke-width: 23 }

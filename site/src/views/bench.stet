@@ -81,8 +81,10 @@ view Shards(lying: [Traveler], apart: F64) {
 
 view Flaw(at: Vector) {
   <g class="flaw" transform="translate({paths.pair(at)})">
-    <path class="chip" d="M-52-14L-18-50L34-40L56 8L18 48L-36 36Z"/>
-    <path class="hairlines" d="M-84-38L-30-6L4 2L40-22L72-66M4 2L22 40L14 88M4 2L52 14L88 34"/>
+    <circle class="stress" r="135"/>
+    <circle class="stress" r="95"/>
+    <path class="chip" d="M-58-14L-30-26L-18-56L34-44L38-14L60 8L18 54L-8 36L-40 40Z"/>
+    <path class="pit" d="M-30-4L-8-30L22-18L28 10L-6 20Z"/>
   </g>
 }
 

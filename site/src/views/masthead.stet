@@ -4,9 +4,12 @@ import ../content/series { Mosaic }
 import ../play
 import ../record
 import ../sound
+import ./help { Help }
 import ./stars { StarRow }
 
 pub view Masthead() {
+  var shows_help = false
+
   <header>
     <h1>"Break It " <em>"for the Mosaic"</em></h1>
     <tabs.Tabs
@@ -35,6 +38,10 @@ pub view Masthead() {
       >
         <Icon name={if sound.is_muted { icons.volume_x } else { icons.volume_2 }}/>
       </button>
+      <button class="ghost icon" aria-label="How to play" on.click={@shows_help = true}>
+        <Icon name={icons.circle_question_mark}/>
+      </button>
     </div>
   </header>
+  if @shows_help { <Help on.close={@shows_help = false}/> }
 }

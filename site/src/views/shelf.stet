@@ -14,7 +14,7 @@ pub view Shelf() {
         on.click={play.take_plate(index)}
       >
         <svg viewBox="-1100 -1050 2200 1650" aria-hidden="true">
-          <ellipse class="dust" rx="980" ry="490"/>
+          if left == 0 { <ellipse class="dust" rx="980" ry="490"/> }
           for level in 0..left {
             <g transform="translate(0 {-250 * level}) scale(1 0.5)">
               <WholePlate plate={pile.plate} place={:shelf} number={10 * index + level}/>

@@ -1,0 +1,34 @@
+import widgets/dialog
+import ../rules/fitter { least_overlap }
+
+pub view Help(on.close) {
+  <dialog.Dialog class="help" aria-label="How to play" on.close={on.close()}>
+    <h2>"How to play"</h2>
+    <p>
+      "The dotted chalk on a plate outlines the shards that the mosaic needs. "
+      "Work out where one blow would crack it along those lines, and bring the blue mark there."
+    </p>
+    <dl>
+      <dt>"Height"</dt>
+      <dd>
+        "Drag the arc up or down. A higher toss starts more cracks, and gives the spin longer to work."
+      </dd>
+      <dt>"Reach"</dt>
+      <dd>"Drag the arc left or right, to strike nearer the plate's rim or its middle."</dd>
+      <dt>"Spin"</dt>
+      <dd>"Drag round the large plate, to choose which side comes down on the stone."</dd>
+      <dt>"Flaws"</dt>
+      <dd>"Cracks bend toward the ringed chips in the glaze, and stop at earlier cracks."</dd>
+      <dt>"Fitting"</dt>
+      <dd>
+        "A shard fits if its main color is the gap's, and their shapes are at least "
+        "{(100.0 * least_overlap).round()}% alike. Shards move over for each other if that fills more gaps."
+      </dd>
+      <dt>"Stars"</dt>
+      <dd>
+        "One for filling half the gaps, two for all of them, and three if you needed no spare plate."
+      </dd>
+    </dl>
+    <button class="primary" on.click={on.close()}>"Back to the plates"</button>
+  </dialog.Dialog>
+}
