@@ -11,3 +11,5 @@
   --gold: #f5c04a;
   --aim: #7df3ff;
 }
+
+h1, h2 { font-family: var(--font-heading); letter-spacing: 0 }

@@ -10,15 +10,19 @@ import ./views/wall { Wall }
 import ./views/yard { Yard }
 
 view Page() {
-  <div class="workshop dark">
+  <div class="workshop dark" class.over={play.game.is_over()}>
     <Masthead/>
     <main>
       <tabs.Panel id="mosaics" class="game">
         <div class="yard-area"><Yard/></div>
         <div class="bench-area"><Bench/></div>
         <div class="hand-area">
-          <Shelf/>
-          if play.game.is_over() { <Ending/> } else { <Controls/> }
+          if play.game.is_over() {
+            <Ending/>
+          } else {
+            <Shelf/>
+            <Controls/>
+          }
         </div>
         <div class="wall-area"><Wall/></div>
         <div class="maker-area"><Maker/></div>

@@ -28,7 +28,7 @@ test "the right toss fills the gaps, and leaves the spare shard on the bench" {
   toss(tab, 125, -25, -50)
   expect open_gaps(tab) == []
   expect tab.count(css(".set")) == 3 and tab.count(css(".leftover")) == 1
-  expect tab.is_visible("Picnic, 2 left")
+  expect remark(tab).starts_with("Every gap filled from 1 plate,")
   tab.click("Start over")
   expect open_gaps(tab) == ["1", "2", "3"] and tab.is_visible("Picnic, 3 left")
 }

@@ -7,3 +7,8 @@ input { grid-column: 1 / -1; width: 100% }
 .reading { color: var(--soft); font-weight: 400; font-variant-numeric: tabular-nums; text-align: end }
 
 #go { min-height: 2.9rem; font-size: 1.05rem; font-weight: 700 }
+
+@media (max-width: 860px), (max-height: 700px) {
+  .controls { gap: 0.25rem }
+  label { row-gap: 0 }
+}

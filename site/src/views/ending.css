@@ -1,6 +1,6 @@
 .ending { display: grid; gap: 0.6rem; text-align: center }
-.award { font-size: 2.6rem; line-height: 1 }
-h2 { margin-bottom: 0.4rem; font-size: 1.7rem; letter-spacing: 0 }
+.award { display: flex; justify-content: center; margin: 0; font-size: 2.6rem }
+h2 { margin: 0 0 0.4rem; font-size: 1.7rem }
 button { min-height: 2.7rem }
 
 @media (prefers-reduced-motion: no-preference) {

@@ -28,8 +28,8 @@ pub view Masthead() {
       }
     </tabs.Tabs>
     <div class="tools">
-      <button class="ghost" on.click={play.start(play.mosaic)}>
-        <Icon name={icons.rotate_ccw}/>"Start over"
+      <button class="ghost" aria-label="Start over" on.click={play.start(play.mosaic)}>
+        <Icon name={icons.rotate_ccw}/><span class="wide-only">"Start over"</span>
       </button>
       <button
         class="ghost icon"

@@ -18,3 +18,9 @@
 small { color: var(--soft) }
 
 .dust { fill: none; stroke: var(--soft); stroke-width: 30; stroke-dasharray: 110 }
+
+@media (max-width: 860px) {
+  .shelf { flex-direction: column; gap: 0 }
+  .pile { flex: none; padding-block: 0.15rem; font-size: 0.75rem }
+  .pile svg { width: 2.8rem }
+}

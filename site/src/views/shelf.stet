@@ -10,7 +10,7 @@ pub view Shelf() {
         class="plain pile"
         aria-label="{pile.plate.name}, {left} left"
         aria-pressed={index == play.pile}
-        disabled={left == 0 or play.game.is_over()}
+        disabled={left == 0}
         on.click={play.take_plate(index)}
       >
         <svg viewBox="-1100 -1050 2200 1650" aria-hidden="true">
