@@ -76,3 +76,11 @@ test "the help opens, gives the rule for fitting, and closes" {
   tab.press("escape")
   expect tab.count(css("dialog")) == 0
 }
+
+test "random clicks and keys never break the page" {
+  set_time_limit(120s)
+  tab = open_tab("/")
+  tab.set_frame_rate(5)
+  tab.set_reduced_motion(each(true, false))
+  tab.run_random_steps(60)
+}

@@ -58,3 +58,23 @@ test "the plate cracks, and then its shards all travel before any gap is filled"
   wait(3s)
   expect open_gaps(tab) == [] and tab.count(css(".traveler")) == 0
 }
+
+test "a plate can't be swapped in midair, and choosing the same mosaic again changes nothing" {
+  tab = open_tab("/")
+  tab.set_frame_rate(5)
+  player.pick(tab, "Goldfish")
+  tab.click("Toss the plate")
+  wait(400ms)
+  tab.click("Ivy, 2 left")
+  player.pick(tab, "Goldfish")
+  wait(8s)
+  expect tab.is_visible("Marmalade, 1 left") and tab.is_visible("Ivy, 2 left")
+}
+
+test "someone who asks for less motion gets the result at once" {
+  tab = open_tab("/")
+  tab.set_reduced_motion(true)
+  aim(tab, 125, -25, -50)
+  tab.click("Toss the plate")
+  expect tab.is_visible("3 of 3 gaps filled")
+}
