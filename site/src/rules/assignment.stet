@@ -41,8 +41,6 @@ pub fn assign(matches: [List<Int>], gap_count: Size) -> List<Int?> {
 
   var assignment: List<Int?> = List.filled(gap_count, none)
   loop {
-    invariant assignment.size == gap_count and is_valid(assignment, matches)
-
     var tried = List.filled(gap_count, false)
     if not place_one_more(edit assignment, edit tried, matches) {
       prove every rival: List<Int?> {
@@ -83,7 +81,8 @@ fn place_one_more(
   false
 }
 
-// Empties a gap by moving its shard to another, which may have to be emptied in turn.
+// Empties a gap by moving its shard to another, which may have to be emptied in turn. It never
+// disturbs a gap that's already been tried, so it can't go round in a circle.
 fn vacate(
   gap: Int,
   edit assignment: List<Int?>,

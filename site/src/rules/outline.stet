@@ -90,7 +90,6 @@ pub proof fn crossings_reversed(path: [Point], spot: Point) {
   if not path.is_empty() {
     last = path.size - 1
     crossings_reversed(path[..last], spot)
-    prove path.reversed() == [path[last]] + path[..last].reversed()
     crossings_join([path[last]], path[..last].reversed(), spot)
   }
 }

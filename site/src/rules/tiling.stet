@@ -65,7 +65,6 @@ proof fn cut_cancels(piece: [Point], from: Int, to: Int, between: [Point], spot:
   crossings_reversed(between, spot)
   crossings_join(piece[from..to + 1], between.reversed(), spot)
   crossings_join(piece[..from + 1], between, spot)
-  crossings_join(piece[..from + 1] + between, piece[to..], spot)
   crossings_split(piece, to, spot)
   crossings_split(piece[..to + 1], from, spot)
 }
@@ -73,8 +72,6 @@ proof fn cut_cancels(piece: [Point], from: Int, to: Int, between: [Point], spot:
 proof fn crossings_split(path: [Point], at: Int, spot: Point) {
   require 0 <= at < path.size
   claim crossings(path, spot) == crossings(path[..at + 1], spot) + crossings(path[at..], spot)
-
-  crossings_join(path[..at], path[at..], spot)
 }
 
 // Windings that are never negative, and add up to 0 or 1, have that many that aren't 0.

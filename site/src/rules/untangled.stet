@@ -55,11 +55,12 @@ proof fn triangle_is_right_side_out(a: Point, b: Point, c: Point, spot: Point) {
   require turn(a, b, c) >= 0
   claim crossing(a, b, spot) + crossing(b, c, spot) >= crossing(a, c, spot)
 
-  prove turn(a, b, spot) + turn(b, c, spot) + turn(c, a, spot) == turn(a, b, c)
-  prove turn(a, b, spot) * (c.y - spot.y)
-      + turn(b, c, spot) * (a.y - spot.y)
-      + turn(c, a, spot) * (b.y - spot.y)
-    == 0
+  // The spot cuts the triangle into three, and is the corners' average as weighted by their areas.
+  spec weight_a = turn(b, c, spot)
+  spec weight_b = turn(c, a, spot)
+  spec weight_c = turn(a, b, spot)
+  prove weight_a + weight_b + weight_c == turn(a, b, c)
+    and weight_a * (a.y - spot.y) + weight_b * (b.y - spot.y) + weight_c * (c.y - spot.y) == 0
 }
 
 proof fn snipping_adds_nothing(outline: [Point], i: Int, spot: Point) {
@@ -67,7 +68,6 @@ proof fn snipping_adds_nothing(outline: [Point], i: Int, spot: Point) {
   claim winding(outline, spot) >= winding(outline[..i] + outline[i + 1..], spot)
 
   triangle_is_right_side_out(outline[i - 1], outline[i], outline[i + 1], spot)
-  crossings_join(outline[..i], outline[i + 1..], spot)
   crossings_join(outline[..i + 1], outline[i + 1..], spot)
 }
 
