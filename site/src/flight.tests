@@ -78,3 +78,18 @@ test "someone who asks for less motion gets the result at once" {
   tab.click("Toss the plate")
   expect tab.is_visible("3 of 3 gaps filled")
 }
+
+test "a double click or a held key on Next plate doesn't toss that plate too" {
+  tab = open_tab("/")
+  player.toss(tab, 290, 0, 0)
+  if each(true, false) {
+    tab.double_click("Next plate")
+  } else {
+    tab.key_down("enter")
+    tab.key_repeat("enter")
+    tab.key_up("enter")
+  }
+
+  wait(8s)
+  expect tab.is_visible("Picnic, 2 left") and tab.is_visible("Toss the plate")
+}

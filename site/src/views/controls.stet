@@ -1,5 +1,5 @@
 import ../play
-import ../rules/toss { Toss, highest, lowest, most_reach, most_spin }
+import ../rules/toss { highest, lowest, most_reach, most_spin }
 import ../words
 
 pub view Controls() {
@@ -28,11 +28,22 @@ pub view Controls() {
       setting={play.toss.spin}
       on.slide={play.aim(play.toss.adjusted(spin: value))}
     />
-    // A button that was really disabled would lose the focus between one toss and the next.
-    <button id="go" class="primary" aria-disabled={play.phase.is_moving} on.click={play.go_on()}>
-      if play.phase == :settled { "Next plate" } else { "Toss the plate" }
-    </button>
+    <GoButton/>
   </div>
+}
+
+// A double click or a held key counts once, or it would take the next plate and toss it unaimed.
+// The button is never really disabled, since it would lose the focus between tosses.
+view GoButton() {
+  <button
+    id="go"
+    class="primary"
+    aria-disabled={play.phase.is_moving}
+    on.click={if event.click_count < 2 { play.go_on() }}
+    on.keydown.enter={if event.repeat { event.prevent_default() }}
+  >
+    if play.phase == :settled { "Next plate" } else { "Toss the plate" }
+  </button>
 }
 
 // `on.slide` is given how far the setting has moved.
