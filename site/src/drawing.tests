@@ -4,12 +4,25 @@ import ./content/cupboard
 import ./player { aim }
 import ./rules/outline { Point, covers }
 import ./rules/toss { Toss }
+import ./rules/vector { Vector, xy }
 import ./views/paths
 
 with test_tabs
 
 fn attribute(tab: BrowserTab, selector: Str, name: Str) -> Text {
   tab.attribute(css(selector), name) else panic("that attribute isn't there")
+}
+
+// The points of a path that has only straight lines.
+fn points(path: Str) -> List<Vector> {
+  path[1..].replace("M", "L").replace("Z", "").split('L').list().map(pair => point(pair))
+}
+
+fn position(transform: Str) -> Vector { point(transform.cut(')').0.replace("translate(", "")) }
+
+fn point(pair: Str) -> Vector {
+  [x, y] = pair.split(' ').list().filter_map(it => it.to_float()) else panic("that isn't a point")
+  xy(x, y)
 }
 
 // The color and shape of each of the Picnic plate's six coats, which follow its ground.
@@ -45,8 +58,9 @@ test "each shard shows the plate's own pattern, through its own outline" {
   }
 }
 
-test "a perfect shard lies just over its gap" {
+test "a perfect shard lies just over its gap, where the number was" {
   tab = open_tab("/")
+  number_at = position(attribute(tab, "#gap-0 .tag", "transform"))
   player.toss(tab, 125, -25, -50)
   for gap in 0..3 {
     expect attribute(tab, "#gap-{gap} .set", "transform")
@@ -54,14 +68,8 @@ test "a perfect shard lies just over its gap" {
   }
 
   // The first sail's center is 742 from the strike, which is put at (1410, 2680) beside the mast.
-  [x, y, ..] = attribute(tab, "#gap-0 .set", "transform")
-      .replace("translate(", "")
-      .replace(")", "")
-      .split(' ')
-      .list()
-    else panic("it has a position")
-  expect (x.to_float() else 0.0).is_near(933.0, 8.0)
-    and (y.to_float() else 0.0).is_near(2112.0, 8.0)
+  expect (position(attribute(tab, "#gap-0 .set", "transform")) - xy(933.0, 2112.0)).length() < 8.0
+  expect (number_at - xy(933.0, 2112.0)).length() < 8.0
 }
 
 test "a shard sets off from where it lay on the bench" {
@@ -75,4 +83,28 @@ test "a shard sets off from where it lay on the bench" {
   leaving = tab.bounding_boxes(css(".traveler .broken-edge"))[3]
   expect leaving.x.is_near(lying.x, 1.0) and leaving.y.is_near(lying.y, 1.0)
   expect leaving.width.is_near(lying.width, 1.0)
+}
+
+test "the blue mark's arms point the way that the cracks then go" {
+  tab = open_tab("/")
+  aim(tab, 175, 0, 0)
+  arms = points(attribute(tab, ".starts", "d")).filter(end => end.length() > 0.0)
+  tab.click("Toss the plate")
+  expect becomes_true(2s, () => tab.count(css(".cracks")) == 1)
+  bends = points(attribute(tab, ".cracks", "d"))
+  expect arms.size == 5 and arms.all(end => bends.any(bend => (bend - end).length() < 35.0))
+}
+
+test "a plate has only its own chalk, and its pile shrinks when it's broken" {
+  tab = open_tab("/")
+  player.pick(tab, "Goldfish")
+  tab.click("Ivy, 2 left")
+  dots = points(attribute(tab, ".chalk", "d"))
+  expect tab.count(css(".shelf .lip")) == 4
+
+  // The right toss leaves every dot on the edge of a shard that's used.
+  player.toss(tab, 225, -45, 15)
+  corners = [3, 4, 5, 6].flat_map(gap => points(clip(tab, "#gap-{gap}")))
+  expect dots.size > 100 and dots.all(dot => corners.has(dot))
+  expect tab.count(css(".shelf .lip")) == 3
 }

@@ -12,6 +12,8 @@ test "the plate flies along its arc, turning as it goes" {
   expect (tab.attribute(css("#yard .landing"), "transform") else "").ends_with("rotate(60)")
   tab.click("Toss the plate")
   wait(680ms)
+  turn = (tab.attribute(css(".flyer"), "transform") else "").cut_text("rotate(").1 else ""
+  expect (turn.replace(")", "").to_float() else 0.0).is_near(30.0, 2.0)
   (yard, plate) = (tab.bounding_box(css("#yard")), tab.bounding_box(css(".flyer .lip")))
   scale = 640.0 / yard.width
   expect ((plate.x + plate.width / 2.0 - yard.x) * scale).is_near(279.5, 12.0)

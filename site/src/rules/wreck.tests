@@ -1,5 +1,6 @@
 import ./commission { Commission, Pile, Want }
 import ./fracture { Clay }
+import ./outline { area }
 import ./pattern { Pattern }
 import ./plate { Plate }
 import ./toss { Spin }
@@ -44,4 +45,12 @@ test "the errands turn the old assignment into the new one" {
   }
 
   expect moves > 0
+}
+
+test "a shard that doesn't fit tries the gap that's most like it" {
+  wreck = Wreck.of_toss(three_wedges(), 0, Toss { height: 290, reach: 0 }) else panic("it hits")
+  gaps = wreck.after.fitter.gaps
+  smallest = [0, 1, 2].min_by(gap => area(gaps[gap].outline)) else panic("there are three")
+  splinter = wreck.travelers.min_by(it => area(it.shard.outline)) else panic("there are many")
+  expect splinter.errand == :tries(smallest)
 }
