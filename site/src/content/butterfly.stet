@@ -4,7 +4,7 @@ import ./cupboard
 import ./design { Design, Patch, circle, oval, patch, want }
 
 pub const mosaic = Design {
-  brief: "These two have had a hard life. A crack swerves toward any flaw that it passes, so trust the chalk lines that keep clear of them.",
+  brief: "These plates have had a hard life. A crack swerves toward any flaw that it passes, so trust the chalk lines that run straightest.",
   picture,
   commission: Commission { piles: [forewings, hindwings], smudge: 420.0 },
 }

@@ -6,6 +6,7 @@ import ./outline {
 import ./untangled { goes_round_once, is_right_side_out }
 
 pub type Tiling { pub readonly rim: Outline, pub readonly pieces: List<Outline> }
+  // Together, these three give `cover_exactly`, and they're easier to keep through a cut.
   claim every spot: Point {
     @pieces.sum(piece => winding(piece, spot)) == winding(@rim, spot)
   }

@@ -6,7 +6,8 @@ pub view Help(on.close) {
     <h2>"How to play"</h2>
     <p>
       "The dotted chalk on a plate outlines the shards that the mosaic needs. "
-      "Work out where one blow would crack it along those lines, and bring the blue mark there."
+      "Work out where one blow would crack it along those lines, and bring the blue mark there. "
+      "On a second try, a dark dot shows where the last plate struck."
     </p>
     <dl>
       <dt>"Height"</dt>
