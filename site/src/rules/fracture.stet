@@ -33,6 +33,11 @@ pub fn Clay.headings(self, force: Force) -> List<F64> {
 pub fn Clay.fracture(self, strike: Strike) -> Fracture {
   claim result.tiling.rim == @form.rim()
 
+  // Every crack, even a fork, is steered by all of the plate's flaws, and away from the strike.
+  claim before course(_, _, away_from, flaws, _) {
+    identical(flaws, @flaws) and away_from == Point.near(strike.spot)
+  }
+
   var grain = random.stream(@grain, -strike.force.cracks)
   struck = Point.near(strike.spot)
   var rays =

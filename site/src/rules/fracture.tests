@@ -73,3 +73,32 @@ test "cracks run outward, and stop at the rim or an earlier crack" (
     expect not cracks[..i].any(earlier => do_cross(earlier, line))
   }
 }
+
+// The cracks that are long enough to pass a flaw.
+fn long_cracks(clay: Clay, strike: Strike, are_forks: Bool) -> List<List<Point>> {
+  clay.fracture(strike).cracks
+    .filter(line => line.size > 16 and (line[0] != Point.near(strike.spot)) == are_forks)
+}
+
+test "forks and cracks from the strike both bend toward a flaw, wherever it's listed among five" {
+  (are_forks, position, side) = (each(false, true), each(0..5), each(90.0, -90.0))
+  flawless = Clay { form: :round, flaws: [], grain: 11 }
+  strike = Strike { spot: xy(-250.0, 0.0), force: :knock }
+  lines = long_cracks(flawless, strike, are_forks)
+  expect lines.size >= 2
+  for line in lines {
+    // This is too far along to move the place where a fork starts.
+    ahead = (line[12].vector() - line[0].vector()).angle()
+    aside = polar(1.0, ahead + side)
+    flaw = line[12].vector() + aside * 150.0
+
+    // The other four are behind the strike, where they can't pull on this crack.
+    behind = strike.spot - polar(500.0, (line[1].vector() - strike.spot).angle())
+    var flaws = List.filled(4, behind)
+    flaws.insert(position, flaw)
+
+    cracks = Clay { ..flawless, flaws }.fracture(strike).cracks
+    bent = cracks.first_where(it => it[..2] == line[..2]) else panic("it starts as it did")
+    expect (bent[12].vector() - line[12].vector()).dot(aside) > 50.0
+  }
+}
