@@ -58,6 +58,13 @@ fn kept_outward(heading: F64, from_strike: Vector) -> F64 {
 // an earlier crack. The result ends on the nearest corner that's in sight, so the piece next door
 // keeps its shape exactly.
 pub fn stopped(path: [Point], piece: [Point]) -> List<Point>? {
+  // Up to its last step, the crack keeps to its course.
+  claim if result is some(line) {
+    2 <= line.size <= path.size
+      and line[..line.size - 1] == path[..line.size - 1]
+      and piece.has(line[line.size - 1])
+  }
+
   for step in 1..path.size {
     (from, to) = (path[step - 1], path[step])
     met = if piece.has(to) { to } else { corner_met(from, to, piece) else continue }

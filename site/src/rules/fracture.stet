@@ -16,6 +16,18 @@ pub data Clay { form: Form, flaws: List<Vector>, grain: Int }
 // The cracks are in the order that they ran.
 pub data Fracture { tiling: Tiling, cracks: List<List<Point>> = [] }
 
+spec fn Fracture.is_on_rim_or_crack(self, spot: Point, crack_count: Int) -> Bool {
+  @tiling.rim.has(spot) or any i, line in @cracks { i < crack_count and line.has(spot) }
+}
+
+// Each crack ends on the rim or on an earlier crack, and the pieces have no corners anywhere else.
+spec fn Fracture.is_joined_up(self) -> Bool {
+  (every i, line in @cracks { line.last() is some(end) and @is_on_rim_or_crack(end, i) })
+    and every corner: Point {
+      if @tiling.has_corner(corner) { @is_on_rim_or_crack(corner, @cracks.size) }
+    }
+}
+
 pub fn Clay.can_be_struck_at(self, spot: Vector) -> Bool {
   spot.length() <= @form.radius_at(spot.angle()) - graze
 }
@@ -32,6 +44,7 @@ pub fn Clay.headings(self, force: Force) -> List<F64> {
 
 pub fn Clay.fracture(self, strike: Strike) -> Fracture {
   claim result.tiling.rim == @form.rim()
+  claim result.is_joined_up()
 
   // Every crack, even a fork, is steered by all of the plate's flaws, and away from the strike.
   claim before course(_, _, away_from, flaws, _) {
@@ -73,6 +86,8 @@ fn forks(rays: [List<Point>], force: Force, edit grain: Rng) -> List<(Point, F64
 }
 
 fn Fracture.run_across(edit self, one_way: [Point], other_way: [Point]) {
+  proved require @is_joined_up()
+  claim @is_joined_up()
   claim @tiling.rim == old @tiling.rim
 
   one = stopped(one_way, @tiling.rim) else return
@@ -82,6 +97,8 @@ fn Fracture.run_across(edit self, one_way: [Point], other_way: [Point]) {
 
 // Runs a crack that starts on an earlier one. It dies out if there's no room for its first step.
 fn Fracture.run(edit self, path: [Point]) {
+  proved require @is_joined_up()
+  claim @is_joined_up()
   claim @tiling.rim == old @tiling.rim
 
   index =
@@ -92,6 +109,10 @@ fn Fracture.run(edit self, path: [Point]) {
 
 fn Fracture.cut_along(edit self, index: Int, line: [Point]) -> Bool {
   claim @tiling.rim == old @tiling.rim
+  claim @cracks == old @cracks and (result or identical(self, old self))
+  claim every corner: Point {
+    if @tiling.has_corner(corner) { (old @tiling).has_corner(corner) or line.has(corner) }
+  }
 
   last = line.size - 1
   from = @tiling.pieces[index].find(line[0]) else panic("a crack starts on a corner")

@@ -74,6 +74,23 @@ test "cracks run outward, and stop at the rim or an earlier crack" (
   }
 }
 
+fn steps(line: [Point]) -> List<(Point, Point)> {
+  List.filled_by(line.size - 1, i => (line[i], line[i + 1]))
+}
+
+test "the pieces' edges are the rim and both sides of each crack, and nothing else" (
+  form: Form,
+  force: Force,
+  seed: u32,
+) {
+  (clay, strike) = any_break(form, force, seed)
+  (broken, edge) = (clay.fracture(strike), form.rim())
+  sides = broken.cracks.flat_map(line => steps(line) + steps(line.reversed()))
+  expected = steps(edge + [edge[0]]) + sides
+  found = broken.tiling.pieces.flat_map(piece => steps(piece + [piece[0]]))
+  expect found.size == expected.size and Set.of(found) == Set.of(expected)
+}
+
 // The cracks that are long enough to pass a flaw.
 fn long_cracks(clay: Clay, strike: Strike, are_forks: Bool) -> List<List<Point>> {
   clay.fracture(strike).cracks

@@ -22,6 +22,10 @@ pub spec fn cover_exactly(pieces: [Outline], rim: [Point]) -> Bool {
   }
 }
 
+pub spec fn Tiling.has_corner(self, corner: Point) -> Bool {
+  any piece in @pieces { piece.has(corner) }
+}
+
 // A plate in one piece. It's none if the rim is tangled, or doesn't start at its top.
 pub fn Tiling.whole(take rim: Outline) -> Tiling? {
   claim if result is some(tiling) { tiling.rim == rim and tiling.pieces == [rim] }
@@ -36,6 +40,9 @@ pub fn Tiling.cut(edit self, index: Int, from: Int, to: Int, between: [Point]) -
   require 0 <= index < @pieces.size and 0 <= from < to < @pieces[index].size
   claim @rim == old @rim
   claim if result { @pieces.size == old @pieces.size + 1 } else { identical(self, old self) }
+  claim every corner: Point {
+    if @has_corner(corner) { (old self).has_corner(corner) or between.has(corner) }
+  }
 
   (near, far) = halves(@pieces[index], from, to, between)
   if not is_right_side_out(near) or not is_right_side_out(far) { return false }
