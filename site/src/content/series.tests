@@ -1,6 +1,6 @@
 import ../rules/fitter { Gap }
 import ../rules/game { Game }
-import ../rules/outline { Outline, Point, covers }
+import ../rules/outline { Outline, Point, area, covers }
 import ../rules/toss { Toss }
 
 fn in_picture(gap: Gap) -> Outline {
@@ -38,5 +38,30 @@ test "the gaps are inside the frame and clear of each other, and each has some c
     for j, other in outlines {
       expect i == j or not edge.any(corner => covers(other, corner))
     }
+  }
+}
+
+// Gaps are traced from the maker's tosses, so a change to how cracks run reshapes the pictures. If
+// that's meant, look at all five, and then put the new areas here. They're in square millimeters.
+test "the gaps are still the ones that the pictures were drawn around" {
+  areas = Mosaic.all.map(
+    mosaic => mosaic.design().commission.traced().0.map(gap => (area(gap.outline) / 100.0).round())
+  )
+
+  expect areas == [
+    [9923, 9288, 5737],
+    [5604, 4863, 3154, 2737, 2220, 2156, 1279],
+    [1205, 1484, 1716, 1783, 1767, 2294, 2866, 2234, 2367, 1942, 982, 801, 1405],
+    [6699, 9329, 3039, 4171, 4065, 3118],
+    [8838, 2338, 2450, 1025, 2051, 1763, 4378, 3088],
+  ]
+}
+
+test "any toss that hits the stone starts as many cracks as the page says" (toss: Toss) {
+  strike = toss.strike()
+  for pile in Mosaic.all.flat_map(mosaic => mosaic.design().commission.piles) {
+    if not pile.plate.clay.can_be_struck_at(strike.spot) { continue }
+    cracks = pile.plate.clay.fracture(strike).cracks
+    expect cracks.count(line => line[0] == Point.near(strike.spot)) == 2 + toss.height / 50
   }
 }
