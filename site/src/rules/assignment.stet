@@ -32,7 +32,8 @@ pub spec fn are_gaps(matches: [List<Int>], gap_count: Int) -> Bool {
   }
 }
 
-// This is Kuhn's algorithm. Where shards compete for a gap, the earlier one gets it.
+// This is Kuhn's algorithm. Where shards compete for a gap, the earlier one keeps it, unless it can
+// move over and the later one has no open gap to take.
 pub fn assign(matches: [List<Int>], gap_count: Size) -> List<Int?> {
   proved require are_gaps(matches, gap_count)
   claim result.size == gap_count
@@ -69,8 +70,18 @@ fn place_one_more(
   claim result or is_dead_end(assignment, tried, matches)
 
   for shard in 0..matches.size {
+    invariant identical(assignment, old assignment)
+    invariant every g in 0..tried.size { not tried[g] or is_stuck(g, assignment, tried, matches) }
+    invariant every s in 0..shard { assignment.has(s) or has_tried_all(s, tried, matches) }
+
     if assignment.has(shard) { continue }
-    for gap in matches[shard] {
+    gaps = open_first(matches[shard], assignment)
+    for at, gap in gaps {
+      invariant identical(assignment, old assignment)
+      invariant every g in 0..tried.size { not tried[g] or is_stuck(g, assignment, tried, matches) }
+      invariant every s in 0..shard { assignment.has(s) or has_tried_all(s, tried, matches) }
+      invariant every g in gaps[..at] { tried[g] }
+
       if vacate(gap, edit assignment, edit tried, matches) {
         assignment[gap] = shard
         return true
@@ -109,7 +120,7 @@ fn vacate(
   if tried[gap] { return false }
   tried[gap] = true
   shard = assignment[gap] else return true
-  for other in matches[shard] {
+  for other in open_first(matches[shard], assignment) {
     if vacate(other, edit assignment, edit tried, matches) {
       assignment.swap(gap, other)
       return true
@@ -117,6 +128,14 @@ fn vacate(
   }
 
   false
+}
+
+// A shard tries the open gaps first, so that it disturbs another only when it has to.
+fn open_first(gaps: [Int], assignment: [Int?]) -> List<Int> {
+  claim every gap in gaps { result.has(gap) }
+  claim every gap in result { gaps.has(gap) }
+
+  gaps.sorted_by(gap => assignment[gap] is not none)
 }
 
 spec fn has_tried_all(shard: Int, tried: [Bool], matches: [List<Int>]) -> Bool {

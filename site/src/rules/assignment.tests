@@ -31,3 +31,27 @@ test "fills as many gaps as trying every assignment does" (few: FewMatches) {
   matches = few.map(gaps => gaps.map(gap => Int(gap)))
   expect filled_count(assign(matches, 5)) == most_by_brute_force(matches, [])
 }
+
+test "no shard moves over for one that could take an open gap" {
+  expect assign([[0, 1], [0, 1]], 2) == [0, 1]
+}
+
+test "a shard that has to move over takes an open gap before it disturbs another" {
+  expect assign([[0, 1, 2], [1, 2], [0]], 3) == [2, 1, 0]
+}
+
+// The page relies on this, since it has no way to show a shard leaving the mosaic, or a leftover
+// from an earlier plate coming back.
+test "one more shard ousts none, and moves others only if that's its one way in" (few: FewMatches) {
+  matches = few.map(gaps => gaps.map(gap => Int(gap)))
+  for newest, wanted in matches {
+    (before, after) = (assign(matches[..newest], 5), assign(matches[..newest + 1], 5))
+    for shard in 0..newest { expect after.has(shard) == before.has(shard) }
+    for gap in 0..5 { expect before[gap] is none or after[gap] is not none }
+    if wanted.first_where(gap => before[gap] is none) is some(open) {
+      expect after == before[..open] + [some(newest)] + before[open + 1..]
+    } else if not after.has(newest) {
+      expect after == before
+    }
+  }
+}

@@ -3,7 +3,7 @@ import ./fracture { Clay }
 import ./outline { area }
 import ./pattern { Pattern }
 import ./plate { Plate }
-import ./toss { Spin }
+import ./toss { Reach, Spin }
 import ./vector { polar, xy }
 
 // Its three wedges are much alike, so their shards often compete.
@@ -22,16 +22,16 @@ fn three_wedges() -> Game {
   })
 }
 
-fn tapped(game: Game, spin: Spin) -> Wreck? {
-  Wreck.of_toss(game, 0, Toss { height: 60, reach: 30, spin })
+fn tapped(game: Game, spin: Spin, reach: Reach = 30) -> Wreck? {
+  Wreck.of_toss(game, 0, Toss { height: 60, reach, spin })
 }
 
 test "the errands turn the old assignment into the new one" {
   var moves = 0
   for spin in -300..300 by 50 {
     before = (tapped(three_wedges(), spin) else panic("that toss hits the stone")).after
-    for next_spin in -300..300 by 150 {
-      wreck = tapped(before, next_spin) else continue
+    for (next_spin, reach) in [(-300, 30), (-150, 30), (0, 30), (150, 30), (-300, 50), (-150, 70)] {
+      wreck = tapped(before, next_spin, reach: reach) else continue
       var assignment = copy before.fitter.assignment
       for traveler in wreck.travelers {
         if traveler.errand is :fills(gap) | :moves_over(_, gap) {
