@@ -41,6 +41,8 @@ pub type Fitter {
   claim is_valid(@assignment, @matches) and fills_the_most(@assignment, @matches)
 
 pub fn Fitter.new(take gaps: List<Gap>) -> Fitter {
+  claim identical(result.gaps, gaps) and result.shards.is_empty()
+
   Fitter { assignment: assign([], gaps.size), gaps, shards: [], matches: [] }
 }
 
@@ -51,6 +53,9 @@ pub fn Fitter.is_open(self, gap: Int) -> Bool { @assignment[gap] is none }
 pub fn Fitter.add(edit self, shards: [Shard]) {
   claim identical(@gaps, old @gaps)
   claim is_permutation(@shards, old @shards + shards)
+
+  // A shard keeps its number, which is how the page tells that it has moved.
+  claim every number, shard in old @shards { identical(@shards[number], shard) }
 
   // Breaking another plate never sets the picture back.
   claim @filled() >= old @filled()
@@ -85,5 +90,14 @@ pub proof fn no_shard_is_misused(fitter: Fitter, gap: Size, other: Size) {
   claim if fitter.assignment[gap] is some(shard) {
     fits(fitter.shards[shard], fitter.gaps[gap])
       and (other == gap or fitter.assignment[other] != shard)
+  }
+}
+
+// This doesn't go through `fits`, so it can't share a mistake with it.
+pub proof fn no_gap_gets_a_poor_shard(fitter: Fitter, gap: Size) {
+  require gap < fitter.gaps.size
+  claim if fitter.assignment[gap] is some(shard) {
+    fitter.shards[shard].glaze == fitter.gaps[gap].glaze
+      and likeness(fitter.shards[shard], fitter.gaps[gap]).overlap >= 0.8
   }
 }

@@ -17,6 +17,9 @@ pub type Game {
   claim every index, pile in @piles { @broken.count(it => it.pile == index) <= pile.count }
 
 pub fn Game.new(commission: Commission) -> Game {
+  claim identical(result.piles, commission.piles)
+  claim result.broken.is_empty() and result.fitter.shards.is_empty()
+
   (gaps, chalk) = commission.traced()
   Game { piles: commission.piles, chalk, fitter: Fitter(gaps), broken: [] }
 }
@@ -43,6 +46,14 @@ pub fn Game.would_break(self, pile: Int, toss: Toss) -> Bool {
 // Returns whether the plate broke. One that misses the stone goes back on its pile.
 pub fn Game.toss(edit self, pile: Int, toss: Toss) -> Bool {
   require 0 <= pile < @piles.size
+
+  // A plate that's there to toss, and hits the stone, breaks unless the mosaic is finished.
+  claim result
+    == (old @fitter.assignment.has(none)
+      and old @broken.count(it => it.pile == pile) < @piles[pile].count
+      and @piles[pile].plate.clay.can_be_struck_at(toss.strike().spot))
+  claim identical(@piles, old @piles) and identical(@fitter.gaps, old @fitter.gaps)
+  claim if result { @broken == old @broken + [Breakage { pile, toss }] }
   claim if not result { identical(self, old self) }
   claim if result { @left_in(pile) == old @left_in(pile) - 1 }
   claim @fitter.filled() >= old @fitter.filled()
@@ -51,6 +62,8 @@ pub fn Game.toss(edit self, pile: Int, toss: Toss) -> Bool {
   claim if result {
     is_permutation(@fitter.shards, old @fitter.shards + @piles[pile].plate.shatter(toss.strike()))
   }
+
+  claim every number, shard in old @fitter.shards { identical(@fitter.shards[number], shard) }
 
   if not @would_break(pile, toss) { return false }
   @fitter.add(@piles[pile].plate.shatter(toss.strike()))
@@ -65,6 +78,11 @@ pub fn Game.next_pile(self, current: Int) -> Int? {
 }
 
 pub fn Game.stars(self) -> Stars {
+  spec open = @fitter.assignment.count(shard => shard is none)
+  claim (result >= 1) == (2 * open <= @fitter.gaps.size)
+  claim (result >= 2) == (open == 0)
+  claim (result == 3) == (open == 0 and @broken.size <= @piles.size)
+
   if @is_complete() {
     return if @broken.size <= @piles.size { 3 } else { 2 }
   }

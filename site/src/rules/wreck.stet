@@ -11,12 +11,56 @@ pub data Traveler { key number: Int, shard: Shard, errand: Errand }
 
 pub data Wreck { after: Game, cracks: List<List<Point>>, travelers: List<Traveler> }
 
+// Whether an errand takes a shard from where it was to where the fitter has now put it.
+spec fn is_true_to(errand: Errand, number: Int, before: [Int?], after: [Int?]) -> Bool {
+  match errand {
+    :fills(gap) => not before.has(number) and holds(after, gap, number)
+    :tries(_) => not before.has(number) and not after.has(number)
+    :moves_over(from, to) => from != to and holds(before, from, number) and holds(after, to, number)
+  }
+}
+
+spec fn holds(assignment: [Int?], gap: Int, number: Int) -> Bool {
+  0 <= gap < assignment.size and assignment[gap] == number
+}
+
 // Returns none if the toss wouldn't break a plate.
 pub fn Wreck.of_toss(before: Game, pile: Int, toss: Toss) -> Wreck? {
+  // No shard sets out twice.
+  claim if result is some(wreck) { wreck.travelers.all_distinct(it => it.number) }
+
+  // Each traveler is the fitter's own shard, and goes where the fitter put it.
+  claim if result is some(wreck) {
+    every it in wreck.travelers {
+      0 <= it.number < wreck.after.fitter.shards.size
+        and identical(it.shard, wreck.after.fitter.shards[it.number])
+        and is_true_to(
+          it.errand, it.number, before.fitter.assignment, wreck.after.fitter.assignment,
+        )
+    }
+  }
+
+  // No shard turns up in a gap without traveling there.
+  claim if result is some(wreck) {
+    every gap, filler in wreck.after.fitter.assignment {
+      if filler is some(number) {
+        holds(before.fitter.assignment, gap, number)
+          or any it in wreck.travelers { it.number == number }
+      }
+    }
+  }
+
   var after = copy before
   if not after.toss(pile, toss) { return none }
   var travelers = List<Traveler>()
   for number, shard in after.fitter.shards {
+    invariant every gap, filler in after.fitter.assignment {
+      if filler is some(earlier) and earlier < number {
+        holds(before.fitter.assignment, gap, earlier)
+          or any it in travelers { it.number == earlier }
+      }
+    }
+
     if errand_of(number, before, after) is some(errand) {
       travelers.push(Traveler { number, shard, errand })
     }
@@ -26,6 +70,14 @@ pub fn Wreck.of_toss(before: Game, pile: Int, toss: Toss) -> Wreck? {
 }
 
 fn errand_of(number: Int, before: Game, after: Game) -> Errand? {
+  claim if result is some(errand) {
+    is_true_to(errand, number, before.fitter.assignment, after.fitter.assignment)
+  } else {
+    every gap, filler in after.fitter.assignment {
+      filler != number or holds(before.fitter.assignment, gap, number)
+    }
+  }
+
   match (before.fitter.assignment.find(number), after.fitter.assignment.find(number)) {
     (some(from), some(to)) if from != to => Errand.moves_over(from, to)
     (none, some(gap)) => Errand.fills(gap)
