@@ -4,26 +4,11 @@ import ./content/cupboard
 import ./player { aim }
 import ./rules/outline { Point, covers }
 import ./rules/toss { Toss }
-import ./rules/vector { Vector, xy }
+import ./rules/vector { xy }
+import ./svg { attribute, clip_path, points, position }
 import ./views/paths
 
 with test_tabs
-
-fn attribute(tab: BrowserTab, selector: Str, name: Str) -> Text {
-  tab.attribute(css(selector), name) else panic("that attribute isn't there")
-}
-
-// The points of a path that has only straight lines.
-fn points(path: Str) -> List<Vector> {
-  path[1..].replace("M", "L").replace("Z", "").split('L').list().map(pair => point(pair))
-}
-
-fn position(transform: Str) -> Vector { point(transform.cut(')').0.replace("translate(", "")) }
-
-fn point(pair: Str) -> Vector {
-  [x, y] = pair.split(' ').list().filter_map(it => it.to_float()) else panic("that isn't a point")
-  xy(x, y)
-}
 
 // The color and shape of each of the Picnic plate's six coats, which follow its ground.
 fn coats(tab: BrowserTab, within: Str) -> List<(Text, Text)> {
@@ -33,8 +18,7 @@ fn coats(tab: BrowserTab, within: Str) -> List<(Text, Text)> {
 
 // The outline that a piece's pattern is clipped to.
 fn clip(tab: BrowserTab, within: Str) -> Text {
-  id = attribute(tab, "{within} .glazed", "clip-path").replace("url(", "").replace(")", "")
-  attribute(tab, "{id} path", "d")
+  attribute(tab, clip_path(tab, "{within} .glazed"), "d")
 }
 
 test "each shard shows the plate's own pattern, through its own outline" {
