@@ -1,7 +1,7 @@
-// How shards lie in the mosaic. Each test plays the same tosses on a Game, to see what's due.
-import test_tabs { BrowserTab, css, open_tab }
+// How shards lie in the mosaic, and how they get there.
+import test_tabs { BrowserTab, becomes_true, css, open_tab, wait }
 import ./content/series { Mosaic }
-import ./player
+import ./player { open_gaps }
 import ./rules/game { Game }
 import ./rules/outline { Point, centroid }
 import ./rules/shapes { overlap }
@@ -12,7 +12,7 @@ import ./svg { attribute, clip_path, coincide, corners }
 with test_tabs
 
 // These tosses are well off the maker's, so no shard has just its gap's shape or center, and some
-// have to be turned by over 90 degrees.
+// have to be turned by over 90 degrees. It plays them on a Game too, which says what the page owes.
 fn roughly_finish_sunflower(tab: BrowserTab) -> Game {
   var game = Game(Mosaic.sunflower.design().commission)
   player.pick(tab, "Sunflower")
@@ -70,4 +70,44 @@ test "whatever overhangs a gap is nipped off" {
     nip = clip_path(tab, "#gap-{number} > [clip-path]:not([transform]):has(> .set)")
     expect coincide(corners(tab, nip, nip), hollow_of(tab, number))
   }
+}
+
+// Starts a toss whose shard fits only the second sail, so the shard that's there has to move to the
+// first. It returns a selector for the edge of that one, and of the one that stays in the third.
+fn toss_to_move_one_over(tab: BrowserTab) -> (Text, Text) {
+  player.toss(tab, 125, -22, -17)
+  expect open_gaps(tab) == ["1"]
+  edges = [1, 2].map(gap => ".broken-edge[d='{attribute(tab, "#gap-{gap} .broken-edge", "d")}']")
+  player.aim(tab, 125, -12, -49)
+  tab.click("Toss the plate")
+  (edges[0], edges[1])
+}
+
+test "a shard that moves over shows just once in every frame, and its neighbor stays put" {
+  set_time_limit(120s)
+  tab = open_tab("/")
+  (mover, neighbor) = toss_to_move_one_over(tab)
+  always(
+    () => [mover, neighbor, "#gap-2 {neighbor}"].all(it => tab.count(css(it)) == 1),
+    () => {
+      expect becomes_true(4s, () => tab.count(css("#gap-1 {mover}")) == 0)
+      expect tab.count(css(".traveler {mover}")) == 1 and open_gaps(tab) == ["1", "2"]
+      wait(4s)
+    },
+  )
+
+  expect tab.count(css("#gap-0 {mover}")) == 1 and open_gaps(tab) == []
+}
+
+test "a shard that moves over sets off from its old place, and lands in its new one" {
+  set_time_limit(120s)
+  tab = open_tab("/")
+  traveler = ".traveler:has({toss_to_move_one_over(tab).0})"
+  lay = edge_of(tab, "#gap-1 .set")
+  expect becomes_true(4s, () => tab.count(css(traveler)) == 1)
+  expect coincide(edge_of(tab, traveler), lay)
+  wait(1800ms)
+  landed = edge_of(tab, traveler)
+  wait(2s)
+  expect coincide(landed, edge_of(tab, "#gap-0 .set"))
 }
