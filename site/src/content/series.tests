@@ -1,6 +1,8 @@
-import ../rules/fitter { Gap }
+import ../rules/fitter { Gap, likeness }
 import ../rules/game { Game }
 import ../rules/outline { Outline, Point, area, covers }
+import ../rules/pattern { Glaze }
+import ../rules/shapes { each_mm, overlap }
 import ../rules/toss { Toss }
 
 fn in_picture(gap: Gap) -> Outline {
@@ -63,5 +65,36 @@ test "any toss that hits the stone starts as many cracks as the page says" (toss
     if not pile.plate.clay.can_be_struck_at(strike.spot) { continue }
     cracks = pile.plate.clay.fracture(strike).cracks
     expect cracks.count(line => line[0] == Point.near(strike.spot)) == 2 + toss.height / 50
+  }
+}
+
+test "for a real shard that comes close to fitting, the estimated overlap is within three points" {
+  set_time_limit(120s)
+  game = Game(Mosaic.all[each(0..5)].design().commission)
+  var close_calls = 0
+  for pile in game.piles {
+    for shard in pile.plate.shatter(pile.makers_toss.adjusted(reach: 8.0, spin: -12.0).strike()) {
+      for gap in game.fitter.gaps {
+        found = likeness(shard, gap)
+        if found.overlap < 0.7 { continue }
+        laid = shard.outline.map(it => (it.vector() - shard.silhouette.center).turned(found.turn))
+        hollow = gap.outline.map(it => it.vector() - gap.silhouette.center)
+        expect found.overlap.is_near(overlap(laid, hollow), 0.03)
+        close_calls += 1
+      }
+    }
+  }
+
+  expect close_calls >= 3
+}
+
+test "a real shard's glaze is within three points of covering the most of it" {
+  set_time_limit(120s)
+  for pile in Mosaic.all[each(0..5)].design().commission.piles {
+    for shard in pile.plate.shatter(pile.makers_toss.strike()) {
+      seen = each_mm(shard.outline).map(spot => pile.plate.pattern.glaze_at(spot.vector()))
+      shares = Glaze.all.map(glaze => F64(seen.count(it => it == glaze)) / F64(seen.size))
+      expect shares.all(share => share <= shares[Int(shard.glaze)] + 0.03)
+    }
   }
 }

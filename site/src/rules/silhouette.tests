@@ -9,6 +9,12 @@ test "a shape is just like itself once it's moved and turned" {
   expect found.overlap.is_near(1.0, 1e-6) and found.turn == 90.0
 }
 
+test "the turn is found, however far round it is" {
+  degrees = 5.0 * F64(each(0..72))
+  found = compare(wedge, wedge.map(corner => Point.near(corner.vector().turned(degrees))))
+  expect found.overlap > 0.99 and wrapped(found.turn - degrees) == 0.0
+}
+
 test "a shape isn't flipped to match its mirror image" {
   // The most that these can share is 95%, with their sharp corners together.
   expect compare(wedge, points([(0, 0), (0, 300), (-900, 0)])).overlap < 0.95
