@@ -37,3 +37,14 @@ test "a drag that the browser cancels goes no further" {
   tab.point_at(css("#yard"), 10.0, 10.0)
   expect readings(tab) == ["120 cm, 4 cracks", "20 mm short", "none"]
 }
+
+test "a drag that's still held doesn't steer a plate in midair" {
+  tab = open_tab("/")
+  (target, x, y) = each(("#yard", 250.0, 70.0), ("#bench", 0.0, -900.0))
+  tab.point_at(css(target), x, y)
+  tab.pointer_down()
+  aimed = readings(tab)
+  tab.press_in("Toss the plate", "enter")
+  tab.point_at(css(target), 280.0, 128.0)
+  expect tab.is_disabled("Spin") and readings(tab) == aimed
+}

@@ -92,3 +92,28 @@ test "a plate has only its own chalk, and its pile shrinks when it's broken" {
   expect dots.size > 100 and dots.all(dot => corners.has(dot))
   expect tab.count(css(".shelf .lip")) == 3
 }
+
+test "the bench shows all of a plate's flaws, and then all the cracks that they bent" {
+  tab = open_tab("/")
+  tab.set_frame_rate(10)
+  player.pick(tab, "Rooster")
+  tab.click("Harvest, 2 left")
+  clay = cupboard.harvest.clay
+  expect tab.count(css(".flaw")) == 5
+  for i, flaw in clay.flaws {
+    expect position(attribute(tab, ":nth-child({i + 1} of .flaw)", "transform")) == flaw
+  }
+
+  aim(tab, 290, -30, 0)
+  tab.click("Toss the plate")
+  expect becomes_true(2s, () => tab.count(css(".cracks")) == 1)
+  drawn = attribute(tab, ".cracks", "d")[1..].split('M').list().map(line => points("M{line}"))
+  cracks = clay.fracture(Toss { height: 290, reach: -30 }.strike()).cracks
+  expect drawn.size > 7 and drawn == cracks.map(line => line.map(bend => bend.vector()))
+
+  // They spread from the strike, and are all in view before the shards part.
+  shock = clip_path(tab, ".cracks")
+  expect attribute(tab, shock, "cx") == "300" and attribute(tab, shock, "cy") == "0"
+  expect (attribute(tab, shock, "r").to_float() else 999.0) < 300.0
+  expect becomes_true(1s, () => (attribute(tab, shock, "r").to_float() else 0.0) > 1400.0)
+}

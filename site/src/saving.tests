@@ -1,5 +1,5 @@
-import test_tabs { BrowserTab, css, open_tab }
-import ./player { pick, toss }
+import test_tabs { BrowserTab, css, open_tab, wait }
+import ./player { aim, pick, toss }
 
 with test_tabs
 
@@ -40,4 +40,27 @@ test "the sound stays off after a reload" {
   tab.reload()
   tab.click("Turn sound on")
   expect tab.is_visible("Turn sound off")
+}
+
+test "one star is kept, but play resumes at that mosaic, and afresh" {
+  tab = open_tab("/")
+  for spin in [0, 9] { toss(tab, 290, 0, spin) }
+  toss(tab, 125, -22, -17)
+  expect tab.is_visible("2 of 3 gaps filled") and player.stars(tab) == 1
+  tab.reload()
+  expect stars_of_tabs(tab) == [1, 0, 0, 0, 0] and tab.texts(css("h2")) == ["Regatta"]
+  expect tab.is_visible("0 of 3 gaps filled") and tab.is_visible("Picnic, 3 left")
+}
+
+test "two tabs that finish mosaics at the same time both keep their stars" {
+  set_time_limit(120s)
+  (one, other) = (open_tab("/"), open_tab("/"))
+  one.set_frame_rate(5)
+  aim(one, 125, -25, -50)
+  pick(other, "Goldfish")
+  toss(other, 175, 30, -25)
+  aim(other, 225, -45, 15)
+  for tab in [one, other] { tab.click("Toss the plate") }
+  wait(8s)
+  for tab in [one, other] { expect stars_of_tabs(tab) == [3, 3, 0, 0, 0] }
 }
