@@ -41,6 +41,19 @@ test "starting over in the middle of a toss calls it off" {
   expect tab.is_visible("Picnic, 3 left") and tab.is_enabled("Toss the plate")
 }
 
+test "choosing another mosaic calls off a toss that would have finished this one" {
+  tab = open_tab("/")
+  player.pick(tab, "Goldfish")
+  player.toss(tab, 175, 30, -25)
+  aim(tab, 225, -45, 15)
+  tab.click("Toss the plate")
+  expect becomes_true(4s, () => tab.count(css(".traveler")) > 0)
+  player.pick(tab, "Regatta")
+  wait(8s)
+  expect open_gaps(tab) == ["1", "2", "3"] and tab.texts(css("#bench .tag")) == ["1", "2", "3"]
+  expect tab.is_visible("Picnic, 3 left") and tab.count(css(".earned, .broken-edge")) == 0
+}
+
 test "a plate that misses the stone comes back whole" {
   tab = open_tab("/")
   player.toss(tab, 125, 105, 0)

@@ -38,3 +38,17 @@ test "the maker warns of a miss before it's thrown" {
   tab.type("Reach", "89")
   expect remark(tab).starts_with("My boats need sails")
 }
+
+test "the maker speaks of the plate that's in hand" {
+  tab = open_tab("/")
+  player.pick(tab, "Goldfish")
+
+  // The Ivy plate is an oval, and longer than the round Marmalade.
+  tab.type("Reach", "93")
+  expect remark(tab).starts_with("That misses the stone")
+  tab.click("Ivy, 2 left")
+  expect not remark(tab).starts_with("That misses the stone")
+  toss(tab, 225, -45, 15)
+  tab.click("Ivy, 1 left")
+  expect remark(tab).starts_with("I have all that I chalked on this plate")
+}

@@ -23,6 +23,20 @@ fn do_cross(one: [Point], other: [Point]) -> Bool {
   false
 }
 
+test "a strike has to be 10 mm inside the rim, whatever the plate's form" {
+  (form, angle, radius) = each(
+    (Form.round, 30.0, 1000.0),
+    (Form.oval, 0.0, 1060.0),
+    (Form.oval, -90.0, 860.0),
+    (Form.octagon, -135.0, 960.0),
+    (Form.cushion, 45.0, 1094.0),
+  )
+
+  clay = Clay { form, flaws: [], grain: 7 }
+  expect clay.can_be_struck_at(polar(radius - 101.0, angle))
+  expect not clay.can_be_struck_at(polar(radius - 99.0, angle))
+}
+
 test "a tap in the middle gives three wedges, and a smash gives many more pieces" {
   clay = Clay { form: each(Form.round, Form.oval, Form.octagon, Form.cushion), flaws: [], grain: 7 }
   wedges = clay.fracture(Strike { spot: xy(0.0, 0.0), force: :tap }).tiling.pieces

@@ -37,6 +37,8 @@ test "the errands turn the old assignment into the new one" {
         if traveler.errand is :fills(gap) | :moves_over(_, gap) {
           assignment[gap] = traveler.number
         }
+
+        if traveler.errand is :tries(gap) { expect before.fitter.is_open(gap) }
       }
 
       expect assignment == wreck.after.fitter.assignment and wreck.fresh().size == 3
