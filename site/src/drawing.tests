@@ -2,10 +2,10 @@
 import test_tabs { BrowserTab, becomes_true, css, open_tab, wait }
 import ./content/cupboard
 import ./player { aim }
-import ./rules/outline { Point, covers }
+import ./rules/outline { Point, centroid, covers }
 import ./rules/toss { Toss }
 import ./rules/vector { xy }
-import ./svg { attribute, clip_path, points, position }
+import ./svg { attribute, clip_path, coincide, corners, points, position }
 import ./views/paths
 
 with test_tabs
@@ -69,6 +69,16 @@ test "a shard sets off from where it lay on the bench" {
   expect leaving.width.is_near(lying.width, 1.0)
 }
 
+test "leftovers lie as they did in the plate, but a little apart" {
+  tab = open_tab("/")
+  player.toss(tab, 290, 0, 0)
+  for i, shard in cupboard.picnic.shatter(Toss { height: 290, reach: 0 }.strike()) {
+    leftover = ":nth-child({i + 1} of .leftover)"
+    parted = shard.outline.map(corner => corner.vector() + centroid(shard.outline) * 0.13)
+    expect coincide(corners(tab, "{leftover} > .broken-edge", leftover), parted)
+  }
+}
+
 test "the blue mark's arms point the way that the cracks then go" {
   tab = open_tab("/")
   aim(tab, 175, 0, 0)
@@ -88,8 +98,8 @@ test "a plate has only its own chalk, and its pile shrinks when it's broken" {
 
   // The right toss leaves every dot on the edge of a shard that's used.
   player.toss(tab, 225, -45, 15)
-  corners = [3, 4, 5, 6].flat_map(gap => points(clip(tab, "#gap-{gap}")))
-  expect dots.size > 100 and dots.all(dot => corners.has(dot))
+  edges = [3, 4, 5, 6].flat_map(gap => points(clip(tab, "#gap-{gap}")))
+  expect dots.size > 100 and dots.all(dot => edges.has(dot))
   expect tab.count(css(".shelf .lip")) == 3
 }
 

@@ -75,6 +75,28 @@ test "each shard keeps its part of the pattern in the yard, on the bench, in the
   expect game.is_complete()
 }
 
+test "a shard that moves over keeps its pattern, beside set shards from another plate" {
+  set_time_limit(120s)
+  tab = open_tab("/")
+  player.pick(tab, "Goldfish")
+  var game = Game(Mosaic.goldfish.design().commission)
+  tab.click("Ivy, 2 left")
+  player.toss(tab, 225, -52, 35)
+  expect game.toss(1, Toss { height: 225, reach: -52, spin: 35 })
+  tab.click("Marmalade, 2 left")
+  player.toss(tab, 175, 31, -39)
+  expect game.toss(0, Toss { height: 175, reach: 31, spin: -39 })
+  player.aim(tab, 225, -36, 17)
+  tab.click("Toss the plate")
+  expect becomes_true(5s, () => tab.count(css(".traveler")) > 0)
+
+  // Shard 1 moves while gap 1 is filled, so only their places keep their clips apart.
+  mover = game.fitter.shards[1]
+  expect not game.fitter.is_open(1)
+  expect_glazed(tab, ":nth-child(1 of .traveler)", mover.outline, cupboard.ivy.pattern)
+  expect_shards(tab, ".set", set_shards(game).filter(shard => shard != mover))
+}
+
 test "each whole plate shows its own pattern, on the shelf, in the yard and on the bench" {
   set_time_limit(120s)
   tab = open_tab("/")

@@ -7,7 +7,7 @@ import ./rules/outline { Point, centroid }
 import ./rules/shapes { overlap }
 import ./rules/toss { Toss }
 import ./rules/vector { Vector }
-import ./svg { attribute, clip_path, coincide, corners }
+import ./svg { attribute, clip_path, coincide, corners, position }
 
 with test_tabs
 
@@ -52,10 +52,11 @@ test "each shard lies in its gap as it was found to fit" {
     (edge, hollow) = (edge_of(tab, "#gap-{number} .set"), hollow_of(tab, number))
     expect coincide(hollow, laid(gap.outline, gap.pose.at, gap.pose.turn))
     expect coincide(edge, laid(shard.outline, gap.pose.at, gap.pose.turn + found.turn))
-
-    // These two look only at the drawing.
-    expect overlap(edge, hollow) >= 0.8
     expect attribute(tab, "#gap-{number} .wash", "fill") == shard.glaze.color
+
+    // These don't rely on the fitter: the shard covers the mortar, and is drawn on top of it.
+    expect overlap(edge, hollow) >= 0.8
+    expect tab.is_visible(css("#gap-{number} > .hollow ~ * .glazed"))
     most_turn = max(most_turn, found.turn.abs())
   }
 
@@ -69,6 +70,15 @@ test "whatever overhangs a gap is nipped off" {
     // A transform on the clipped element would move its clip too.
     nip = clip_path(tab, "#gap-{number} > [clip-path]:not([transform]):has(> .set)")
     expect coincide(corners(tab, nip, nip), hollow_of(tab, number))
+  }
+}
+
+test "a gap's number is in the middle of it, in the mosaic and in the chalk" {
+  tab = open_tab("/")
+  for number, gap in Game(Mosaic.regatta.design().commission).fitter.gaps {
+    tags = ["#gap-{number} .tag", "#bench > :nth-child({number + 1} of .tag)"]
+    middles = [centroid(hollow_of(tab, number).map(it => Point.near(it))), centroid(gap.outline)]
+    expect coincide(tags.map(tag => position(attribute(tab, tag, "transform"))), middles)
   }
 }
 

@@ -31,3 +31,8 @@ test "a shard that moves over goes from one gap to the other" {
   expect place_at(:moves_over(1, 0), 0.0).0 == 2000.0
     and place_at(:moves_over(1, 0), 1.0).0 == 1000.0
 }
+
+test "every shard's whole journey fits in the time that there is" (earlier: u8, later: u8) {
+  count = Int(earlier) + 1 + later
+  expect own_progress(0.0, earlier, count) <= 0.0 and own_progress(1.0, earlier, count) >= 1.0
+}
