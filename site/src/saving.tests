@@ -52,6 +52,13 @@ test "one star is kept, but play resumes at that mosaic, and afresh" {
   expect tab.is_visible("0 of 3 gaps filled") and tab.is_visible("Picnic, 3 left")
 }
 
+test "two stars are enough for play to resume at a later mosaic" {
+  tab = open_tab("/")
+  tab.store(:local, "record", `{"stars":{"regatta":2,"sunflower":3}}`)
+  tab.reload()
+  expect tab.texts(css("h2")) == ["Goldfish"]
+}
+
 test "two tabs that finish mosaics at the same time both keep their stars" {
   set_time_limit(120s)
   (one, other) = (open_tab("/"), open_tab("/"))
