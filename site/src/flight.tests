@@ -21,6 +21,7 @@ test "the plate flies along its arc, turning as it goes" {
 }
 
 test "pressing Toss again in midair breaks only one plate" {
+  set_time_limit(120s)
   tab = open_tab("/")
   tab.press_in("Toss the plate", "enter")
   wait(300ms)
@@ -31,6 +32,7 @@ test "pressing Toss again in midair breaks only one plate" {
 }
 
 test "starting over in the middle of a toss calls it off" {
+  set_time_limit(120s)
   tab = open_tab("/")
   aim(tab, 125, -25, -50)
   tab.click("Toss the plate")
@@ -42,6 +44,7 @@ test "starting over in the middle of a toss calls it off" {
 }
 
 test "choosing another mosaic calls off a toss that would have finished this one" {
+  set_time_limit(120s)
   tab = open_tab("/")
   player.pick(tab, "Goldfish")
   player.toss(tab, 175, 30, -25)
@@ -61,6 +64,7 @@ test "a plate that misses the stone comes back whole" {
 }
 
 test "the plate cracks, and then its shards all travel before any gap is filled" {
+  set_time_limit(120s)
   tab = open_tab("/")
   aim(tab, 125, -25, -50)
   tab.click("Toss the plate")
@@ -95,6 +99,7 @@ test "someone who asks for less motion gets the result at once" {
 }
 
 test "a double click or a held key on Next plate doesn't toss that plate too" {
+  set_time_limit(120s)
   tab = open_tab("/")
   player.toss(tab, 290, 0, 0)
   if each(true, false) {

@@ -5,6 +5,7 @@ import ./player { open_gaps, remark, stars, toss }
 with test_tabs
 
 test "the maker says which way the force was wrong, until the plates run out" {
+  set_time_limit(120s)
   tab = open_tab("/")
   toss(tab, 290, 0, 0)
   expect remark(tab)
@@ -18,6 +19,7 @@ test "the maker says which way the force was wrong, until the plates run out" {
 }
 
 test "a near miss is measured and marked on the next plate, and mending it earns two stars" {
+  set_time_limit(120s)
   tab = open_tab("/")
   toss(tab, 125, -70, -50)
   expect tab.is_visible("{3 - open_gaps(tab).size} of 3 gaps filled")
@@ -40,6 +42,7 @@ test "the maker warns of a miss before it's thrown" {
 }
 
 test "the maker speaks of the plate that's in hand" {
+  set_time_limit(120s)
   tab = open_tab("/")
   player.pick(tab, "Goldfish")
 

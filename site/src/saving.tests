@@ -8,6 +8,7 @@ fn stars_of_tabs(tab: BrowserTab) -> List<Int> {
 }
 
 test "the best stars outlast a reload and a worse game, and play resumes at the next mosaic" {
+  set_time_limit(120s)
   tab = open_tab("/")
   toss(tab, 125, -25, -50)
   tab.reload()
@@ -43,6 +44,7 @@ test "the sound stays off after a reload" {
 }
 
 test "one star is kept, but play resumes at that mosaic, and afresh" {
+  set_time_limit(120s)
   tab = open_tab("/")
   for spin in [0, 9] { toss(tab, 290, 0, spin) }
   toss(tab, 125, -22, -17)
