@@ -70,15 +70,14 @@ fn place_one_more(
   claim result or is_dead_end(assignment, tried, matches)
 
   for shard in 0..matches.size {
-    invariant identical(assignment, old assignment)
+    // A search that fails moves nothing, so a gap that was stuck for one shard is stuck for the
+    // next.
     invariant every g in 0..tried.size { not tried[g] or is_stuck(g, assignment, tried, matches) }
-    invariant every s in 0..shard { assignment.has(s) or has_tried_all(s, tried, matches) }
 
     if assignment.has(shard) { continue }
     gaps = open_first(matches[shard], assignment)
     for at, gap in gaps {
       invariant identical(assignment, old assignment)
-      invariant every g in 0..tried.size { not tried[g] or is_stuck(g, assignment, tried, matches) }
       invariant every s in 0..shard { assignment.has(s) or has_tried_all(s, tried, matches) }
       invariant every g in gaps[..at] { tried[g] }
 
