@@ -56,7 +56,8 @@ test "each shard lies in its gap as it was found to fit" {
 
     // These don't rely on the fitter: the shard covers the mortar, and is drawn on top of it.
     expect overlap(edge, hollow) >= 0.8
-    expect tab.is_visible(css("#gap-{number} > .hollow ~ * .glazed"))
+    shown = tab.bounding_box(css("#gap-{number} > .hollow ~ * .broken-edge"))
+    expect shown.width > 0.0 and shown.overlaps(tab.bounding_box(css("#gap-{number} .mortar")))
     most_turn = max(most_turn, found.turn.abs())
   }
 
