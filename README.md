@@ -20,9 +20,10 @@ those lines, bring the blue mark there, and toss. Later mosaics have less of the
 | Reach | the arc, left or right | how far from its middle the plate strikes |
 | Spin | round the large plate | which side of the plate strikes |
 
-- A shard fits a gap if its main glaze is the gap's, and their shapes overlap by 80% or more. It may
-  be turned but not flipped, and whatever overhangs the gap is nipped off.
-- No shard is set for good. One from an earlier plate moves over if that fills another gap.
+- A shard fits a gap if its main glaze is the gap's, and their shapes overlap by an estimated 80% or
+  more. It may be turned but not flipped, and whatever overhangs the gap is nipped off.
+- No shard is set for good. A new shard takes an open gap if it fits one. Otherwise, those from
+  earlier plates move over if that lets it in.
 - A plate that misses the stone lands in the straw, and goes back on its pile.
 - The same toss always breaks a plate the same way.
 - When the plates run out, half the gaps earn one star. Filling them all earns two, or three if you
@@ -32,40 +33,64 @@ those lines, bring the blue mark there, and toss. Later mosaics have less of the
 
 ## The rules that it keeps
 
-### Proved
+### Proved, and where each proof stops
 
 These hold for every call that returns. It isn't proved that the code always ends, or never panics.
+No proof covers what the page draws.
 
 - **A plate's shards cover its outline without overlapping.** Every point of the plate is in exactly
   one shard, and no other point is in any (`Plate.shatter`). The points are those of the grid that
-  all the corners are on, which is about 2,000 across a plate. Each cut is checked as it's made, and
-  one that would tangle a shard is left out. The proof shows that this check is enough.
+  all the corners are on, which is about 2,000 across a plate. The proof takes `covers` as its
+  definition of "in", and that's only tested. So is the plate's coming apart at all.
 - **Each shard keeps its part of the pattern.** It has the plate's pattern unchanged, and its outline
   stays where it was on the plate. Drawing the one through the other is only tested.
-- **Each shard fills at most one gap,** and only a gap that it was found to fit (`Fitter`). A toss
-  gives the fitter each of the plate's shards once (`Game.toss`).
+- **Every crack ends on the rim or on an earlier crack** (`Clay.fracture`). That it crosses none on
+  the way, and that the cracks are just the shards' edges, is tested on generated plates.
+- **Every crack's course is given all of the plate's flaws, and the spot that was struck,** even a
+  fork's. That it then bends toward the flaws and runs outward is only tested. Its last step may go
+  sideways or a little back, to reach a corner.
+- **Each shard fills at most one gap,** and only one of its own glaze, with an estimated overlap of
+  80% or more (`Fitter`). Finding the glaze and estimating the overlap are only tested.
 - **The fitter fills the most gaps.** No other assignment of the matches that it found fills more,
   counting the shards of every plate so far (`assign`). It tries every shard against every gap.
-- Breaking another plate never leaves fewer gaps filled, nobody breaks more plates than a pile has,
-  and a toss that breaks nothing changes nothing.
+  Which of the best assignments it picks is only tested: a set shard stays in the mosaic, a filled
+  gap stays filled, and no shard moves over for one that could take an open gap.
+- **A toss uses a plate just when** it hits the stone, its pile has one left, and a gap is open
+  (`Game.toss`). The fitter then gets each of its shards once, and no fewer gaps are filled. Any
+  other toss changes nothing. Where a toss strikes, and whether that's a hit, are only tested.
+- **The shards that travel agree with the fitter** (`Wreck.of_toss`). None is listed twice, each one
+  that's set goes where the fitter put it, and none turns up in a gap without traveling. That every
+  leftover tries a gap too is only tested.
+- **A game's stars** are as described above (`Game.stars`). When a game ends is only tested.
+
+### Checked as it runs
+
+Each cut is checked as it's made, and one that would tangle a shard is left out. A plate's rim is
+checked too, and a tangled one panics. The first proof above shows that these checks are enough.
 
 ### Only tested
 
-- A plate that hits the stone does break, with as many cracks from the strike as the page says.
-  They run outward, and stop at the rim or an earlier crack, on generated plates and strikes. A
-  crack's last step may go sideways, to reach a corner. That cracks bend toward flaws has examples.
-- What counts as a point being inside an outline, which the proof takes as its definition.
-- Whether a shard fits. Its glaze is sampled and its overlap is estimated from 72 slices.
-- Where a toss strikes, the stars, and the maker's advice.
-- Every mosaic can be finished with three stars, even by tosses that are a few millimeters out.
-- What the page shows and does: the figures and drawings, dragging, interrupted tosses, saving, and
-  fitting on a phone. The sounds are played in tests, but nothing checks how they sound.
+| Rule | Its tests, in `site/src/` |
+|-|-|
+| Forks and cracks from the strike both bend toward any of five flaws, and run outward | `rules/fracture`, `rules/crack` |
+| A hit starts as many cracks as the page says | `rules/fracture`, `content/series` |
+| On a sample of real shards, the estimates of overlap and glaze are within three percentage points of a count by the millimeter | `content/series` |
+| Every mosaic can be finished with three stars, even by tosses a few millimeters out, and its gaps keep their areas | `content/series` |
+| Each plate and shard shows its own pattern through its own outline, wherever it's drawn | `glazing`, `views/paths` |
+| A shard lies in its gap as it was found to fit, and its overhang is nipped off | `setting` |
+| A shard that moves over shows just once in every frame | `setting` |
+| The bench shows the flaws, chalk, cracks and leftovers that the rules worked with | `drawing` |
+| The maker's advice, dragging, interrupted tosses, saving, and fitting on a phone | `maker`, `rules/advice`, `dragging`, `flight`, `saving`, `layout` |
+
+The page's tests read its SVG and its layout, and not its pixels, so they'd miss a style sheet that
+turned a clip off. Nothing checks the sounds, that muting silences them, or how the debris hops.
 
 ## The code
 
 - `site/src/rules/` has the geometry, the cracks, the fitter and the game, with no vars or views.
 - `site/src/content/` has the plates and the pictures. A mosaic's gaps are traced from its maker's
-  own tosses, so a change to how cracks run reshapes them. Look at all five pictures afterward.
+  own tosses, so a change to how cracks run reshapes them. `content/series.tests` then fails, and
+  you should look at all five pictures before you update it.
 - `site/src/play.stet` has the page's state, and `site/src/views/` draws it.
 
 It uses Stet's look, icons, tabs and dialog. It leaves out toasts, since the maker's advice has to
