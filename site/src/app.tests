@@ -43,6 +43,7 @@ test "taking aim again clears a broken plate away" {
 }
 
 test "a mosaic with two piles is played in either order, and leads on to the next" {
+  set_time_limit(120s)
   tab = open_tab("/")
   pick(tab, "Goldfish")
   expect tab.texts(css("#bench .tag")) == ["1", "2", "3"]

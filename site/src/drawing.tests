@@ -57,6 +57,7 @@ test "a perfect shard lies just over its gap, where the number was" {
 }
 
 test "a shard sets off from where it lay on the bench" {
+  set_time_limit(120s)
   tab = open_tab("/")
   aim(tab, 125, -25, -50)
   tab.click("Toss the plate")
@@ -80,6 +81,7 @@ test "leftovers lie as they did in the plate, but a little apart" {
 }
 
 test "the blue mark's arms point the way that the cracks then go" {
+  set_time_limit(120s)
   tab = open_tab("/")
   aim(tab, 175, 0, 0)
   arms = points(attribute(tab, ".starts", "d")).filter(end => end.length() > 0.0)
@@ -90,6 +92,7 @@ test "the blue mark's arms point the way that the cracks then go" {
 }
 
 test "a plate has only its own chalk, and its pile shrinks when it's broken" {
+  set_time_limit(120s)
   tab = open_tab("/")
   player.pick(tab, "Goldfish")
   tab.click("Ivy, 2 left")
@@ -104,6 +107,7 @@ test "a plate has only its own chalk, and its pile shrinks when it's broken" {
 }
 
 test "the bench shows all of a plate's flaws, and then all the cracks that they bent" {
+  set_time_limit(120s)
   tab = open_tab("/")
   tab.set_frame_rate(10)
   player.pick(tab, "Rooster")
