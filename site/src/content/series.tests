@@ -98,3 +98,13 @@ test "a real shard's glaze is within three points of covering the most of it" {
     }
   }
 }
+
+test "set shards stay put if any shard of the new plate fits the open gap" {
+  var game = Game(Mosaic.regatta.design().commission)
+  expect game.toss(0, Toss { height: 125, reach: -24, spin: -14 })
+  expect game.fitter.assignment == [none, 1, 0]
+
+  // Shard 5 fits the open gap. Shard 4 is a closer fit, but only for the gap that shard 1 is in.
+  expect game.toss(0, Toss { height: 125, reach: -38, spin: -32 })
+  expect game.fitter.assignment == [5, 1, 0]
+}
