@@ -26,6 +26,27 @@ pub spec fn fills_the_most(assignment: [Int?], matches: [List<Int>]) -> Bool {
   }
 }
 
+// The shard that was in this gap is still there.
+spec fn stays(gap: Int, before: [Int?], after: [Int?]) -> Bool {
+  0 <= gap < min(before.size, after.size) and before[gap] is not none and after[gap] == before[gap]
+}
+
+// Every shard that left its gap had to: leaving it there too would have filled fewer gaps.
+pub spec fn moves_only_to_fill_more(before: [Int?], after: [Int?], matches: [List<Int>]) -> Bool {
+  every rival: List<Int?> {
+    if rival.size == after.size
+        and is_valid(rival, matches)
+        and (every gap in 0..after.size {
+          not stays(gap, before, after) or stays(gap, before, rival)
+        })
+        and (any gap in 0..after.size {
+          stays(gap, before, rival) and not stays(gap, before, after)
+        }) {
+      filled_count(rival) < filled_count(after)
+    }
+  }
+}
+
 pub spec fn are_gaps(matches: [List<Int>], gap_count: Int) -> Bool {
   every gaps in matches {
     every gap in gaps { 0 <= gap < gap_count }

@@ -1,5 +1,7 @@
 // Tries shards in a mosaic's gaps.
-import ./assignment { are_gaps, assign, filled_count, fills_the_most, is_valid }
+import ./assignment {
+  are_gaps, assign, filled_count, fills_the_most, is_valid, moves_only_to_fill_more,
+}
 import ./outline { Outline }
 import ./pattern { Glaze }
 import ./plate { Shard }
@@ -59,6 +61,7 @@ pub fn Fitter.add(edit self, shards: [Shard]) {
 
   // Breaking another plate never sets the picture back.
   claim @filled() >= old @filled()
+  claim moves_only_to_fill_more(old @assignment, @assignment, @matches)
 
   // Earlier shards win ties for a gap, so the closest fits go first.
   arrivals = shards.sorted_by(shard => -best_overlap(shard, @gaps))
