@@ -22,8 +22,7 @@ those lines, bring the blue mark there, and toss. Later mosaics have less of the
 
 - A shard fits a gap if its main glaze is the gap's, and their shapes overlap by an estimated 80% or
   more. It may be turned but not flipped, and whatever overhangs the gap is nipped off.
-- No shard is set for good. A new shard takes an open gap if it fits one. Otherwise, those from
-  earlier plates move over if that lets it in.
+- No shard is set for good. Those from earlier plates move over, but only if that fills more gaps.
 - A plate that misses the stone lands in the straw, and goes back on its pile.
 - The same toss always breaks a plate the same way.
 - When the plates run out, half the gaps earn one star. Filling them all earns two, or three if you
@@ -53,8 +52,9 @@ No proof covers what the page draws.
   80% or more (`Fitter`). Finding the glaze and estimating the overlap are only tested.
 - **The fitter fills the most gaps.** No other assignment of the matches that it found fills more,
   counting the shards of every plate so far (`assign`). It tries every shard against every gap.
-  Which of the best assignments it picks is only tested: a set shard stays in the mosaic, a filled
-  gap stays filled, and no shard moves over for one that could take an open gap.
+- **A set shard leaves its gap only if that fills more gaps** than leaving it there would, beside
+  those that do stay (`Fitter.add`). That it stays in the mosaic, that a filled gap stays filled,
+  and that no leftover comes back, are only tested.
 - **A toss uses a plate just when** it hits the stone, its pile has one left, and a gap is open
   (`Game.toss`). The fitter then gets each of its shards once, and no fewer gaps are filled. Any
   other toss changes nothing. Where a toss strikes, and whether that's a hit, are only tested.

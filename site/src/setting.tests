@@ -83,13 +83,13 @@ test "a gap's number is in the middle of it, in the mosaic and in the chalk" {
   }
 }
 
-// Starts a toss whose shard fits only the second sail, so the shard that's there has to move to the
+// Starts a toss whose shards fit only the second sail, so the shard that's there has to move to the
 // first. It returns a selector for the edge of that one, and of the one that stays in the third.
 fn toss_to_move_one_over(tab: BrowserTab) -> (Text, Text) {
   player.toss(tab, 125, -22, -17)
   expect open_gaps(tab) == ["1"]
   edges = [1, 2].map(gap => ".broken-edge[d='{attribute(tab, "#gap-{gap} .broken-edge", "d")}']")
-  player.aim(tab, 125, -12, -49)
+  player.aim(tab, 125, -8, -49)
   tab.click("Toss the plate")
   (edges[0], edges[1])
 }

@@ -53,24 +53,62 @@ pub spec fn are_gaps(matches: [List<Int>], gap_count: Int) -> Bool {
   }
 }
 
-// This is Kuhn's algorithm. Where shards compete for a gap, the earlier one keeps it, unless it can
-// move over and the later one has no open gap to take.
-pub fn assign(matches: [List<Int>], gap_count: Size) -> List<Int?> {
-  proved require are_gaps(matches, gap_count)
-  claim result.size == gap_count
+// Adds to an assignment until it fills the most gaps. Each shard that's already set is held in its
+// gap in turn, and is let go only if that has cost a gap.
+pub fn assign(before: [Int?], matches: [List<Int>]) -> List<Int?> {
+  proved require are_gaps(matches, before.size) and is_valid(before, matches)
+  claim result.size == before.size
   claim is_valid(result, matches)
   claim fills_the_most(result, matches)
+  claim moves_only_to_fill_more(before, result, matches)
 
-  var assignment: List<Int?> = List.filled(gap_count, none)
+  var held = List.filled(before.size, false)
+  var best = fill_around(held, before, matches)
+  for gap, shard in before {
+    invariant fills_the_most(best, matches) and keeps(held, before, best)
+    invariant every g in gap..held.size { not held[g] }
+    invariant every g in 0..gap {
+      held[g] or every rival: List<Int?> {
+        if is_valid(rival, matches) and keeps(held, before, rival) and stays(g, before, rival) {
+          filled_count(rival) < filled_count(best)
+        }
+      }
+    }
+
+    if shard is none { continue }
+    held[gap] = true
+    trial = fill_around(held, before, matches)
+    if filled_count(trial) == filled_count(best) { best = trial } else { held[gap] = false }
+  }
+
+  best
+}
+
+// Fills as many gaps as it can without disturbing those that are held. This is Kuhn's algorithm.
+// Where shards compete for a gap, the earlier one keeps it, unless it can move over and the later
+// one has no open gap to take.
+fn fill_around(held: [Bool], before: [Int?], matches: [List<Int>]) -> List<Int?> {
+  proved require are_gaps(matches, before.size) and is_valid(before, matches)
+  proved require keeps(held, before, before)
+  claim is_valid(result, matches) and keeps(held, before, result)
+  claim every rival: List<Int?> {
+    if is_valid(rival, matches) and keeps(held, before, rival) {
+      filled_count(rival) <= filled_count(result)
+    }
+  }
+
+  var assignment: List<Int?> = copy before
   loop {
-    var tried = List.filled(gap_count, false)
+    invariant keeps(held, before, assignment)
+
+    var tried: List<Bool> = copy held
     if not place_one_more(edit assignment, edit tried, matches) {
       prove every rival: List<Int?> {
-        if rival.size == assignment.size and is_valid(rival, matches) {
+        if is_valid(rival, matches) and keeps(held, before, rival) {
           filled_count(rival) <= filled_count(assignment)
         }
       } by {
-        no_rival_fills_more(assignment, tried, matches, rival)
+        no_rival_fills_more(assignment, held, tried, matches, rival)
       }
 
       return assignment
@@ -78,22 +116,24 @@ pub fn assign(matches: [List<Int>], gap_count: Size) -> List<Int?> {
   }
 }
 
-// Finds a gap for one of the shards that have none, if there's any way to.
+// Finds a gap for one of the shards that have none, if there's any way to. The gaps that start out
+// as tried are held.
 fn place_one_more(
   edit assignment: List<Int?>,
   edit tried: List<Bool>,
   matches: [List<Int>],
 ) -> Bool {
   proved require are_gaps(matches, assignment.size) and is_valid(assignment, matches)
-  proved require tried.size == assignment.size and every was_tried in tried { not was_tried }
+  proved require tried.size == assignment.size
   claim assignment.size == old assignment.size and tried.size == assignment.size
   claim is_valid(assignment, matches)
-  claim result or is_dead_end(assignment, tried, matches)
+  claim every g in 0..tried.size { not (old tried)[g] or assignment[g] == (old assignment)[g] }
+  claim result or is_dead_end(assignment, old tried, tried, matches)
 
   for shard in 0..matches.size {
     // A search that fails moves nothing, so a gap that was stuck for one shard is stuck for the
     // next.
-    invariant every g in 0..tried.size { not tried[g] or is_stuck(g, assignment, tried, matches) }
+    invariant are_held_or_stuck(assignment, old tried, tried, matches)
 
     if assignment.has(shard) { continue }
     gaps = open_first(matches[shard], assignment)
@@ -169,11 +209,29 @@ spec fn is_stuck(gap: Int, assignment: [Int?], tried: [Bool], matches: [List<Int
     and has_tried_all(shard, tried, matches)
 }
 
-// Every loose shard has tried all its gaps, and all the gaps that were tried are stuck.
-spec fn is_dead_end(assignment: [Int?], tried: [Bool], matches: [List<Int>]) -> Bool {
+// Each gap that's held has a shard, which is still there.
+spec fn keeps(held: [Bool], before: [Int?], after: [Int?]) -> Bool {
+  held.size == before.size == after.size
+    and every gap in 0..held.size { not held[gap] or stays(gap, before, after) }
+}
+
+// The gaps that count as tried are those that are held, and some that are stuck.
+spec fn are_held_or_stuck(
+  assignment: [Int?],
+  held: [Bool],
+  tried: [Bool],
+  matches: [List<Int>],
+) -> Bool {
+  held.size == tried.size and every gap in 0..tried.size {
+    if held[gap] { tried[gap] } else { not tried[gap] or is_stuck(gap, assignment, tried, matches) }
+  }
+}
+
+// Every loose shard has tried all its gaps, and none of those can be emptied.
+spec fn is_dead_end(assignment: [Int?], held: [Bool], tried: [Bool], matches: [List<Int>]) -> Bool {
   (every shard in 0..matches.size {
     assignment.has(shard) or has_tried_all(shard, tried, matches)
-  }) and every gap in 0..tried.size { not tried[gap] or is_stuck(gap, assignment, tried, matches) }
+  }) and are_held_or_stuck(assignment, held, tried, matches)
 }
 
 // Pairs a gap that a rival fills with one that's filled at a dead end. A gap that was tried is
@@ -197,12 +255,13 @@ spec fn filled_gaps(assignment: [Int?]) -> [Int] {
 // No two of a rival's gaps have the same partner, so it can't fill more of them.
 proof fn no_rival_fills_more(
   assignment: [Int?],
+  held: [Bool],
   tried: [Bool],
   matches: [List<Int>],
   rival: [Int?],
 ) {
-  require tried.size == assignment.size and rival.size == assignment.size
-  require is_dead_end(assignment, tried, matches) and is_valid(rival, matches)
+  require is_dead_end(assignment, held, tried, matches)
+  require is_valid(rival, matches) and keeps(held, assignment, rival)
   claim filled_count(rival) <= filled_count(assignment)
 
   pigeonhole(

@@ -14,30 +14,34 @@ fn most_by_brute_force(matches: [List<Int>], taken: [Int]) -> Int {
   most
 }
 
-expect assign([], 2) == [none, none]
-expect assign([[], []], 0) == []
-
-test "a shard that matches several gaps fills only its favorite" {
-  expect assign([[2, 0, 1]], 3) == [none, none, 0]
+fn afresh(matches: [List<Int>], gap_count: Size) -> List<Int?> {
+  assign(List.filled(gap_count, none), matches)
 }
 
-test "the earlier shard keeps a gap that two could fill" { expect assign([[0], [0]], 1) == [0] }
+expect afresh([], 2) == [none, none]
+expect afresh([[], []], 0) == []
+
+test "a shard that matches several gaps fills only its favorite" {
+  expect afresh([[2, 0, 1]], 3) == [none, none, 0]
+}
+
+test "the earlier shard keeps a gap that two could fill" { expect afresh([[0], [0]], 1) == [0] }
 
 test "a chain of shards moves over to make room for a fussy one" {
-  expect assign([[0, 1], [1, 2], [0]], 3) == [2, 0, 1]
+  expect afresh([[0, 1], [1, 2], [0]], 3) == [2, 0, 1]
 }
 
 test "fills as many gaps as trying every assignment does" (few: FewMatches) {
   matches = few.map(gaps => gaps.map(gap => Int(gap)))
-  expect filled_count(assign(matches, 5)) == most_by_brute_force(matches, [])
+  expect filled_count(afresh(matches, 5)) == most_by_brute_force(matches, [])
 }
 
 test "no shard moves over for one that could take an open gap" {
-  expect assign([[0, 1], [0, 1]], 2) == [0, 1]
+  expect afresh([[0, 1], [0, 1]], 2) == [0, 1]
 }
 
 test "a shard that has to move over takes an open gap before it disturbs another" {
-  expect assign([[0, 1, 2], [1, 2], [0]], 3) == [2, 1, 0]
+  expect afresh([[0, 1, 2], [1, 2], [0]], 3) == [2, 1, 0]
 }
 
 // The page relies on this, since it has no way to show a shard leaving the mosaic, or a leftover
@@ -45,7 +49,8 @@ test "a shard that has to move over takes an open gap before it disturbs another
 test "one more shard ousts none, and moves others only if that's its one way in" (few: FewMatches) {
   matches = few.map(gaps => gaps.map(gap => Int(gap)))
   for newest, wanted in matches {
-    (before, after) = (assign(matches[..newest], 5), assign(matches[..newest + 1], 5))
+    before = afresh(matches[..newest], 5)
+    after = assign(before, matches[..newest + 1])
     for shard in 0..newest { expect after.has(shard) == before.has(shard) }
     for gap in 0..5 { expect before[gap] is none or after[gap] is not none }
     if wanted.first_where(gap => before[gap] is none) is some(open) {
@@ -54,4 +59,24 @@ test "one more shard ousts none, and moves others only if that's its one way in"
       expect after == before
     }
   }
+}
+
+test "a plate's shards oust none, and bring back no leftover" (plates: List<FewMatches>) {
+  var matches = List<List<Int>>(), before = afresh([], 5)
+  for plate in plates {
+    earlier = matches.size
+    matches.append(plate.map(gaps => gaps.map(gap => Int(gap))))
+    after = assign(before, matches)
+    for shard in 0..earlier { expect after.has(shard) == before.has(shard) }
+    for gap in 0..5 { expect before[gap] is none or after[gap] is not none }
+    before = after
+  }
+}
+
+test "a new shard changes gaps for another, so that a set one needn't" {
+  expect assign([0, none, none, none], [[0, 3], [1, 2], [0, 1]]) == [0, 2, 1, none]
+}
+
+test "a shard doesn't move over when its neighbor's moving is enough" {
+  expect assign([0, 1, none], [[0, 1], [1, 2], [0, 1]]) == [0, 2, 1]
 }

@@ -45,7 +45,7 @@ pub type Fitter {
 pub fn Fitter.new(take gaps: List<Gap>) -> Fitter {
   claim identical(result.gaps, gaps) and result.shards.is_empty()
 
-  Fitter { assignment: assign([], gaps.size), gaps, shards: [], matches: [] }
+  Fitter { assignment: List.filled(gaps.size, none), gaps, shards: [], matches: [] }
 }
 
 pub fn Fitter.filled(self) -> Int { filled_count(@assignment) }
@@ -67,7 +67,7 @@ pub fn Fitter.add(edit self, shards: [Shard]) {
   arrivals = shards.sorted_by(shard => -best_overlap(shard, @gaps))
   @matches.append(arrivals.map(shard => gaps_for(shard, @gaps)))
   @shards.append(arrivals)
-  @assignment = assign(@matches, @gaps.size)
+  @assignment = assign(@assignment, @matches)
 }
 
 fn best_overlap(shard: Shard, gaps: [Gap]) -> F64 {
