@@ -1,4 +1,4 @@
-import test_tabs { BrowserTab, css, open_tab, wait }
+import test_tabs { BrowserTab, becomes_true, css, open_tab, wait }
 import ./player { aim, pick, toss }
 
 with test_tabs
@@ -72,4 +72,18 @@ test "two tabs that finish mosaics at the same time both keep their stars" {
   for tab in [one, other] { tab.click("Toss the plate") }
   wait(8s)
   for tab in [one, other] { expect stars_of_tabs(tab) == [3, 3, 0, 0, 0] }
+}
+
+test "stars are kept by someone who moves on as soon as the picture looks whole" {
+  set_time_limit(120s)
+  tab = open_tab("/")
+  tab.set_frame_rate(5)
+  aim(tab, 125, -25, -50)
+  tab.click("Toss the plate")
+
+  // The sails have landed, and the spare shard is still trying a gap.
+  expect becomes_true(4s, () => tab.count(css(".traveler")) > 0)
+  wait(1600ms)
+  pick(tab, "Goldfish")
+  expect stars_of_tabs(tab) == [3, 0, 0, 0, 0]
 }
