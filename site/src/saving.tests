@@ -87,3 +87,26 @@ test "stars are kept by someone who moves on as soon as the picture looks whole"
   pick(tab, "Goldfish")
   expect stars_of_tabs(tab) == [3, 0, 0, 0, 0]
 }
+
+// Something that's drawn only while a broken plate cracks, parts and is fitted, in that order.
+const stages = [".cracks", ".leftover", ".traveler"]
+
+test "the last plate earns its stars as it breaks, however soon the player leaves" {
+  set_time_limit(120s)
+  tab = open_tab("/")
+  tab.set_frame_rate(5)
+  aim(tab, 125, -25, -50)
+  tab.click("Toss the plate")
+  stage = stages[each(0..3)]
+  expect becomes_true(4s, () => tab.count(css(stage)) > 0)
+
+  // They don't show until the shards have settled, since that would give the result away.
+  expect stars_of_tabs(tab) == [0, 0, 0, 0, 0]
+  match each(0..3) {
+    0 => pick(tab, "Goldfish")
+    1 => tab.click("Start over")
+    else => tab.reload()
+  }
+
+  expect stars_of_tabs(tab) == [3, 0, 0, 0, 0]
+}
