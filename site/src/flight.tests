@@ -43,7 +43,7 @@ test "starting over in the middle of a toss calls it off" {
   expect tab.is_visible("Picnic, 3 left") and tab.is_enabled("Toss the plate")
 }
 
-test "choosing another mosaic calls off a toss that would have finished this one" {
+test "a toss that finishes one mosaic leaves no mark on another that's chosen meanwhile" {
   set_time_limit(120s)
   tab = open_tab("/")
   player.pick(tab, "Goldfish")
@@ -54,7 +54,8 @@ test "choosing another mosaic calls off a toss that would have finished this one
   player.pick(tab, "Regatta")
   wait(8s)
   expect open_gaps(tab) == ["1", "2", "3"] and tab.texts(css("#bench .tag")) == ["1", "2", "3"]
-  expect tab.is_visible("Picnic, 3 left") and tab.count(css(".earned, .broken-edge")) == 0
+  expect tab.is_visible("Picnic, 3 left") and tab.count(css(".broken-edge")) == 0
+  expect tab.count(css(".earned")) == 3 and tab.count(css("[role=tab]:nth-of-type(2) .earned")) == 3
 }
 
 test "a plate that misses the stone comes back whole" {

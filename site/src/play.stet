@@ -1,7 +1,7 @@
 // The page's state, and everything that the player can do to it.
 import ./content/series { Mosaic }
 import ./record
-import ./rules/game { Game }
+import ./rules/game { Game, Stars }
 import ./rules/toss { Toss }
 import ./rules/wreck { Wreck }
 import ./sound
@@ -31,10 +31,17 @@ pub var progress = 0.0
 // nothing on the page gives the result away.
 pub var wreck: Wreck? = none
 
+// Stars are saved as the last plate breaks, so the page goes on showing these until it has settled.
+var best_before_toss: Stars = 0
+
 pub live design = @mosaic.design()
 pub live plate = @game.piles[@pile].plate
 pub live will_break = @plate.clay.can_be_struck_at(@toss.strike().spot)
 pub live can_aim = not @phase.is_moving and not @game.is_over()
+
+pub fn best_stars(earned_by: Mosaic) -> Stars {
+  if earned_by == @mosaic and @phase.is_moving { @best_before_toss } else { record.best(earned_by) }
+}
 
 // Taking aim also clears the last plate away.
 pub fn aim(next: Toss) {
@@ -59,9 +66,11 @@ pub fn go_on() {
 action let_fly() {
   skip if running
 
+  @best_before_toss = record.best(@mosaic)
   sound.lift()
   await animate(:flying, @toss.seconds())
   if Wreck.of_toss(@game, @pile, @toss) is some(broken) {
+    if broken.after.is_over() { record.note(@mosaic, broken.after.stars()) }
     @wreck = broken
     sound.crash(broken.fresh().size)
     await animate(:cracking, 0.8)
@@ -70,7 +79,6 @@ action let_fly() {
     await animate(:fitting, 2.3)
     @game = broken.after
     @phase = :settled
-    if @game.is_over() { record.note(@mosaic, @game.stars()) }
   } else {
     sound.thud()
     await animate(:dropping, 0.9)

@@ -2,7 +2,6 @@ import icons { Icon }
 import widgets/tabs
 import ../content/series { Mosaic }
 import ../play
-import ../record
 import ../sound
 import ./help { Help }
 import ./stars { StarRow }
@@ -23,7 +22,7 @@ pub view Masthead() {
       view label(mosaic) {
         <span class="choice">
           <span class="choice-title">{mosaic.title}</span>
-          <small><StarRow earned={record.best(mosaic)}/></small>
+          <small><StarRow earned={play.best_stars(mosaic)}/></small>
         </span>
       }
     </tabs.Tabs>
