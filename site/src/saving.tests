@@ -1,5 +1,5 @@
 import test_tabs { BrowserTab, becomes_true, css, open_tab, wait }
-import ./player { aim, pick, toss }
+import ./player { aim, open_gaps, pick, toss }
 
 with test_tabs
 
@@ -109,4 +109,13 @@ test "the last plate earns its stars as it breaks, however soon the player leave
   }
 
   expect stars_of_tabs(tab) == [3, 0, 0, 0, 0]
+}
+
+test "a look at the next mosaic doesn't empty the one that's half done" {
+  set_time_limit(120s)
+  tab = open_tab("/")
+  toss(tab, 125, -22, -17)
+  tab.press_in(css("[role=tab][aria-selected=true]"), "right")
+  tab.press("left")
+  expect open_gaps(tab) == ["1"] and tab.is_visible("Picnic, 2 left")
 }
