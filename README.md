@@ -27,8 +27,9 @@ those lines, bring the blue mark there, and toss. Later mosaics have less of the
 - The same toss always breaks a plate the same way.
 - When the plates run out, half the gaps earn one star. Filling them all earns two, or three if you
   broke no more plates than there are piles.
-- The browser keeps your best stars, and whether the sound is off. It doesn't keep a game in
-  progress, so reloading or choosing another mosaic starts afresh.
+- The browser keeps your best stars, each mosaic's game until it's over or you start over, and
+  whether the sound is off. A plate counts from the moment that it breaks, and leaving before then
+  calls the toss off. If two tabs play one mosaic, the game that's kept is the last to break a plate.
 
 ## The rules that it keeps
 
@@ -80,7 +81,7 @@ checked too, and a tangled one panics. The first proof above shows that these ch
 | A shard lies in its gap as it was found to fit, and its overhang is nipped off | `setting` |
 | A shard that moves over shows just once in every frame | `setting` |
 | The bench shows the flaws, chalk, cracks and leftovers that the rules worked with | `drawing` |
-| The maker's advice, dragging, interrupted tosses, saving, and fitting on a phone | `maker`, `rules/advice`, `dragging`, `flight`, `saving`, `layout` |
+| The maker's advice, dragging, interrupted tosses, saving, and fitting on a phone | `maker`, `rules/advice`, `dragging`, `flight`, `saving`, `resuming`, `layout` |
 
 The page's tests read its SVG and its layout, and not its pixels, so they'd miss a style sheet that
 turned a clip off. Nothing checks the sounds, that muting silences them, or how the debris hops.

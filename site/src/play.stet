@@ -19,9 +19,9 @@ pub table Phase | is_moving: Bool {
 }
 
 pub var mosaic = record.first_unfinished() else Mosaic.regatta
-pub var game = Game(@mosaic.design().commission)
-pub var pile = 0
-pub var toss = Toss {}
+pub var game = record.resume(@mosaic)
+pub var pile = pile_to_resume(@game)
+pub var toss = last_toss(@game)
 pub var phase = Phase.aiming
 
 // How far a moving phase has got, from 0 to 1.
@@ -70,7 +70,7 @@ action let_fly() {
   sound.lift()
   await animate(:flying, @toss.seconds())
   if Wreck.of_toss(@game, @pile, @toss) is some(broken) {
-    if broken.after.is_over() { record.note(@mosaic, broken.after.stars()) }
+    record.note(@mosaic, broken.after)
     @wreck = broken
     sound.crash(broken.fresh().size)
     await animate(:cracking, 0.8)
@@ -97,12 +97,24 @@ fn animate(next: Phase, seconds: F64) {
   }
 }
 
-pub fn start(next: Mosaic) {
+pub fn turn_to(next: Mosaic) {
   let_fly.stop()
   @mosaic = next
-  @game = Game(next.design().commission)
-  @pile = 0
-  @toss = Toss {}
+  @game = record.resume(next)
+  @pile = pile_to_resume(@game)
+  @toss = last_toss(@game)
   @wreck = none
   @phase = :aiming
 }
+
+pub fn start_over() {
+  record.forget_game(@mosaic)
+  turn_to(@mosaic)
+}
+
+fn pile_to_resume(resumed: Game) -> Int {
+  resumed.next_pile(resumed.broken.last()?.pile else 0)
+    else panic("a game that's over isn't resumed")
+}
+
+fn last_toss(resumed: Game) -> Toss { resumed.broken.last()?.toss else Toss {} }

@@ -47,3 +47,69 @@ test "a game is as it was left, however the player left it and however soon" {
   leave_and_return(leaver, each(0..3))
   expect standing(leaver) == standing(stayer)
 }
+
+test "the page opens on its game, whose plates all count toward the stars" {
+  set_time_limit(120s)
+  tab = open_tab("/")
+  for spin in [0, 9] { toss(tab, 290, 0, spin) }
+  tab.reload()
+  expect tab.is_visible("Picnic, 1 left") and readings(tab)[2] == "9°/s clockwise"
+  toss(tab, 125, -25, -50)
+  expect player.stars(tab) == 2
+}
+
+test "starting over is for good, and leaves the other mosaics' games alone" {
+  set_time_limit(120s)
+  tab = open_tab("/")
+  toss(tab, 125, -22, -17)
+  begin_goldfish(tab)
+  wait(8s)
+  tab.click("Start over")
+  tab.reload()
+  expect tab.is_visible("2 of 3 gaps filled")
+  pick(tab, "Goldfish")
+  expect tab.is_visible("0 of 7 gaps filled") and tab.is_visible("Ivy, 2 left")
+}
+
+test "two tabs that break plates at the same time both keep their games" {
+  set_time_limit(120s)
+  (one, other) = (open_tab("/"), open_tab("/"))
+  begin_goldfish(other)
+  toss(one, 125, -22, -17)
+  other.reload()
+  pick(one, "Goldfish")
+  expect one.is_visible("3 of 7 gaps filled") and other.is_visible("2 of 3 gaps filled")
+}
+
+test "saved tosses that don't make a game under way are passed over, and cost no stars" {
+  tab = open_tab("/")
+  smash = `{"pile":0,"toss":{"height":290,"reach":0,"spin":0}}`
+  tab.store(:local, "record", `{"stars":{"goldfish":2}}`)
+  tab.store(:local, "under_way", `{"broken":{"regatta":[` + smash + "]}}")
+  tab.reload()
+  expect tab.is_visible("Picnic, 2 left")
+
+  tosses = each(
+    `{"pile":1,"toss":{}}`,
+    `{"pile":-1,"toss":{}}`,
+    `{"pile":0,"toss":{"height":9}}`,
+    `{"pile":0,"toss":{"reach":105}}`,
+    `{"pile":0,"toss":{"height":125,"reach":-25,"spin":-50}}`,
+    "{smash},{smash}",
+    "{smash},{smash},{smash}",
+  )
+
+  tab.store(:local, "under_way", `{"broken":{"regatta":[` + "{smash},{tosses}]}}")
+  tab.reload()
+  expect tab.is_visible("Picnic, 3 left") and tab.count(css(".earned")) == 2
+}
+
+test "a game lasts through a look at another mosaic even if nothing can be saved" {
+  tab = open_tab("/")
+  tab.set_storage_full(true)
+  toss(tab, 125, -22, -17)
+  for title in ["Goldfish", "Regatta"] { pick(tab, title) }
+  expect tab.is_visible("2 of 3 gaps filled")
+  tab.click("Start over")
+  expect tab.is_visible("0 of 3 gaps filled")
+}

@@ -1,4 +1,5 @@
 // One attempt at one mosaic.
+import json { Json }
 import ./commission { Chalk, Commission, Pile }
 import ./fitter { Fitter }
 import ./toss { Toss }
@@ -6,6 +7,7 @@ import ./toss { Toss }
 pub type Stars = Int where 0 <= it <= 3
 
 pub data Breakage { pile: Int, toss: Toss }
+pub Breakage is Json
 
 pub type Game {
   pub readonly piles: List<Pile>,
@@ -22,6 +24,19 @@ pub fn Game.new(commission: Commission) -> Game {
 
   (gaps, chalk) = commission.traced()
   Game { piles: commission.piles, chalk, fitter: Fitter(gaps), broken: [] }
+}
+
+// The game that these tosses left under way. They may have been saved by another version of the
+// page, so it's none if one of them can't be made, or if they end the game.
+pub fn Game.replayed(commission: Commission, broken: [Breakage]) -> Game? {
+  claim if result is some(game) { game.broken == broken and not game.is_over() }
+
+  var game = Game(commission)
+  for next in broken {
+    if not (0 <= next.pile < game.piles.size and game.toss(next.pile, next.toss)) { return none }
+  }
+
+  if game.is_over() { none } else { game }
 }
 
 pub fn Game.left_in(self, pile: Int) -> Int {

@@ -1,4 +1,5 @@
 // A plate flies flat, from left to right, and comes down on the point of a stone.
+import json { Json }
 import ./strike { Force, Strike }
 import ./vector { wrapped, xy }
 
@@ -23,6 +24,7 @@ pub type Reach = Int where -most_reach <= it <= most_reach
 pub type Spin = Int where -most_spin <= it <= most_spin
 
 pub data Toss { height: Height = 220, reach: Reach = -50, spin: Spin = 0 }
+pub Toss is Json
 
 pub fn Toss.force(self) -> Force { Force.all[(@height - lowest) / cm_per_force] }
 

@@ -4,7 +4,7 @@ import ../play
 import ./stars { StarRow }
 
 fn begin(mosaic: Mosaic) {
-  play.start(mosaic)
+  play.turn_to(mosaic)
   Window.focus("go")
 }
 

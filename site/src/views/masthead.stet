@@ -17,7 +17,7 @@ pub view Masthead() {
       aria-label="Mosaics"
       items={Mosaic.all}
       selected={play.mosaic}
-      on.select={if value != play.mosaic { play.start(value) }}
+      on.select={if value != play.mosaic { play.turn_to(value) }}
     >
       view label(mosaic) {
         <span class="choice">
@@ -27,7 +27,7 @@ pub view Masthead() {
       }
     </tabs.Tabs>
     <div class="tools">
-      <button class="ghost" aria-label="Start over" on.click={play.start(play.mosaic)}>
+      <button class="ghost" aria-label="Start over" on.click={play.start_over()}>
         <Icon name={icons.rotate_ccw}/><span class="wide-only">"Start over"</span>
       </button>
       <button
