@@ -48,3 +48,14 @@ test "a drag that's still held doesn't steer a plate in midair" {
   tab.point_at(css(target), 280.0, 128.0)
   expect tab.is_disabled("Spin") and readings(tab) == aimed
 }
+
+test "a thumb on the arc doesn't undo the spin that the other thumb has set" {
+  tab = open_blank_tab()
+  tab.add_touch_screen()
+  tab.visit("/")
+  tab.finger_down(css("#yard"), 250.0, 70.0)
+  tab.finger_down(css("#bench"), 0.0, -900.0, finger: 2)
+  tab.finger_up(finger: 2)
+  tab.finger_move(css("#yard"), 280.0, 70.0)
+  expect readings(tab) == ["220 cm, 6 cracks", "20 mm short", "67°/s clockwise"]
+}
