@@ -59,3 +59,17 @@ test "a thumb on the arc doesn't undo the spin that the other thumb has set" {
   tab.finger_move(css("#yard"), 280.0, 70.0)
   expect readings(tab) == ["220 cm, 6 cracks", "20 mm short", "67°/s clockwise"]
 }
+
+test "a drag changes only its own settings, whatever else is changed while it's held" {
+  tab = open_tab("/")
+  (target, other) = each(("#yard", "Spin"), ("#bench", "Height"), ("#bench", "Reach"))
+  setting = ["Height", "Reach", "Spin"].find(other) else panic("those are the sliders")
+  untouched = readings(tab)
+  tab.point_at(css(target), 250.0, 70.0)
+  tab.pointer_down()
+  tab.press_in(other, each("left", "end"))
+  before = readings(tab)
+  expect before[setting] != untouched[setting]
+  tab.point_at(css(target), 280.0, 128.0)
+  expect readings(tab) != before and readings(tab)[setting] == before[setting]
+}
