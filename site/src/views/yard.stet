@@ -47,7 +47,8 @@ pub view Yard() {
     held = @grip else return
     if event.id != held.pointer { return }
     moved = position(event) - held.from
-    play.aim(held.toss.adjusted(height: -moved.y / scale_per_cm, reach: moved.x))
+    arc = held.toss.adjusted(height: -moved.y / scale_per_cm, reach: moved.x)
+    play.aim(Toss { ..play.toss, height: arc.height, reach: arc.reach })
   }
 
   <svg
