@@ -1,4 +1,4 @@
-import test_tabs { css, open_tab }
+import test_tabs { css, open_tab, wait }
 import ./player { pick }
 
 with test_tabs
@@ -13,4 +13,12 @@ test "everything that a toss needs is in view at once, on a phone or a laptop" {
     box = tab.bounding_box(css(part))
     expect box.x >= 0.0 and box.x + box.width <= F64(width) and box.y + box.height <= F64(height)
   }
+}
+
+test "the help opens at its top on a phone that's held sideways" {
+  tab = open_tab("/")
+  tab.resize(844, 390)
+  tab.click("How to play")
+  wait(1s)
+  expect tab.bounding_box(css("dialog h2")).y >= tab.bounding_box(css("dialog")).y
 }
