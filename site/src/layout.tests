@@ -22,3 +22,18 @@ test "the help opens at its top on a phone that's held sideways" {
   wait(1s)
   expect tab.bounding_box(css("dialog h2")).y >= tab.bounding_box(css("dialog")).y
 }
+
+test "on any screen, the help starts with its title in view, and keys reach its end and close it" {
+  set_time_limit(120s)
+  (width, height) = each((320, 480), (568, 320), (390, 844), (640, 330), (1366, 660))
+  tab = open_tab("/")
+  tab.resize(width, height)
+  tab.press_in("How to play", "enter")
+  wait(1s)
+  (help, title) = (tab.bounding_box(css("dialog")), tab.bounding_box(css("dialog h2")))
+  expect 0.0 <= help.y <= title.y and title.y + title.height <= F64(height)
+  if not tab.is_focused("Back to the plates") { tab.press("tab") }
+  expect tab.bounding_box("Back to the plates").overlaps(help)
+  tab.press("enter")
+  expect tab.count(css("dialog")) == 0 and tab.is_focused("How to play")
+}
