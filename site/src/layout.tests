@@ -32,7 +32,7 @@ test "on any screen, the help starts with its title in view, and keys reach its 
   wait(1s)
   (help, title) = (tab.bounding_box(css("dialog")), tab.bounding_box(css("dialog h2")))
   expect 0.0 <= help.y <= title.y and title.y + title.height <= F64(height)
-  if not tab.is_focused("Back to the plates") { tab.press("tab") }
+  tab.press("tab")
   expect tab.bounding_box("Back to the plates").overlaps(help)
   tab.press("enter")
   expect tab.count(css("dialog")) == 0 and tab.is_focused("How to play")

@@ -3,7 +3,8 @@ import ../rules/fitter { least_overlap }
 
 pub view Help(on.close) {
   <dialog.Dialog class="help" aria-label="How to play" on.close={on.close()}>
-    <h2>"How to play"</h2>
+    // Otherwise the button would get the focus, and a short screen would scroll down to it.
+    <h2 tabindex="-1" autofocus>"How to play"</h2>
     <p>
       "The dotted chalk on a plate outlines the shards that the mosaic needs. "
       "Work out where one blow would crack it along those lines, and bring the blue mark there. "
