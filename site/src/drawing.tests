@@ -131,3 +131,28 @@ test "the bench shows all of a plate's flaws, and then all the cracks that they 
   expect (attribute(tab, shock, "r").to_float() else 999.0) < 300.0
   expect becomes_true(1s, () => (attribute(tab, shock, "r").to_float() else 0.0) > 1400.0)
 }
+
+// Tosses a plate, and waits for the cracks to be uncovered this far from the strike.
+fn cracks_spread_to(tab: BrowserTab, toss: Toss, distance: F64) -> Bool {
+  tab.set_frame_rate(20)
+  aim(tab, toss.height, toss.reach, toss.spin)
+  tab.click("Toss the plate")
+  expect becomes_true(2s, () => tab.count(css(".cracks")) == 1)
+  shock = clip_path(tab, ".cracks")
+  becomes_true(
+    1s,
+    () => tab.count(css(shock)) == 1
+      and (attribute(tab, shock, "r").to_float() else 0.0) > distance,
+  )
+}
+
+test "a crack from corner to corner is drawn all the way to the rim" {
+  set_time_limit(120s)
+  tab = open_tab("/")
+  player.pick(tab, "Rooster")
+  tab.click("Harvest, 2 left")
+  toss = Toss { height: 244, reach: 99, spin: -33 }
+  bends = cupboard.harvest.clay.fracture(toss.strike()).cracks.flat_map(line => line)
+  farthest = bends.map(bend => (bend.vector() - toss.strike().spot).length()).max() else 0.0
+  expect farthest > 2080.0 and cracks_spread_to(tab, toss, farthest)
+}
