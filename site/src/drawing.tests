@@ -3,6 +3,7 @@ import test_tabs { BrowserTab, becomes_true, css, open_tab, wait }
 import ./content/cupboard
 import ./player { aim }
 import ./rules/outline { Point, centroid, covers }
+import ./rules/rim { Form }
 import ./rules/toss { Toss }
 import ./rules/vector { xy }
 import ./svg { attribute, clip_path, coincide, corners, points, position }
@@ -155,4 +156,21 @@ test "a crack from corner to corner is drawn all the way to the rim" {
   bends = cupboard.harvest.clay.fracture(toss.strike()).cracks.flat_map(line => line)
   farthest = bends.map(bend => (bend.vector() - toss.strike().spot).length()).max() else 0.0
   expect farthest > 2080.0 and cracks_spread_to(tab, toss, farthest)
+}
+
+test "the cracks are uncovered right across a plate of any form" {
+  set_time_limit(120s)
+  form = Form.all[each(0..4)]
+  widest = 2.0 * (form.rim().map(corner => corner.vector().length()).max() else 0.0)
+  (title, plate) = match form {
+    :round => ("Goldfish", cupboard.marmalade)
+    :oval => ("Goldfish", cupboard.ivy)
+    :octagon => ("Butterfly", cupboard.delft)
+    :cushion => ("Sunflower", cupboard.lemonade)
+  }
+
+  tab = open_tab("/")
+  player.pick(tab, title)
+  tab.click("{plate.name}, 2 left")
+  expect plate.clay.form == form and cracks_spread_to(tab, Toss { height: 60 }, widest)
 }
