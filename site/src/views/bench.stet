@@ -59,11 +59,12 @@ pub view Bench() {
   </svg>
 }
 
-// Cracks only run outward, so a growing circle uncovers them from start to end.
+// Cracks only run outward, so a growing circle uncovers them from start to end. It grows to the
+// bench's own width, which is more than any plate's.
 view Cracks(cracks: [List<Point>], from: Vector) {
   live lines = cracks.map(crack => paths.line(crack)).join("")
 
-  <clipPath id="shock"><circle cx={from.x} cy={from.y} r={2000.0 * play.progress}/></clipPath>
+  <clipPath id="shock"><circle cx={from.x} cy={from.y} r={size * play.progress}/></clipPath>
   <path class="cracks" d={@lines} clip-path="url(#shock)"/>
 }
 
