@@ -7,7 +7,7 @@ It's written in Stet, whose pages are experimental. It has only been tried in Ch
 
     stet run --watch                  # serves it at http://127.0.0.1:8080
     stet prove --thorough             # proves the claims
-    stet test --thorough --scripts    # needs Node 22.15 or later, and Chromium
+    stet test --thorough --scripts    # needs Node 22.15 or later, Python 3.10 or later, and Chromium
 
 ## How to play
 
