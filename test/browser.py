@@ -16,6 +16,12 @@ async function find(selector) {
 }
 async function click(selector) { (await find(selector)).click(); await drawn() }
 const press = label => click(`[aria-label="${label}"]`)
+async function mute_in_another_tab() {
+  const other = document.body.appendChild(document.createElement("iframe"))
+  other.contentWindow.localStorage.setItem("is_muted", "true")
+  await find('[aria-label="Turn sound on"]')
+  await drawn()
+}
 async function finish_regatta() {
   for (const [name, value] of [["Height", 125], ["Reach", -25], ["Spin", -50]]) {
     const slider = await find(`[aria-label=${name}]`)
@@ -33,6 +39,17 @@ CHECKS = {
     "a toss is heard": "await finish_regatta(); return await is_heard()",
     "muting silences the toss that's under way":
         "await finish_regatta(); await press('Turn sound off'); return !await is_heard()",
+    "so does muting in another tab":
+        "await finish_regatta(); await mute_in_another_tab(); return !await is_heard()",
+    "so does starting over":
+        "await finish_regatta(); await press('Start over'); return !await is_heard()",
+    "so does going on to another mosaic":
+        "await finish_regatta(); await click('.ending .primary'); return !await is_heard()",
+    "a toss that starts muted is silent":
+        "await press('Turn sound off'); await finish_regatta(); return !await is_heard()",
+    "the next toss is heard once the sound is back on":
+        """await finish_regatta(); await press('Turn sound off'); await press('Start over')
+        await press('Turn sound on'); await finish_regatta(); return await is_heard()""",
 }
 
 
