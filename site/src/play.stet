@@ -99,6 +99,7 @@ fn animate(next: Phase, seconds: F64) {
 
 pub fn turn_to(next: Mosaic) {
   let_fly.stop()
+  sound.hush()
   @mosaic = next
   @game = record.resume(next)
   @pile = pile_to_resume(@game)

@@ -8,7 +8,23 @@ pub live is_muted = @muted.value
 // A browser allows sound only after a click or a key press, so this is made for the first toss.
 var audio: AudioContext? = none
 
+// Notes are handed to the browser ahead of time. They all go through this, so they can be cut off.
+var outlet: GainNode? = none
+
 pub fn toggle() { @muted.set(not @is_muted) }
+
+// Silences the notes that are ringing, and those that are still to come.
+pub fn hush() {
+  if @outlet is some(outlet) { outlet.disconnect() }
+  @outlet = none
+}
+
+// Another tab can turn the sound off too.
+task hush_when_muted {
+  run while @is_muted
+
+  hush()
+}
 
 pub fn lift() { ring(330.0, volume: 0.04, seconds: 0.15) }
 
@@ -54,7 +70,15 @@ fn ring(frequency: F64, volume: F64, seconds: F64, delay: F64 = 0.0) {
   fade.gain.set_value_at_time(volume, start)
   fade.gain.exponential_ramp_to_value_at_time(0.0005, start + seconds)
   tone.connect(fade)
-  fade.connect(context.destination)
+  fade.connect(outlet_of(context))
   tone.start(start)
   tone.stop(start + seconds)
+}
+
+fn outlet_of(context: AudioContext) -> GainNode {
+  if @outlet is some(outlet) { return outlet }
+  opened = GainNode(context)
+  opened.connect(context.destination)
+  @outlet = opened
+  opened
 }
