@@ -1,6 +1,6 @@
 // The story of one broken plate, for the page to play out.
 import ./fitter { likeness }
-import ./game { Game }
+import ./game { Breakage, Game }
 import ./outline { Point }
 import ./plate { Shard }
 import ./toss { Toss }
@@ -26,6 +26,19 @@ spec fn holds(assignment: [Int?], gap: Int, number: Int) -> Bool {
 
 // Returns none if the toss wouldn't break a plate.
 pub fn Wreck.of_toss(before: Game, pile: Int, toss: Toss) -> Wreck? {
+  // The page tosses only through this, so it has to pass on what `Game.toss` promises.
+  claim (result is not none) == before.would_break(pile, toss)
+  claim if result is some(wreck) {
+    identical(wreck.after.piles, before.piles)
+      and identical(wreck.after.fitter.gaps, before.fitter.gaps)
+      and wreck.after.broken == before.broken + [Breakage { pile, toss }]
+      and wreck.after.fitter.filled() >= before.fitter.filled()
+      and is_permutation(
+        wreck.after.fitter.shards,
+        before.fitter.shards + before.piles[pile].plate.shatter(toss.strike()),
+      )
+  }
+
   // No shard sets out twice.
   claim if result is some(wreck) { wreck.travelers.all_distinct(it => it.number) }
 
