@@ -54,11 +54,11 @@ No proof covers what the page draws.
 - **The fitter fills the most gaps.** No other assignment of the matches that it found fills more,
   counting the shards of every plate so far (`assign`). It tries every shard against every gap.
 - **A set shard leaves its gap only if that fills more gaps** than leaving it there would, beside
-  those that do stay (`Fitter.add`). That it stays in the mosaic, that a filled gap stays filled,
+  those that do stay, and it never leaves the mosaic (`Fitter.add`). That a filled gap stays filled,
   and that no leftover comes back, are only tested.
 - **A toss uses a plate just when** it hits the stone, its pile has one left, and a gap is open
-  (`Game.toss`). The fitter then gets each of its shards once, and no fewer gaps are filled. Any
-  other toss changes nothing. Where a toss strikes, and whether that's a hit, are only tested.
+  (`Game.toss`, `Wreck.of_toss`). The fitter then gets each of its shards once, and no fewer gaps are
+  filled. Any other toss changes nothing. Where it strikes, and whether that's a hit, are only tested.
 - **The shards that travel agree with the fitter** (`Wreck.of_toss`). None is listed twice, each one
   that's set goes where the fitter put it, and none turns up in a gap without traveling. That every
   leftover tries a gap too is only tested.

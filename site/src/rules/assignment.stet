@@ -26,6 +26,11 @@ pub spec fn fills_the_most(assignment: [Int?], matches: [List<Int>]) -> Bool {
   }
 }
 
+// Every shard that was in a gap is still in one.
+pub spec fn ousts_none(before: [Int?], after: [Int?]) -> Bool {
+  every shard in before { shard is none or after.has(shard) }
+}
+
 // The shard that was in this gap is still there.
 spec fn stays(gap: Int, before: [Int?], after: [Int?]) -> Bool {
   0 <= gap < min(before.size, after.size) and before[gap] is not none and after[gap] == before[gap]
@@ -60,7 +65,7 @@ pub fn assign(before: [Int?], matches: [List<Int>]) -> List<Int?> {
   claim result.size == before.size
   claim is_valid(result, matches)
   claim fills_the_most(result, matches)
-  claim moves_only_to_fill_more(before, result, matches)
+  claim moves_only_to_fill_more(before, result, matches) and ousts_none(before, result)
 
   var held = List.filled(before.size, false)
   var best = fill_around(held, before, matches)
@@ -90,7 +95,7 @@ pub fn assign(before: [Int?], matches: [List<Int>]) -> List<Int?> {
 fn fill_around(held: [Bool], before: [Int?], matches: [List<Int>]) -> List<Int?> {
   proved require are_gaps(matches, before.size) and is_valid(before, matches)
   proved require keeps(held, before, before)
-  claim is_valid(result, matches) and keeps(held, before, result)
+  claim is_valid(result, matches) and keeps(held, before, result) and ousts_none(before, result)
   claim every rival: List<Int?> {
     if is_valid(rival, matches) and keeps(held, before, rival) {
       filled_count(rival) <= filled_count(result)
@@ -126,7 +131,7 @@ fn place_one_more(
   proved require are_gaps(matches, assignment.size) and is_valid(assignment, matches)
   proved require tried.size == assignment.size
   claim assignment.size == old assignment.size and tried.size == assignment.size
-  claim is_valid(assignment, matches)
+  claim is_valid(assignment, matches) and ousts_none(old assignment, assignment)
   claim every g in 0..tried.size { not (old tried)[g] or assignment[g] == (old assignment)[g] }
   claim result or is_dead_end(assignment, old tried, tried, matches)
 
@@ -163,7 +168,7 @@ fn vacate(
   proved require are_gaps(matches, assignment.size) and is_valid(assignment, matches)
   proved require tried.size == assignment.size and 0 <= gap < assignment.size
   claim assignment.size == old assignment.size and tried.size == assignment.size
-  claim is_valid(assignment, matches)
+  claim is_valid(assignment, matches) and ousts_none(old assignment, assignment)
   claim tried[gap]
   claim every g in 0..tried.size {
     if (old tried)[g] { tried[g] and assignment[g] == (old assignment)[g] }

@@ -1,6 +1,6 @@
 // Tries shards in a mosaic's gaps.
 import ./assignment {
-  are_gaps, assign, filled_count, fills_the_most, is_valid, moves_only_to_fill_more,
+  are_gaps, assign, filled_count, fills_the_most, is_valid, moves_only_to_fill_more, ousts_none,
 }
 import ./outline { Outline }
 import ./pattern { Glaze }
@@ -61,6 +61,7 @@ pub fn Fitter.add(edit self, shards: [Shard]) {
 
   // Breaking another plate never sets the picture back.
   claim @filled() >= old @filled()
+  claim ousts_none(old @assignment, @assignment)
   claim moves_only_to_fill_more(old @assignment, @assignment, @matches)
 
   // Earlier shards win ties for a gap, so the closest fits go first.
