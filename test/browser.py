@@ -16,6 +16,11 @@ async function find(selector) {
 }
 async function click(selector) { (await find(selector)).click(); await drawn() }
 const press = label => click(`[aria-label="${label}"]`)
+function are_clipped() {
+  const clipped = [...document.querySelectorAll("[clip-path]")]
+  const in_force = it => getComputedStyle(it).clipPath.replaceAll('"', "")
+  return clipped.length > 0 && clipped.every(it => in_force(it) == it.getAttribute("clip-path"))
+}
 async function mute_in_another_tab() {
   const other = document.body.appendChild(document.createElement("iframe"))
   other.contentWindow.localStorage.setItem("is_muted", "true")
@@ -50,6 +55,9 @@ CHECKS = {
     "the next toss is heard once the sound is back on":
         """await finish_regatta(); await press('Turn sound off'); await press('Start over')
         await press('Turn sound on'); await finish_regatta(); return await is_heard()""",
+    "no style turns off the clip of a plate, a shard or a nip":
+        """await find('#go'); const at_start = are_clipped()
+        await finish_regatta(); return at_start && are_clipped()""",
 }
 
 

@@ -1,6 +1,9 @@
 // What the page does while a plate is in the air.
 import test_tabs { becomes_true, css, open_tab, wait }
 import ./player { aim, open_gaps }
+import ./rules/outline { Point, centroid }
+import ./rules/vector { xy }
+import ./svg { attribute, corners, points, position }
 
 with test_tabs
 
@@ -113,4 +116,40 @@ test "a double click or a held key on Next plate doesn't toss that plate too" {
 
   wait(8s)
   expect tab.is_visible("Picnic, 2 left") and tab.is_visible("Toss the plate")
+}
+
+test "the debris hops away from the spot that was struck" {
+  set_time_limit(120s)
+  tab = open_tab("/")
+  tab.set_frame_rate(5)
+  aim(tab, 125, -60, 0)
+  tab.click("Toss the plate")
+  expect becomes_true(4s, () => tab.count(css(".leftover")) > 0)
+  count = tab.count(css("#yard .broken-edge"))
+  expect count >= 4
+  for nth in 1..=count {
+    piece = "#yard g:nth-child({nth}):has(> .broken-edge)"
+    edge = points(attribute(tab, "{piece} > .broken-edge", "d")).map(it => Point.near(it))
+    (away, hop) = (centroid(edge) - xy(600.0, 0.0), position(attribute(tab, piece, "transform")))
+    expect (hop - away * 0.72).length() < 1.0
+  }
+}
+
+test "the shards start together as the plate, and part without a jump" {
+  set_time_limit(120s)
+  tab = open_tab("/")
+  tab.set_frame_rate(30)
+  aim(tab, 60, 0, 0)
+  tab.click("Toss the plate")
+  expect becomes_true(3s, () => tab.count(css(".leftover")) > 0)
+  shard = ":nth-child(1 of .leftover)"
+  first_corner = points(attribute(tab, "{shard} > .broken-edge", "d"))[0]
+  var drifts = List<F64>()
+  for _ in 0..12 {
+    drifts.push((corners(tab, "{shard} > .broken-edge", shard)[0] - first_corner).length())
+    wait(33ms)
+  }
+
+  expect drifts[0] < 1.0 and drifts[11] > 50.0
+  for i in 1..12 { expect 0.0 <= drifts[i] - drifts[i - 1] < drifts[11] / 4.0 }
 }
