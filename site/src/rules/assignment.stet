@@ -71,7 +71,6 @@ pub fn assign(before: [Int?], matches: [List<Int>]) -> List<Int?> {
   var best = fill_around(held, before, matches)
   for gap, shard in before {
     invariant fills_the_most(best, matches) and keeps(held, before, best)
-    invariant every g in gap..held.size { not held[g] }
     invariant every g in 0..gap {
       held[g] or every rival: List<Int?> {
         if is_valid(rival, matches) and keeps(held, before, rival) and stays(g, before, rival) {
@@ -104,8 +103,6 @@ fn fill_around(held: [Bool], before: [Int?], matches: [List<Int>]) -> List<Int?>
 
   var assignment: List<Int?> = copy before
   loop {
-    invariant keeps(held, before, assignment)
-
     var tried: List<Bool> = copy held
     if not place_one_more(edit assignment, edit tried, matches) {
       prove every rival: List<Int?> {
