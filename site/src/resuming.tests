@@ -113,3 +113,17 @@ test "a game lasts through a look at another mosaic even if nothing can be saved
   tab.click("Start over")
   expect tab.is_visible("0 of 3 gaps filled")
 }
+
+test "a game resumes with a plate from the next pile, once the last has given all that it can" {
+  set_time_limit(120s)
+  tab = open_tab("/")
+  pick(tab, "Goldfish")
+  if each(true, false) {
+    toss(tab, 175, 30, -25)
+  } else {
+    for spin in [0, 9] { toss(tab, 60, 80, spin) }
+  }
+
+  leave_and_return(tab, 0)
+  expect tab.attribute("Ivy, 2 left", "aria-pressed") == "true"
+}
