@@ -9,6 +9,18 @@ It's written in Stet, whose pages are experimental. It has only been tried in Ch
     stet prove --thorough             # proves the claims
     stet test --thorough --scripts    # needs Node 22.15 or later, Python 3.10 or later, and Chromium
 
+## Open questions
+
+The spec doesn't settle these.
+
+- **Are estimates good enough to decide a fit?** Over 45,000 tosses, the overlap was up to 4 points
+  out. A shard was let in at 78.8%, and one was refused at 81%. Where two glazes nearly tie, the
+  lesser was picked by up to 4.2 points. Exact areas would take more code, and time at each toss.
+- **Should a finished mosaic be kept?** Only its stars are, so coming back to it starts a new game.
+  It could stay on show until Try again is pressed. Start over doesn't ask first, either.
+- **Does it have to fit a short screen?** It fits a phone that shows 390 by 844. On a shorter one,
+  an upright tablet or a phone that's held sideways, you scroll between the plate and its controls.
+
 ## How to play
 
 The shards that are wanted are chalked on each plate. Work out where one blow would crack it along
@@ -48,7 +60,7 @@ No proof covers what the page draws.
   the way, and that the cracks are just the shards' edges, is tested on generated plates.
 - **Every crack's course is given all of the plate's flaws, and the spot that was struck,** even a
   fork's. That it then bends toward the flaws and runs outward is only tested. Its last step may go
-  sideways or a little back, to reach a corner.
+  sideways or back, to reach a corner. In 1.9 million hits, it went back by 3.3 mm at most.
 - **Each shard fills at most one gap,** and only one of its own glaze, with an estimated overlap of
   80% or more (`Fitter`). Finding the glaze and estimating the overlap are only tested.
 - **The fitter fills the most gaps.** No other assignment of the matches that it found fills more,
@@ -80,11 +92,13 @@ checked too, and a tangled one panics. The first proof above shows that these ch
 | Each plate and shard shows its own pattern through its own outline, wherever it's drawn | `glazing`, `views/paths` |
 | A shard lies in its gap as it was found to fit, and its overhang is nipped off | `setting` |
 | A shard that moves over shows just once in every frame | `setting` |
+| A game is as it was left, and the last plate's stars are kept however soon you leave | `resuming`, `saving` |
 | The bench shows the flaws, chalk, cracks and leftovers that the rules worked with | `drawing` |
-| The maker's advice, dragging, interrupted tosses, saving, and fitting on a phone | `maker`, `rules/advice`, `dragging`, `flight`, `saving`, `resuming`, `layout` |
+| The maker's advice, dragging, interrupted tosses, saving, and fitting on a phone | `maker`, `rules/advice`, `dragging`, `flight`, `saving`, `layout` |
 
-The page's tests read its SVG and its layout, and not its pixels, so they'd miss a style sheet that
-turned a clip off. Nothing checks the sounds, that muting silences them, or how the debris hops.
+The page's tests read its SVG and its layout, and not its pixels. `test/browser.py` checks on the
+built page that no style turns off the clip of a plate or a set shard, that a toss is heard, and
+that muting or leaving silences it. Nothing checks what the sounds are like.
 
 ## The code
 
@@ -92,7 +106,8 @@ turned a clip off. Nothing checks the sounds, that muting silences them, or how 
 - `site/src/content/` has the plates and the pictures. A mosaic's gaps are traced from its maker's
   own tosses, so a change to how cracks run reshapes them. `content/series.tests` then fails, and
   you should look at all five pictures before you update it.
-- `site/src/play.stet` has the page's state, and `site/src/views/` draws it.
+- `site/src/play.stet` has the page's state, `site/src/record.stet` saves it, and `site/src/views/`
+  draws it. A game is saved as its tosses, so a change to the cracks also changes saved games.
 
 It uses Stet's look, icons, tabs and dialog. It leaves out toasts, since the maker's advice has to
 stay in view while you aim; shortcuts, since the sliders and buttons already take keys; and tooltips,
