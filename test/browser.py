@@ -118,7 +118,7 @@ def main():
     signal.signal(signal.SIGALRM, lambda *_: sys.exit("the checks didn't end"))
     signal.alarm(180)
     files = functools.partial(Files, directory=os.environ["SITE"])
-    server = http.server.ThreadingHTTPServer(("127.0.0.1", int(os.environ["PORT"])), files)
+    server = http.server.ThreadingHTTPServer(("127.0.0.1", 0), files)
     threading.Thread(target=server.serve_forever, daemon=True).start()
     chromium = os.environ.get("CHROME_PATH") or shutil.which("chromium") or "google-chrome"
     with tempfile.TemporaryDirectory(ignore_cleanup_errors=True) as profile:
