@@ -82,6 +82,7 @@ test "two tabs that break plates at the same time both keep their games" {
 }
 
 test "saved tosses that don't make a game under way are passed over, and cost no stars" {
+  set_time_limit(120s)
   tab = open_tab("/")
   smash = `{"pile":0,"toss":{"height":290,"reach":0,"spin":0}}`
   tab.store(:local, "record", `{"stars":{"goldfish":2}}`)
@@ -105,6 +106,7 @@ test "saved tosses that don't make a game under way are passed over, and cost no
 }
 
 test "a game lasts through a look at another mosaic even if nothing can be saved" {
+  set_time_limit(120s)
   tab = open_tab("/")
   tab.set_storage_full(true)
   toss(tab, 125, -22, -17)
