@@ -9,18 +9,6 @@ It's written in Stet, whose pages are experimental. It has only been tried in Ch
     stet prove --thorough             # proves the claims
     stet test --thorough --scripts    # needs Node 22.15 or later, Python 3.10 or later, and Chromium
 
-## Open questions
-
-The spec doesn't settle these.
-
-- **Are estimates good enough to decide a fit?** Over 45,000 tosses, the overlap was up to 4 points
-  out. A shard was let in at 78.8%, and one was refused at 81%. Where two glazes nearly tie, the
-  lesser was picked by up to 4.2 points. Exact areas would take more code, and time at each toss.
-- **Should a finished mosaic be kept?** Only its stars are, so coming back to it starts a new game.
-  It could stay on show until Try again is pressed. Start over doesn't ask first, either.
-- **Does it have to fit a short screen?** It fits a phone that shows 390 by 844. On a shorter one,
-  an upright tablet or a phone that's held sideways, you scroll between the plate and its controls.
-
 ## How to play
 
 The shards that are wanted are chalked on each plate. Work out where one blow would crack it along
@@ -39,9 +27,21 @@ those lines, bring the blue mark there, and toss. Later mosaics have less of the
 - The same toss always breaks a plate the same way.
 - When the plates run out, half the gaps earn one star. Filling them all earns two, or three if you
   broke no more plates than there are piles.
-- The browser keeps your best stars, each mosaic's game until it's over or you start over, and
-  whether the sound is off. A plate counts from the moment that it breaks, and leaving before then
-  calls the toss off. If two tabs play one mosaic, the game that's kept is the last to break a plate.
+- The browser keeps your best stars, which never go down, each mosaic's game, and whether the sound
+  is off. A plate counts from the moment that it breaks, and leaving before then calls the toss off.
+  If two tabs play one mosaic, the game that's kept is the last to break a plate.
+- A game that's over stays as it ended. "Try again" starts a new one at once, and "Start over" asks
+  first if a plate has been broken.
+- The page opens on the first mosaic with fewer than two stars.
+
+## Limits
+
+- **Estimates decide a fit.** Over 45,000 tosses, the overlap was up to 4 points out. A shard was let
+  in at 78.8%, and one was refused at 81%. Where two glazes nearly tie, the lesser was picked by up
+  to 4.2 points.
+- **The whole game is in view** in any window of at least 360 by 640, or at least 740 by 360. There
+  the plate is at least 150 pixels across, and the gaps' numbered discs at least 12. A smaller window
+  may scroll up and down.
 
 ## The rules that it keeps
 
