@@ -33,6 +33,8 @@ those lines, bring the blue mark there, and toss. Later mosaics have less of the
 - A game that's over stays as it ended. "Try again" starts a new one at once, and "Start over" asks
   first if a plate has been broken.
 - The page opens on the first mosaic with fewer than two stars.
+- When a press takes its button or dialog away, another on the same spot within half a second does
+  nothing. So a double click or tap can't act on what has just appeared.
 
 ## Limits
 
@@ -93,6 +95,7 @@ checked too, and a tangled one panics. The first proof above shows that these ch
 | A shard lies in its gap as it was found to fit, and its overhang is nipped off | `setting` |
 | A shard that moves over shows just once in every frame | `setting` |
 | A game is as it was left, and the last plate's stars are kept however soon you leave | `resuming`, `saving` |
+| A double click or tap does what a single one does, where the first half takes its button away | `pressing` |
 | The bench shows the flaws, chalk, cracks and leftovers that the rules worked with | `drawing` |
 | The maker's advice, dragging, interrupted tosses, saving, and fitting on a phone | `maker`, `rules/advice`, `dragging`, `flight`, `saving`, `layout` |
 

@@ -1,5 +1,6 @@
 import widgets/tabs
 import ./play
+import ./presses
 import ./views/bench { Bench }
 import ./views/controls { Controls }
 import ./views/ending { Ending }
@@ -10,7 +11,7 @@ import ./views/wall { Wall }
 import ./views/yard { Yard }
 
 view Page() {
-  <div class="workshop dark" class.over={play.game.is_over()}>
+  <div class="workshop dark" class.over={play.game.is_over()} on.mount={presses.drop_strays()}>
     <Masthead/>
     <main>
       <tabs.Panel id="mosaics" class="game">

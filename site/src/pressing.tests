@@ -16,8 +16,6 @@ test "a double click on the way to the next mosaic leaves its toss as it starts"
   expect readings(tab) == ["220 cm, 6 cracks", "50 mm short", "none"]
 }
 
-const page = ".workshop"
-
 // Each of these goes away when it's pressed.
 type Exit = onward | try_again | help_button | outside_help
 
@@ -33,7 +31,7 @@ fn bring_up(tab: BrowserTab, exit: Exit) -> List<Vector> {
     :help_button | :outside_help => tab.press_in("How to play", "enter")
   }
 
-  wait(1s)
+  wait(200ms)
   match exit {
     :onward => spots_on(tab, "On to the Goldfish")
     :try_again => spots_on(tab, "Try again")
@@ -47,23 +45,38 @@ fn bring_up(tab: BrowserTab, exit: Exit) -> List<Vector> {
 
 fn spots_on(tab: BrowserTab, button: Str) -> List<Vector> {
   tab.focus(button)
-  (box, whole) = (tab.bounding_box(button), tab.bounding_box(css(page)))
-  [0.1, 0.5, 0.9].map(share => xy(box.x + share * box.width, box.y - whole.y + share * box.height))
+  box = tab.bounding_box(button)
+  [0.1, 0.5, 0.9].map(share => xy(box.x + share * box.width, box.y + share * box.height))
 }
 
-// A finger comes down a little to one side the second time, and slips.
-fn press(tab: BrowserTab, spot: Vector, is_finger: Bool, is_double: Bool) {
-  if is_finger {
-    tab.finger_down(css(page), spot.x, spot.y)
+// What a spot in the window belongs to, and where in that it is.
+fn locate(tab: BrowserTab, spot: Vector) -> (Text, Vector) {
+  target = css(if tab.count(css("dialog")) > 0 { "dialog" } else { ".workshop" })
+  box = tab.bounding_box(target)
+  (target, spot - xy(box.x, box.y))
+}
+
+fn click(tab: BrowserTab, spot: Vector) {
+  (target, at) = locate(tab, spot)
+  tab.point_at(target, at.x, at.y)
+  tab.pointer_down()
+  tab.pointer_up()
+}
+
+fn double_click(tab: BrowserTab, spot: Vector) {
+  (target, at) = locate(tab, spot)
+  tab.point_at(target, at.x, at.y)
+  tab.double_click(target)
+}
+
+// The finger comes down a little to one side the second time, and slips.
+fn double_tap(tab: BrowserTab, spot: Vector) {
+  for slip in [0.0, 20.0] {
+    (target, at) = locate(tab, spot)
+    tab.finger_down(target, at.x + slip / 4.0, at.y)
+    if slip > 0.0 { tab.finger_move(target, at.x + slip, at.y) }
     tab.finger_up()
-    if not is_double { return }
     wait(150ms)
-    tab.finger_down(css(page), spot.x + 5.0, spot.y)
-    tab.finger_move(css(page), spot.x + 25.0, spot.y)
-    tab.finger_up()
-  } else {
-    tab.point_at(css(page), spot.x, spot.y)
-    if is_double { tab.double_click(css(page)) } else { tab.click(css(page)) }
   }
 }
 
@@ -76,17 +89,35 @@ test "wherever a press takes its button away, a double press does just what a si
   tab.resize(width, height)
   tab.set_reduced_motion(true)
   tab.visit("/")
-  for nth in 0..3 {
-    var screens = List<Text>()
-    for is_double in [false, true] {
-      spot = bring_up(tab, exit)[nth]
-      before = tab.screen()
-      press(tab, spot, is_finger, is_double)
-      wait(1s)
-      expect tab.screen() != before
-      screens.push(tab.screen())
-    }
-
-    expect screens[1] == screens[0]
+  spots = bring_up(tab, exit)
+  before = tab.screen()
+  click(tab, spots[1])
+  after_one = tab.screen()
+  expect after_one != before
+  for nth in 0..spots.size {
+    spot = bring_up(tab, exit)[nth]
+    if is_finger { double_tap(tab, spot) } else { double_click(tab, spot) }
+    expect tab.screen() == after_one
   }
+}
+
+test "a press that's later or elsewhere counts, and so do quick ones on a button that stays" {
+  set_time_limit(120s)
+  tab = open_tab("/")
+  tab.set_reduced_motion(true)
+  spot = bring_up(tab, :onward)[1]
+  click(tab, spot)
+  untouched = readings(tab)
+  if each(true, false) {
+    wait(600ms)
+    click(tab, spot)
+  } else {
+    tab.point_at(css("#bench"), 0.0, -900.0)
+    tab.pointer_down()
+    tab.pointer_up()
+  }
+
+  expect readings(tab) != untouched
+  for label in ["Turn sound off", "Turn sound on"] { tab.tap(label) }
+  expect tab.is_visible("Turn sound off")
 }
