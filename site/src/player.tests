@@ -11,6 +11,9 @@ pub fn aim(tab: BrowserTab, height: Int, reach: Int, spin: Int) {
 
 pub fn toss(tab: BrowserTab, height: Int, reach: Int, spin: Int) {
   aim(tab, height, reach, spin)
+
+  // The same aim again moves no slider, and so hasn't cleared the last plate away.
+  if tab.is_visible("Next plate") { tab.click("Next plate") }
   tab.set_frame_rate(5)
   tab.click("Toss the plate")
   wait(8s)

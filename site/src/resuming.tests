@@ -81,6 +81,30 @@ test "two tabs that break plates at the same time both keep their games" {
   expect one.is_visible("3 of 7 gaps filled") and other.is_visible("2 of 3 gaps filled")
 }
 
+test "of two tabs that play one mosaic, the last to break a plate is kept, though it broke fewer" {
+  set_time_limit(120s)
+  (first, second) = (open_tab("/"), open_tab("/"))
+  for _ in 0..2 { toss(first, 290, 0, 0) }
+  toss(second, 125, -22, -17)
+  first.reload()
+  expect first.is_visible("2 of 3 gaps filled") and first.is_visible("Picnic, 2 left")
+}
+
+// Each number is the tab that tosses next. The last has broken fewer plates, as many, or more.
+const turns: List<List<Int>> = [[0, 0, 1], [0, 1], [0, 1, 1, 0], [1, 0, 0]]
+
+test "whichever order two tabs break plates in, a third opens on the game of the last" {
+  set_time_limit(120s)
+  tabs = [open_tab("/"), open_tab("/")]
+  for tab in tabs { tab.set_reduced_motion(true) }
+  order = turns[each(0..turns.size)]
+  for turn, who in order { toss(tabs[who], 290, 0, turn + 1) }
+  last = order[order.size - 1]
+  third = open_tab("/")
+  expect third.is_visible("Picnic, {3 - order.count(who => who == last)} left")
+  expect readings(third)[2] == "{order.size}°/s clockwise"
+}
+
 test "saved tosses that don't make a game under way are passed over, and cost no stars" {
   set_time_limit(120s)
   tab = open_tab("/")
