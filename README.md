@@ -95,6 +95,7 @@ checked too, and a tangled one panics. The first proof above shows that these ch
 | A shard lies in its gap as it was found to fit, and its overhang is nipped off | `setting` |
 | A shard that moves over shows just once in every frame | `setting` |
 | A game is as it was left, and the last plate's stars are kept however soon you leave | `resuming`, `saving` |
+| A game that's over stays as it ended, until it's started again | `keeping`, `rules/game` |
 | A double click or tap does what a single one does, where the first half takes its button away | `pressing` |
 | The bench shows the flaws, chalk, cracks and leftovers that the rules worked with | `drawing` |
 | The maker's advice, dragging, interrupted tosses, saving, and fitting on a phone | `maker`, `rules/advice`, `dragging`, `flight`, `saving`, `layout` |

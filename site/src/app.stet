@@ -19,7 +19,7 @@ view Page() {
         <div class="bench-area"><Bench/></div>
         <div class="hand-area">
           if play.game.is_over() {
-            <Ending/>
+            <Ending key={play.mosaic}/>
           } else {
             <Shelf/>
             <Controls/>

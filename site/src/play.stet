@@ -22,14 +22,17 @@ pub var mosaic = record.first_unfinished() else Mosaic.regatta
 pub var game = record.resume(@mosaic)
 pub var pile = pile_to_resume(@game)
 pub var toss = last_toss(@game)
-pub var phase = Phase.aiming
+pub var phase = phase_to_resume(@game)
 
 // How far a moving phase has got, from 0 to 1.
 pub var progress = 0.0
 
 // The plate that has just broken. `game` only catches up once its shards have settled, so that
 // nothing on the page gives the result away.
-pub var wreck: Wreck? = none
+pub var wreck = final_wreck(@mosaic, @game)
+
+// Whether the game is still just as it was taken up, with no plate broken since.
+pub var is_as_resumed = true
 
 // Stars are saved as the last plate breaks, so the page goes on showing these until it has settled.
 var best_before_toss: Stars = 0
@@ -72,6 +75,7 @@ action let_fly() {
   if Wreck.of_toss(@game, @pile, @toss) is some(broken) {
     record.note(@mosaic, broken.after)
     @wreck = broken
+    @is_as_resumed = false
     sound.crash(broken.fresh().size)
     await animate(:cracking, 0.8)
     await animate(:parting, 0.45)
@@ -104,8 +108,9 @@ pub fn turn_to(next: Mosaic) {
   @game = record.resume(next)
   @pile = pile_to_resume(@game)
   @toss = last_toss(@game)
-  @wreck = none
-  @phase = :aiming
+  @wreck = final_wreck(next, @game)
+  @phase = phase_to_resume(@game)
+  @is_as_resumed = true
 }
 
 pub fn start_over() {
@@ -114,8 +119,22 @@ pub fn start_over() {
 }
 
 fn pile_to_resume(resumed: Game) -> Int {
-  resumed.next_pile(resumed.broken.last()?.pile else 0)
-    else panic("a game that's over isn't resumed")
+  last = resumed.broken.last()?.pile else 0
+  if resumed.is_over() { return last }
+  resumed.next_pile(last) else panic("a game that isn't over has a plate left")
+}
+
+fn phase_to_resume(resumed: Game) -> Phase {
+  if resumed.is_over() { :settled } else { :aiming }
+}
+
+// A game that's over still has its last plate's leftovers on the bench.
+fn final_wreck(of: Mosaic, resumed: Game) -> Wreck? {
+  if not resumed.is_over() { return none }
+  last = try resumed.broken.last()
+  before = Game.replayed(of.design().commission, resumed.broken[..resumed.broken.size - 1])
+    else panic("these tosses have just been replayed")
+  Wreck.of_toss(before, last.pile, last.toss)
 }
 
 fn last_toss(resumed: Game) -> Toss { resumed.broken.last()?.toss else Toss {} }

@@ -1,5 +1,7 @@
 // Steps and questions that the page's tests share.
 import test_tabs { BrowserTab, css, wait }
+import ./content/series { Mosaic }
+import ./rules/toss { Toss }
 
 pub fn pick(tab: BrowserTab, title: Str) { tab.click(css(".choice-title", text: title)) }
 
@@ -26,3 +28,19 @@ pub fn open_gaps(tab: BrowserTab) -> List<Text> { tab.texts(css("#mosaic .tag"))
 pub fn remark(tab: BrowserTab) -> Text { tab.texts(css(".remark")).join("") }
 
 pub fn stars(tab: BrowserTab) -> Int { tab.count(css(".award .earned")) }
+
+// The maker's own tosses, as they're saved. They finish a mosaic with three stars.
+pub fn makers_tosses(mosaic: Mosaic) -> List<Text> {
+  piles = mosaic.design().commission.piles
+  List.filled_by(piles.size, pile => saved_toss(pile, piles[pile].makers_toss))
+}
+
+fn saved_toss(pile: Int, it: Toss) -> Text {
+  "\{\"pile\":{pile},\"toss\":\{\"height\":{it.height},\"reach\":{it.reach},\"spin\":{it.spin}}}"
+}
+
+// Replaces the saved games, as another tab might.
+pub fn save_games(tab: BrowserTab, games: [(Mosaic, List<Text>)]) {
+  entries = games.map(((mosaic, tosses)) => "\"{mosaic.name}\":[{tosses.join(",")}]")
+  tab.store(:local, "under_way", `{"broken":{` + entries.join(",") + "}}")
+}

@@ -1,4 +1,4 @@
-// What the browser keeps: the most stars that each mosaic has earned, and the games under way.
+// What the browser keeps: the most stars that each mosaic has earned, and its latest game.
 import json { Json }
 import storage
 import ./content/series { Mosaic }
@@ -8,6 +8,7 @@ data Record { stars: Map<Text, Stars> = Map() }
 Record is Json
 
 // The same toss always breaks a plate the same way, so a game's tosses are enough to bring it back.
+// Games that are over are here too. The name stays, since it's the one that they're saved under.
 data UnderWay { broken: Map<Text, List<Breakage>> = Map() }
 UnderWay is Json
 
@@ -26,15 +27,14 @@ pub fn resume(mosaic: Mosaic) -> Game {
   Game.replayed(commission, @under_way.value.broken.get(mosaic.name) else []) else Game(commission)
 }
 
-// Only the stars are kept of a game that's over.
+// This replaces the mosaic's saved game, even a longer one from another tab.
 pub fn note(mosaic: Mosaic, game: Game) {
   if game.is_over() {
     stars = game.stars()
     @saved.change(it => it.stars[mosaic.name] = max(stars, it.stars.get(mosaic.name) else 0))
-    forget_game(mosaic)
-  } else {
-    @under_way.change(it => it.broken[mosaic.name] = game.broken)
   }
+
+  @under_way.change(it => it.broken[mosaic.name] = game.broken)
 }
 
 pub fn forget_game(mosaic: Mosaic) {

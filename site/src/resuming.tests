@@ -105,7 +105,7 @@ test "whichever order two tabs break plates in, a third opens on the game of the
   expect readings(third)[2] == "{order.size}°/s clockwise"
 }
 
-test "saved tosses that don't make a game under way are passed over, and cost no stars" {
+test "saved tosses that can't be made are passed over, and cost no stars" {
   set_time_limit(120s)
   tab = open_tab("/")
   smash = `{"pile":0,"toss":{"height":290,"reach":0,"spin":0}}`
@@ -119,8 +119,7 @@ test "saved tosses that don't make a game under way are passed over, and cost no
     `{"pile":-1,"toss":{}}`,
     `{"pile":0,"toss":{"height":9}}`,
     `{"pile":0,"toss":{"reach":105}}`,
-    `{"pile":0,"toss":{"height":125,"reach":-25,"spin":-50}}`,
-    "{smash},{smash}",
+    `{"pile":0,"toss":{"height":125,"reach":-25,"spin":-50}},` + smash,
     "{smash},{smash},{smash}",
   )
 

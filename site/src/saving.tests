@@ -14,6 +14,7 @@ test "the best stars outlast a reload and a worse game, and play resumes at the 
   tab.reload()
   expect stars_of_tabs(tab) == [3, 0, 0, 0, 0] and tab.texts(css("h2")) == ["Goldfish"]
   pick(tab, "Regatta")
+  tab.click("Try again")
   toss(tab, 290, 0, 0)
   toss(tab, 125, -25, -50)
   expect player.stars(tab) == 2 and stars_of_tabs(tab) == [3, 0, 0, 0, 0]
@@ -43,15 +44,16 @@ test "the sound stays off after a reload" {
   expect tab.is_visible("Turn sound off")
 }
 
-test "one star is kept, but play resumes at that mosaic, and afresh" {
+test "one star is kept, but play resumes at that mosaic, as it ended" {
   set_time_limit(120s)
   tab = open_tab("/")
   for spin in [0, 9] { toss(tab, 290, 0, spin) }
   toss(tab, 125, -22, -17)
   expect tab.is_visible("2 of 3 gaps filled") and player.stars(tab) == 1
   tab.reload()
-  expect stars_of_tabs(tab) == [1, 0, 0, 0, 0] and tab.texts(css("h2")) == ["Regatta"]
-  expect tab.is_visible("0 of 3 gaps filled") and tab.is_visible("Picnic, 3 left")
+  expect stars_of_tabs(tab) == [1, 0, 0, 0, 0]
+  expect tab.texts(css("h2")) == ["Out of plates", "Regatta"]
+  expect tab.is_visible("2 of 3 gaps filled") and player.stars(tab) == 1
 }
 
 test "two stars are enough for play to resume at a later mosaic" {

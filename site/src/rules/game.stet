@@ -26,17 +26,17 @@ pub fn Game.new(commission: Commission) -> Game {
   Game { piles: commission.piles, chalk, fitter: Fitter(gaps), broken: [] }
 }
 
-// The game that these tosses left under way. They may have been saved by another version of the
-// page, so it's none if one of them can't be made, or if they end the game.
+// The game that these tosses left. They may have been saved by another version of the page, so it's
+// none if one of them can't be made.
 pub fn Game.replayed(commission: Commission, broken: [Breakage]) -> Game? {
-  claim if result is some(game) { game.broken == broken and not game.is_over() }
+  claim if result is some(game) { game.broken == broken }
 
   var game = Game(commission)
   for next in broken {
     if not (0 <= next.pile < game.piles.size and game.toss(next.pile, next.toss)) { return none }
   }
 
-  if game.is_over() { none } else { game }
+  game
 }
 
 pub fn Game.left_in(self, pile: Int) -> Int {

@@ -54,3 +54,17 @@ test "chalk stops short of the maker's strike, and goes once its gap is filled" 
   expect 300.0 <= nearest < 345.0
   expect played([(0, right)]).chalk_on(0).is_empty()
 }
+
+test "a game's tosses bring it back just as it was, even once it's over" (
+  steps: List<(Bool, Bool)>,
+) {
+  game = played(
+    steps.map(
+      ((is_blue, is_right)) => (
+        if is_blue { 1 } else { 0 },
+        if is_right { right } else { too_hard },
+      )
+    )
+  )
+  expect Game.replayed(Commission { piles: game.piles, smudge: 300.0 }, game.broken) == game
+}

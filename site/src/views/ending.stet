@@ -3,22 +3,33 @@ import ../content/series { Mosaic }
 import ../play
 import ./stars { StarRow }
 
-fn begin(mosaic: Mosaic) {
-  play.turn_to(mosaic)
+// If that game is over too, the focus stays off its buttons, where one more Enter could clear it.
+fn go_on_to(next: Mosaic) {
+  play.turn_to(next)
+  Window.focus(if play.game.is_over() { "outcome" } else { "go" })
+}
+
+fn try_again() {
+  play.start_over()
   Window.focus("go")
 }
 
 pub view Ending() {
+  // Someone who's looking through the mosaics by their tabs keeps the focus there.
+  live takes_focus = not play.is_as_resumed
+
   <div class="ending">
     <p class="award"><StarRow earned={play.game.stars()}/></p>
-    <h2>
+    <h2 id="outcome" tabindex="-1">
       if play.game.is_complete() { "Finished!" } else { "Out of plates" }
     </h2>
     if play.game.is_complete() and play.mosaic.next() is some(next) {
-      <button class="primary" autofocus on.click={begin(next)}>"On to the {next.title}"</button>
-      <button on.click={begin(play.mosaic)}>"Try again"</button>
+      <button class="primary" autofocus={@takes_focus} on.click={go_on_to(next)}>
+        "On to the {next.title}"
+      </button>
+      <button on.click={try_again()}>"Try again"</button>
     } else {
-      <button class="primary" autofocus on.click={begin(play.mosaic)}>"Try again"</button>
+      <button class="primary" autofocus={@takes_focus} on.click={try_again()}>"Try again"</button>
     }
   </div>
 }
