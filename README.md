@@ -31,7 +31,7 @@ those lines, bring the blue mark there, and toss. Later mosaics have less of the
   is off. A plate counts from the moment that it breaks, and leaving before then calls the toss off.
   If two tabs play one mosaic, the game that's kept is the last to break a plate.
 - A game that's over stays as it ended. "Try again" starts a new one at once, and "Start over" asks
-  first if a plate has been broken.
+  first if a plate has been broken. If none has, it leaves alone any game that another tab has saved.
 - The page opens on the first mosaic with fewer than two stars.
 - When a press takes its button or dialog away, another on the same spot within half a second does
   nothing. So a double click or tap can't act on what has just appeared.
@@ -96,6 +96,7 @@ checked too, and a tangled one panics. The first proof above shows that these ch
 | A shard that moves over shows just once in every frame | `setting` |
 | A game is as it was left, and the last plate's stars are kept however soon you leave | `resuming`, `saving` |
 | A game that's over stays as it ended, until it's started again | `keeping`, `rules/game` |
+| "Start over" asks just when a plate is broken, and declining loses nothing | `starting_over` |
 | A double click or tap does what a single one does, where the first half takes its button away | `pressing` |
 | The bench shows the flaws, chalk, cracks and leftovers that the rules worked with | `drawing` |
 | The maker's advice, dragging, interrupted tosses, saving, and fitting on a phone | `maker`, `rules/advice`, `dragging`, `flight`, `saving`, `layout` |

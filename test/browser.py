@@ -21,6 +21,7 @@ function are_clipped() {
   const in_force = it => getComputedStyle(it).clipPath.replaceAll('"', "")
   return clipped.length > 0 && clipped.every(it => in_force(it) == it.getAttribute("clip-path"))
 }
+async function start_over() { await press("Start over"); await click("dialog .danger") }
 async function mute_in_another_tab() {
   const other = document.body.appendChild(document.createElement("iframe"))
   other.contentWindow.localStorage.setItem("is_muted", "true")
@@ -47,13 +48,13 @@ CHECKS = {
     "so does muting in another tab":
         "await finish_regatta(); await mute_in_another_tab(); return !await is_heard()",
     "so does starting over":
-        "await finish_regatta(); await press('Start over'); return !await is_heard()",
+        "await finish_regatta(); await start_over(); return !await is_heard()",
     "so does going on to another mosaic":
         "await finish_regatta(); await click('.ending .primary'); return !await is_heard()",
     "a toss that starts muted is silent":
         "await press('Turn sound off'); await finish_regatta(); return !await is_heard()",
     "the next toss is heard once the sound is back on":
-        """await finish_regatta(); await press('Turn sound off'); await press('Start over')
+        """await finish_regatta(); await press('Turn sound off'); await start_over()
         await press('Turn sound on'); await finish_regatta(); return await is_heard()""",
     "no style turns off the clip of a plate, a shard or a nip":
         """await find('#go'); const at_start = are_clipped()

@@ -1,3 +1,4 @@
+import widgets/dialog
 import widgets/tabs
 import ./play
 import ./presses
@@ -29,5 +30,6 @@ view Page() {
         <div class="maker-area"><Maker/></div>
       </tabs.Panel>
     </main>
+    <dialog.ConfirmDialog/>
   </div>
 }

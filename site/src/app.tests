@@ -29,7 +29,7 @@ test "the right toss fills the gaps, and leaves the spare shard on the bench" {
   expect open_gaps(tab) == []
   expect tab.count(css(".set")) == 3 and tab.count(css(".leftover")) == 1
   expect remark(tab).starts_with("Every gap filled from 1 plate,")
-  tab.click("Start over")
+  player.start_over(tab)
   expect open_gaps(tab) == ["1", "2", "3"] and tab.is_visible("Picnic, 3 left")
 }
 

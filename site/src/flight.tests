@@ -39,8 +39,9 @@ test "starting over in the middle of a toss calls it off" {
   tab = open_tab("/")
   aim(tab, 125, -25, -50)
   tab.click("Toss the plate")
-  wait(each(500ms, 1500ms, 3s))
-  tab.click("Start over")
+  (delay, has_broken) = each((500ms, false), (1500ms, true), (3s, true))
+  wait(delay)
+  if has_broken { player.start_over(tab) } else { tab.click("Start over") }
   wait(10s)
   expect open_gaps(tab) == ["1", "2", "3"]
   expect tab.is_visible("Picnic, 3 left") and tab.is_enabled("Toss the plate")

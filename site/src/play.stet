@@ -1,4 +1,5 @@
 // The page's state, and everything that the player can do to it.
+import widgets/dialog
 import ./content/series { Mosaic }
 import ./record
 import ./rules/game { Game, Stars }
@@ -101,21 +102,45 @@ fn animate(next: Phase, seconds: F64) {
   }
 }
 
-pub fn turn_to(next: Mosaic) {
+pub fn turn_to(next: Mosaic) { take_up(next, record.resume(next)) }
+
+pub fn try_again() {
+  record.forget_game(@mosaic)
+  show_new_game()
+}
+
+pub action start_over() {
+  skip if running
+
+  // There's nothing of this game to forget, and any that's saved is another tab's.
+  if @game.broken.is_empty() and @wreck is none {
+    show_new_game()
+    return
+  }
+
+  is_sure = await dialog.confirm(
+    "Start the {@mosaic.title} over?",
+    detail: "Its gaps will be emptied, and you'll get all its plates back. You keep your best stars.",
+    accept: "Yes, start over",
+    decline: "Keep this game",
+    is_destructive: true,
+  )
+
+  if is_sure { try_again() }
+}
+
+fn show_new_game() { take_up(@mosaic, Game(@design.commission)) }
+
+fn take_up(next: Mosaic, resumed: Game) {
   let_fly.stop()
   sound.hush()
   @mosaic = next
-  @game = record.resume(next)
-  @pile = pile_to_resume(@game)
-  @toss = last_toss(@game)
-  @wreck = final_wreck(next, @game)
-  @phase = phase_to_resume(@game)
+  @game = resumed
+  @pile = pile_to_resume(resumed)
+  @toss = last_toss(resumed)
+  @wreck = final_wreck(next, resumed)
+  @phase = phase_to_resume(resumed)
   @is_as_resumed = true
-}
-
-pub fn start_over() {
-  record.forget_game(@mosaic)
-  turn_to(@mosaic)
 }
 
 fn pile_to_resume(resumed: Game) -> Int {

@@ -1,7 +1,6 @@
 // Steps and questions that the page's tests share.
 import test_tabs { BrowserTab, css, wait }
 import ./content/series { Mosaic }
-import ./rules/toss { Toss }
 
 pub fn pick(tab: BrowserTab, title: Str) { tab.click(css(".choice-title", text: title)) }
 
@@ -32,15 +31,24 @@ pub fn stars(tab: BrowserTab) -> Int { tab.count(css(".award .earned")) }
 // The maker's own tosses, as they're saved. They finish a mosaic with three stars.
 pub fn makers_tosses(mosaic: Mosaic) -> List<Text> {
   piles = mosaic.design().commission.piles
-  List.filled_by(piles.size, pile => saved_toss(pile, piles[pile].makers_toss))
+  List.filled_by(piles.size, pile => {
+    it = piles[pile].makers_toss
+    saved_toss(pile, it.height, it.reach, it.spin)
+  })
 }
 
-fn saved_toss(pile: Int, it: Toss) -> Text {
-  "\{\"pile\":{pile},\"toss\":\{\"height\":{it.height},\"reach\":{it.reach},\"spin\":{it.spin}}}"
+pub fn saved_toss(pile: Int, height: Int, reach: Int, spin: Int) -> Text {
+  "\{\"pile\":{pile},\"toss\":\{\"height\":{height},\"reach\":{reach},\"spin\":{spin}}}"
 }
 
 // Replaces the saved games, as another tab might.
 pub fn save_games(tab: BrowserTab, games: [(Mosaic, List<Text>)]) {
   entries = games.map(((mosaic, tosses)) => "\"{mosaic.name}\":[{tosses.join(",")}]")
   tab.store(:local, "under_way", `{"broken":{` + entries.join(",") + "}}")
+}
+
+// For a game that has a broken plate, which is asked about first.
+pub fn start_over(tab: BrowserTab) {
+  tab.click("Start over")
+  tab.click("Yes, start over")
 }

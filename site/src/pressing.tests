@@ -1,6 +1,6 @@
 // The second half of a double click doesn't act on whatever the first half put under the pointer.
 import test_tabs { BrowserTab, css, open_blank_tab, open_tab, wait }
-import ./player { aim, readings, toss }
+import ./player { makers_tosses, readings, save_games, saved_toss, toss }
 import ./rules/vector { Vector, xy }
 
 with test_tabs
@@ -17,18 +17,21 @@ test "a double click on the way to the next mosaic leaves its toss as it starts"
 }
 
 // Each of these goes away when it's pressed.
-type Exit = onward | try_again | help_button | outside_help
+type Exit = onward | try_again | help_button | outside_help | agree | decline
 
 // Brings up an exit, always from the same state, and returns some spots on it.
 fn bring_up(tab: BrowserTab, exit: Exit) -> List<Vector> {
-  for key in tab.stored_keys(:local) { tab.store(:local, key, none) }
+  match exit {
+    :onward | :try_again => save_games(tab, [(:regatta, makers_tosses(:regatta))])
+    :agree | :decline => save_games(tab, [(:regatta, [saved_toss(0, 125, -22, -17)])])
+    :help_button | :outside_help => save_games(tab, [])
+  }
+
   tab.reload()
   match exit {
-    :onward | :try_again => {
-      aim(tab, 125, -25, -50)
-      tab.press_in("Toss the plate", "enter")
-    }
+    :onward | :try_again => {}
     :help_button | :outside_help => tab.press_in("How to play", "enter")
+    :agree | :decline => tab.press_in("Start over", "enter")
   }
 
   wait(200ms)
@@ -36,6 +39,8 @@ fn bring_up(tab: BrowserTab, exit: Exit) -> List<Vector> {
     :onward => spots_on(tab, "On to the Goldfish")
     :try_again => spots_on(tab, "Try again")
     :help_button => spots_on(tab, "Back to the plates")
+    :agree => spots_on(tab, "Yes, start over")
+    :decline => spots_on(tab, "Keep this game")
     :outside_help => {
       help = tab.bounding_box(css("dialog"))
       [0.2, 0.5, 0.8].map(share => xy(help.x - 6.0, help.y + share * help.height))
@@ -104,7 +109,6 @@ test "wherever a press takes its button away, a double press does just what a si
 test "a press that's later or elsewhere counts, and so do quick ones on a button that stays" {
   set_time_limit(120s)
   tab = open_tab("/")
-  tab.set_reduced_motion(true)
   spot = bring_up(tab, :onward)[1]
   click(tab, spot)
   untouched = readings(tab)
@@ -120,4 +124,13 @@ test "a press that's later or elsewhere counts, and so do quick ones on a button
   expect readings(tab) != untouched
   for label in ["Turn sound off", "Turn sound on"] { tab.tap(label) }
   expect tab.is_visible("Turn sound off")
+}
+
+test "a double click that opens a dialog doesn't answer it or close it" {
+  set_time_limit(120s)
+  tab = open_tab("/")
+  save_games(tab, [(:regatta, [saved_toss(0, 125, -22, -17)])])
+  tab.reload()
+  tab.double_click(each("Start over", "How to play"))
+  expect tab.count(css("dialog")) == 1
 }

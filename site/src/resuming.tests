@@ -64,7 +64,7 @@ test "starting over is for good, and leaves the other mosaics' games alone" {
   toss(tab, 125, -22, -17)
   begin_goldfish(tab)
   wait(8s)
-  tab.click("Start over")
+  player.start_over(tab)
   tab.reload()
   expect tab.is_visible("2 of 3 gaps filled")
   pick(tab, "Goldfish")
@@ -135,7 +135,7 @@ test "a game lasts through a look at another mosaic even if nothing can be saved
   toss(tab, 125, -22, -17)
   for title in ["Goldfish", "Regatta"] { pick(tab, title) }
   expect tab.is_visible("2 of 3 gaps filled")
-  tab.click("Start over")
+  player.start_over(tab)
   expect tab.is_visible("0 of 3 gaps filled")
 }
 

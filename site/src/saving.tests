@@ -106,7 +106,7 @@ test "the last plate earns its stars as it breaks, however soon the player leave
   expect stars_of_tabs(tab) == [0, 0, 0, 0, 0]
   match each(0..3) {
     0 => pick(tab, "Goldfish")
-    1 => tab.click("Start over")
+    1 => player.start_over(tab)
     else => tab.reload()
   }
 

@@ -10,7 +10,7 @@ fn go_on_to(next: Mosaic) {
 }
 
 fn try_again() {
-  play.start_over()
+  play.try_again()
   Window.focus("go")
 }
 

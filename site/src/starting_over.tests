@@ -1,0 +1,85 @@
+// "Start over" asks before it throws a broken plate's shards away.
+import test_tabs { BrowserTab, becomes_true, css, open_tab, wait }
+import ./player { aim, makers_tosses, readings, save_games, stars, start_over, toss }
+
+with test_tabs
+
+fn is_asking(tab: BrowserTab) -> Bool { tab.count(css("dialog")) == 1 }
+
+fn shows(tab: BrowserTab, filled: Int, left: Int) -> Bool {
+  not is_asking(tab)
+    and tab.is_visible("{filled} of 3 gaps filled")
+    and tab.is_visible("Picnic, {left} left")
+}
+
+test "it asks once a plate is broken, and only agreeing loses the game" {
+  set_time_limit(120s)
+  tab = open_tab("/")
+  toss(tab, 125, -22, -17)
+  tab.click("Start over")
+  expect is_asking(tab) and tab.is_visible("Start the Regatta over?")
+  tab.press("escape")
+  expect shows(tab, 2, 2)
+  tab.reload()
+  expect shows(tab, 2, 2)
+  start_over(tab)
+  expect shows(tab, 0, 3)
+  tab.click("Start over")
+  expect shows(tab, 0, 3)
+}
+
+test "it asks while the first plate's shards are moving, and they settle if that's declined" {
+  set_time_limit(120s)
+  tab = open_tab("/")
+  tab.set_frame_rate(5)
+  aim(tab, 125, -22, -17)
+  tab.click("Toss the plate")
+  stage = each(".cracks", ".leftover", ".traveler")
+  expect becomes_true(4s, () => tab.count(css(stage)) > 0)
+  tab.click("Start over")
+  tab.click("Keep this game")
+  wait(5s)
+  expect shows(tab, 2, 2)
+}
+
+test "a game that ends behind the question is kept or cleared by the answer, and earns its stars" {
+  set_time_limit(120s)
+  tab = open_tab("/")
+  tab.set_frame_rate(5)
+  aim(tab, 125, -25, -50)
+  tab.click("Toss the plate")
+  expect becomes_true(4s, () => tab.count(css(".cracks")) > 0)
+  tab.click("Start over")
+  wait(5s)
+  (answer, tally) =
+    each(("Keep this game", "3 of 3 gaps filled"), ("Yes, start over", "0 of 3 gaps filled"))
+  tab.click(answer)
+  expect tab.is_visible(tally)
+  tab.reload()
+  player.pick(tab, "Regatta")
+  expect tab.is_visible(tally) and tab.count(css("[role=tab] .earned")) == 3
+}
+
+test "it asks about a game that's over, and Enter alone doesn't agree" {
+  set_time_limit(120s)
+  tab = open_tab("/")
+  save_games(tab, [(:regatta, makers_tosses(:regatta))])
+  tab.reload()
+  tab.press_in("Start over", "enter")
+  expect is_asking(tab)
+  tab.press("enter")
+  expect not is_asking(tab) and stars(tab) == 3
+}
+
+test "with no plate broken it doesn't ask, and so leaves another tab's game alone" {
+  set_time_limit(120s)
+  (playing, idle) = (open_tab("/"), open_tab("/"))
+  toss(playing, 125, -22, -17)
+
+  // A plate that misses the stone isn't broken.
+  toss(idle, 125, 105, 0)
+  idle.click("Start over")
+  expect shows(idle, 0, 3) and readings(idle) == ["220 cm, 6 cracks", "50 mm short", "none"]
+  playing.reload()
+  expect shows(playing, 2, 2)
+}
