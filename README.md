@@ -99,11 +99,13 @@ checked too, and a tangled one panics. The first proof above shows that these ch
 | "Start over" asks just when a plate is broken, and declining loses nothing | `starting_over` |
 | A double click or tap does what a single one does, where the first half takes its button away | `pressing` |
 | The bench shows the flaws, chalk, cracks and leftovers that the rules worked with | `drawing` |
-| The maker's advice, dragging, interrupted tosses, saving, and fitting on a phone | `maker`, `rules/advice`, `dragging`, `flight`, `saving`, `layout` |
+| The whole game is in view and large enough, in 27 windows, with a mouse or a touch screen | `layout` |
+| The maker's advice, dragging, interrupted tosses, and saving | `maker`, `rules/advice`, `dragging`, `flight`, `saving` |
 
 The page's tests read its SVG and its layout, and not its pixels. `test/browser.py` checks on the
-built page that no style turns off the clip of a plate or a set shard, that a toss is heard, and
-that muting or leaving silences it. Nothing checks what the sounds are like.
+built page that no style turns off the clip of a plate or a set shard, that the remark and the
+labels keep their size on a small screen, that a toss is heard, and that muting or leaving silences
+it. Nothing checks what the sounds are like.
 
 ## The code
 

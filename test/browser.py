@@ -21,6 +21,10 @@ function are_clipped() {
   const in_force = it => getComputedStyle(it).clipPath.replaceAll('"', "")
   return clipped.length > 0 && clipped.every(it => in_force(it) == it.getAttribute("clip-path"))
 }
+function has_text_of(selector, pixels) {
+  const found = [...document.querySelectorAll(selector)]
+  return found.length > 0 && found.every(it => parseFloat(getComputedStyle(it).fontSize) >= pixels)
+}
 async function start_over() { await press("Start over"); await click("dialog .danger") }
 async function mute_in_another_tab() {
   const other = document.body.appendChild(document.createElement("iframe"))
@@ -61,6 +65,12 @@ CHECKS = {
         await finish_regatta(); return at_start && are_clipped()""",
 }
 
+# This is run in each of these windows, with a mouse and then with a touch screen.
+SCREENS = [(360, 640), (390, 664), (740, 360), (844, 390), (768, 1024)]
+IS_LEGIBLE = """await find('#go')
+    const labels = matchMedia('(pointer: coarse)').matches ? 16 : 14
+    return has_text_of('.remark', 15.2) && has_text_of('label span', labels)"""
+
 
 class Files(http.server.SimpleHTTPRequestHandler):
     def log_message(self, *_):
@@ -100,18 +110,27 @@ class Tab:
         return self.call("Runtime.evaluate", expression=script, awaitPromise=True)["result"]
 
 
+def fails(tab, origin, title, steps):
+    tab.open_afresh(origin)
+    result = tab.run(steps)
+    has_failed = result.get("value") is not True
+    if has_failed:
+        print("failed:", title, result.get("description", ""))
+    return has_failed
+
+
 def run_checks(tab, origin):
     tab.call("Page.enable")
     tab.call("Page.addScriptToEvaluateOnNewDocument", source=HELPERS)
     less_motion = {"name": "prefers-reduced-motion", "value": "reduce"}
     tab.call("Emulation.setEmulatedMedia", features=[less_motion])
-    failures = 0
-    for title, steps in CHECKS.items():
-        tab.open_afresh(origin)
-        result = tab.run(steps)
-        if result.get("value") is not True:
-            print("failed:", title, result.get("description", ""))
-            failures += 1
+    failures = sum(fails(tab, origin, title, steps) for title, steps in CHECKS.items())
+    for is_touch in [False, True]:
+        tab.call("Emulation.setTouchEmulationEnabled", enabled=is_touch)
+        for width, height in SCREENS:
+            screen = {"width": width, "height": height, "deviceScaleFactor": 1, "mobile": is_touch}
+            tab.call("Emulation.setDeviceMetricsOverride", **screen)
+            failures += fails(tab, origin, f"the words are large enough on {screen}", IS_LEGIBLE)
     return failures
 
 

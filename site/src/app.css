@@ -7,7 +7,7 @@
   gap: 0.8rem;
   min-height: 100dvh;
   overflow: clip;
-  padding: 0.8rem 1.5rem;
+  padding: 0.8rem 1.5rem 0;
   background: radial-gradient(110% 90% at 70% 15%, #46342a, var(--ink) 80%);
 }
 
@@ -29,25 +29,89 @@
 .maker-area { grid-area: maker; position: relative }
 .wall-area { grid-area: wall }
 
-@media (max-width: 860px) {
-  .workshop { grid-template-columns: minmax(0, 1fr); gap: 0.6rem; padding: 0.4rem 0.7rem 1rem }
+/* In a small window, the words and the controls take the room that they need, and each of the three
+   drawings is as large as fits in its share of the rest. */
+@media (width <= 860px), (height < 640px) {
+  .workshop {
+    grid-template-rows: auto minmax(0, 1fr);
+    gap: 0.25rem;
+    overflow-y: visible;
+    padding: 0.1rem 0.375rem 0.4rem;
+  }
+
+  main { display: grid; grid-template: minmax(0, 1fr) / minmax(0, 1fr); align-items: center }
+  .game { height: 100%; gap: 0.3rem 0 }
+
+  .yard-area, .bench-area, .wall-area {
+    container-type: size;
+    display: grid;
+    place-items: center;
+    align-self: stretch;
+  }
+
+  .wall-area { align-items: end }
+  .bench-area > :global(*), .wall-area > :global(*) { width: 100%; max-width: 100cqh }
+  .yard-area > :global(*) { max-width: calc(100cqh * 640 / 270) }
+
+  /* The plate has a margin of its own. The narrowest is 150 pixels across on a bench of 210. */
+  .bench-area { margin-inline-start: -0.375rem }
+
+  /* Once there's nothing left to aim, the mosaic gets the room. */
+  .over .yard-area, .over .bench-area { display: none }
+}
+
+/* Upright. */
+@media (width < 740px), (width <= 860px) and (orientation: portrait) {
+  .workshop { grid-template-columns: minmax(0, max(30rem, 80dvh)); height: max(100dvh, 40rem) }
 
   .game {
     grid-template:
-      "bench wall"
-      "maker maker"
-      "yard yard"
-      "hand hand"
-      / minmax(0, 6fr) minmax(0, 5fr);
-    gap: 0.5rem 0.3rem;
+      "bench wall" minmax(9.9rem, min(45vw, 100dvh - 30rem))
+      "bench label" minmax(3rem, auto)
+      "remark remark" auto
+      "yard yard" minmax(4rem, 41vw)
+      "hand hand" auto
+      / minmax(min(12.75rem, 58vw), 6fr) minmax(0, 5fr);
+    align-content: space-evenly;
   }
 
-  .bench-area { margin-inline-start: -0.5rem }
-  .wall-area { align-self: center }
+  .maker-area { display: contents }
   .hand-area { grid-template-columns: auto 1fr; gap: 0.7rem; align-items: center }
 
-  /* Once there's nothing left to aim, the mosaic gets the whole width. */
-  .over .game { grid-template: "wall" "maker" "hand" / minmax(0, 1fr) }
+  .over .game {
+    grid-template: "wall" minmax(0, 100vw) "label" auto "remark" auto "hand" auto / minmax(0, 1fr);
+  }
+
   .over .hand-area { grid-template-columns: 1fr }
-  .over .yard-area, .over .bench-area { display: none }
+}
+
+@media (width < 360px) {
+  .workshop { height: auto }
+}
+
+/* Sideways. The piles go under the plate, and the sliders under the arc. */
+@media (width >= 740px) and (height < 640px), (740px <= width <= 860px) and (orientation: landscape) {
+  .workshop { grid-template-columns: minmax(0, max(46rem, 215dvh)); height: max(100dvh, 22.5rem) }
+
+  .game {
+    grid-template:
+      "bench yard wall" minmax(0, 1fr)
+      "bench hand wall" 3.6rem
+      "bench hand maker" auto
+      "piles hand maker" 4.6rem
+      / minmax(13rem, 29fr) minmax(0, 36fr) minmax(0, 35fr);
+    column-gap: 0.7rem;
+    max-height: 60vw;
+  }
+
+  .yard-area { align-items: end }
+  .hand-area { display: contents }
+  .hand-area > :global(*) { grid-area: hand; align-self: center }
+  .hand-area > :global(.shelf) { grid-area: piles }
+
+  .over .game {
+    grid-template: "wall maker" auto "wall hand" 1fr / minmax(0, 1fr) minmax(0, 1fr);
+  }
+
+  .over .wall-area { align-items: center }
 }

@@ -1,18 +1,148 @@
-import test_tabs { css, open_tab, wait }
-import ./player { pick }
+import test_tabs { BoundingBox, BrowserTab, css, open_blank_tab, open_tab, wait }
+import ./content/series { Mosaic }
+import ./player { makers_tosses, pick, save_games, saved_toss, toss }
 
 with test_tabs
 
-test "everything that a toss needs is in view at once, on a phone or a laptop" {
-  set_time_limit(120s)
-  (width, height) = each((390, 844), (1024, 768), (1366, 660), (1920, 1000))
-  tab = open_tab("/")
-  tab.resize(width, height)
-  pick(tab, "Rooster")
-  for part in ["#bench", "#yard", "#mosaic", "#go", ".remark", ".shelf", ".tools"] {
-    box = tab.bounding_box(css(part))
-    expect box.x >= 0.0 and box.x + box.width <= F64(width) and box.y + box.height <= F64(height)
+const small_screens = [(360, 640), (390, 664), (740, 360), (844, 390), (768, 1024)]
+
+// The tightest window on each side of every change of layout, and some that are far from any.
+const other_screens = [
+  (360, 740),
+  (360, 2000),
+  (390, 844),
+  (521, 860),
+  (739, 640),
+  (739, 740),
+  (740, 440),
+  (740, 740),
+  (860, 640),
+  (860, 860),
+  (861, 360),
+  (861, 440),
+  (861, 639),
+  (861, 640),
+  (861, 701),
+  (1024, 768),
+  (1366, 640),
+  (1366, 660),
+  (1366, 701),
+  (1920, 1000),
+  (2560, 360),
+  (2560, 639),
+]
+
+const always_shown = "h1, [role=tab], .tools button, .frame, h2, .tally, .remark"
+
+// A touch screen has larger text and controls.
+fn open_on(is_touch: Bool) -> BrowserTab {
+  tab = open_blank_tab()
+  if is_touch { tab.add_touch_screen() }
+  tab.set_reduced_motion(true)
+  tab.visit("/")
+  tab
+}
+
+fn are_apart(boxes: [BoundingBox]) -> Bool {
+  boxes.all(box => boxes.count(other => other.overlaps(box)) == 1)
+}
+
+fn expect_in_view(tab: BrowserTab, screen: (Int, Int), parts: Str, count: Int) {
+  tab.resize(screen.0, screen.1)
+  (width, height) = (F64(screen.0), F64(screen.1))
+  boxes = tab.bounding_boxes(css("{always_shown}, {parts}"))
+  expect (screen, boxes.size) == (screen, 13 + count)
+  outside = boxes.filter(
+    it => it.x < 0.0 or it.y < 0.0 or it.x + it.width > width or it.y + it.height > height
+  )
+  expect (screen, outside, are_apart(boxes)) == (screen, [], true)
+  page = tab.bounding_box(css("html"))
+  expect (screen, page.height <= height) == (screen, true)
+  expect not tab.overflows_horizontally(css("html, [role=tablist], .remark"))
+}
+
+fn expect_playable(tab: BrowserTab, screen: (Int, Int), piles: Int) {
+  expect_in_view(tab, screen, "#bench, #yard, .pile, label, #go", piles + 6)
+
+  // The narrowest plate is an oval, which takes up 1,720 of the bench's 2,400 units.
+  across = tab.bounding_box(css("#bench")).width * 1720.0 / 2400.0
+  expect (screen, across >= 150.0) == (screen, true)
+}
+
+fn expect_clear_discs(tab: BrowserTab, screen: (Int, Int), gaps: Int) {
+  discs = tab.bounding_boxes(css(".tag circle"))
+  expect tab.count(css("#mosaic .tag")) == gaps
+  expect (screen, discs.filter(disc => disc.width < 12.0), are_apart(discs)) == (screen, [], true)
+  for i, number in tab.bounding_boxes(css(".tag text")) {
+    expect 0.6 < number.height / discs[i].height < 0.9
   }
+}
+
+test "on a small screen, all of every mosaic's game is in view, and large enough to use" {
+  set_time_limit(120s)
+  tab = open_on(each(false, true))
+  for (title, piles, gaps) in [
+    ("Regatta", 1, 3),
+    ("Goldfish", 2, 7),
+    ("Sunflower", 2, 13),
+    ("Butterfly", 2, 6),
+    ("Rooster", 3, 8),
+  ] {
+    pick(tab, title)
+    for screen in small_screens {
+      expect_playable(tab, screen, piles)
+      expect_clear_discs(tab, screen, gaps)
+    }
+  }
+
+  toss(tab, 290, 0, 0)
+  expect player.remark(tab).contains("shards found a gap.")
+  for screen in small_screens { expect_playable(tab, screen, 3) }
+}
+
+// The Regatta has the longest remark and the tallest pile, and the Rooster has the most piles and
+// the closest gaps.
+test "so it is in a window of any other shape, with the longest remark and the longest reading" {
+  set_time_limit(120s)
+  tab = open_on(each(false, true))
+  (title, piles, gaps) = each(("Regatta", 1, 3), ("Rooster", 3, 8))
+  pick(tab, title)
+  tab.type("Spin", "-360")
+  for screen in small_screens[..] + other_screens[..] {
+    expect_playable(tab, screen, piles)
+    expect_clear_discs(tab, screen, gaps)
+  }
+}
+
+test "so are the mosaic, the stars, the verdict and the buttons of a game that's over" {
+  set_time_limit(120s)
+  tab = open_on(each(false, true))
+  halfway = List.filled(2, saved_toss(0, 290, 0, 0)) + [saved_toss(0, 125, -22, -17)]
+  (tosses, buttons) = each((makers_tosses(:regatta), 2), (halfway, 1))
+  save_games(tab, [(:regatta, tosses)])
+  tab.reload()
+  for screen in small_screens[..] + other_screens[..] {
+    expect_in_view(tab, screen, ".award, .ending button", 2 + buttons)
+  }
+}
+
+test "a window that's too small scrolls only up and down, and reaches the button" {
+  set_time_limit(120s)
+  tab = open_on(true)
+  for (width, height) in [(320, 568), (568, 320), (390, 600), (740, 320)] {
+    tab.resize(width, height)
+    (page, button) = (tab.bounding_box(css("html")), tab.bounding_box(css("#go")))
+    expect button.y + button.height <= page.y + page.height
+    expect not tab.overflows_horizontally(css("html"))
+  }
+}
+
+test "a laptop has the arc over the plate and the sliders, and the mosaic beside them" {
+  tab = open_tab("/")
+  tab.resize(1366, 650)
+  boxes = tab.bounding_boxes(css("#yard, #bench, #mosaic"))
+  expect boxes.map(it => [it.x, it.y, it.width].map(size => size.round()))
+    == [[183, 64, 561], [183, 313, 310], [775, 76, 396]]
 }
 
 test "the help opens at its top on a phone that's held sideways" {

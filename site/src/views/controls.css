@@ -12,3 +12,9 @@ input { grid-column: 1 / -1; width: 100% }
   .controls { gap: 0.25rem }
   label { row-gap: 0 }
 }
+
+@media (width < 740px) and (height < 740px), (height < 440px) {
+  .controls { gap: 0 }
+  label { line-height: 1.15 }
+  #go { min-height: 2.75rem; margin-top: 0.15rem }
+}

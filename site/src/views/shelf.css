@@ -19,8 +19,18 @@ small { color: var(--soft) }
 
 .dust { fill: none; stroke: var(--soft); stroke-width: 30; stroke-dasharray: 110 }
 
-@media (max-width: 860px) {
-  .shelf { flex-direction: column; gap: 0 }
-  .pile { flex: none; padding-block: 0.15rem; font-size: 0.75rem }
+@media (width <= 860px), (height < 640px) {
+  .pile { padding-block: 0.1rem; font-size: 0.75rem; line-height: 1.15 }
+  .pile small { font-size: inherit }
   .pile svg { width: 2.8rem }
+}
+
+@media (width < 740px), (width <= 860px) and (orientation: portrait) {
+  .shelf { flex-direction: column; gap: 0 }
+  .pile { flex: none }
+}
+
+/* The stack has to be no taller than the sliders beside it. */
+@media (width < 740px) and (height < 740px) {
+  .pile svg { width: 2rem }
 }

@@ -1,9 +1,14 @@
 .frame {
   position: relative;
+  container-type: inline-size;
   border: clamp(5px, 1vw, 12px) solid;
   border-color: #8d6640 #6d4c2f #583c25 #7a5636;
   border-radius: 4px;
   box-shadow: 0 14px 36px rgb(0 0 0 / 0.5);
+}
+
+@media (width <= 860px), (height < 640px) {
+  .frame { border-width: clamp(3px, 2.5cqmin, 12px) }
 }
 
 #mosaic { position: absolute; inset: 0; width: 100%; height: 100%; overflow: visible; pointer-events: none }
@@ -11,3 +16,10 @@
 .mortar { fill: #4a423c; stroke: var(--grout); stroke-width: 44; stroke-linejoin: round }
 .wash { fill-opacity: 0.3; stroke-width: 20; stroke-dasharray: 50 42; stroke-linecap: round; stroke-linejoin: round }
 .gap:has(.set) .wash { display: none }
+
+/* A smaller mosaic has larger discs, so that they stay 12 pixels wide. At the largest they still
+   clear each other, even on the Rooster's comb. */
+@container (width < 310px) { #mosaic { --tag-scale: 1.25 } }
+@container (width < 248px) { #mosaic { --tag-scale: 1.55 } }
+@container (width < 200px) { #mosaic { --tag-scale: 1.9 } }
+@container (width < 163px) { #mosaic { --tag-scale: 2.25 } }
