@@ -31,7 +31,8 @@ those lines, bring the blue mark there, and toss. Later mosaics have less of the
   is off. A plate counts from the moment that it breaks, and leaving before then calls the toss off.
   If two tabs play one mosaic, the game that's kept is the last to break a plate.
 - A game that's over stays as it ended. "Try again" starts a new one at once, and "Start over" asks
-  first if a plate has been broken. If none has, it leaves alone any game that another tab has saved.
+  first if a plate has been broken. Both clear the mosaic's saved game, whichever tab saved it, but
+  with no plate broken "Start over" clears nothing that's saved.
 - The page opens on the first mosaic with fewer than two stars.
 - When a press takes its button or dialog away, another on the same spot within half a second does
   nothing. So a double click or tap can't act on what has just appeared.
@@ -43,7 +44,8 @@ those lines, bring the blue mark there, and toss. Later mosaics have less of the
   to 4.2 points.
 - **The whole game is in view** in any window of at least 360 by 640, or at least 740 by 360. There
   the plate is at least 150 pixels across, and the gaps' numbered discs at least 12. A smaller window
-  may scroll up and down.
+  may scroll up and down. The arc gets the room that's left, and on the smallest screens its captions
+  are too small to read. The Height slider gives the number of cracks too.
 
 ## The rules that it keeps
 
@@ -115,6 +117,8 @@ it. Nothing checks what the sounds are like.
   you should look at all five pictures before you update it.
 - `site/src/play.stet` has the page's state, `site/src/record.stet` saves it, and `site/src/views/`
   draws it. A game is saved as its tosses, so a change to the cracks also changes saved games.
+- `site/src/app.css` has three layouts: a laptop's, an upright one and a sideways one. The views' own
+  style sheets repeat its media queries, so change them together.
 
 It uses Stet's look, icons, tabs and dialog. It leaves out toasts, since the maker's advice has to
 stay in view while you aim; shortcuts, since the sliders and buttons already take keys; and tooltips,

@@ -85,6 +85,7 @@
   .over .hand-area { grid-template-columns: 1fr }
 }
 
+/* Here more of the words wrap, and would squeeze the arc out. */
 @media (width < 360px) {
   .workshop { height: auto }
 }
