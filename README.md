@@ -1,7 +1,7 @@
 # Break It for the Mosaic
 
 A puzzle in HTML and SVG. Toss old plates onto a stone so that they crack into the shards that a
-mosaic still needs. There are five mosaics, and ten kinds of plate.
+mosaic still needs. There are five mosaics, 999 numbered commissions, and ten kinds of plate.
 
 It's written in Stet, whose pages are experimental. It has only been tried in Chromium.
 
@@ -12,7 +12,8 @@ It's written in Stet, whose pages are experimental. It has only been tried in Ch
 ## How to play
 
 The shards that are wanted are chalked on each plate. Work out where one blow would crack it along
-those lines, bring the blue mark there, and toss. Later mosaics have less of their chalk left.
+those lines, bring the blue mark there, and toss. Later mosaics have less of their chalk left. No
+flaw overlaps a gap's number.
 
 | Control | Or drag | What it decides |
 |-|-|-|
@@ -33,9 +34,31 @@ those lines, bring the blue mark there, and toss. Later mosaics have less of the
 - A game that's over stays as it ended. "Try again" starts a new one at once, and "Start over" asks
   first if a plate has been broken. Both clear the mosaic's saved game, whichever tab saved it, but
   with no plate broken "Start over" clears nothing that's saved.
-- The page opens on the first mosaic with fewer than two stars.
+- With no number in its address, the page opens on the first mosaic with fewer than two stars, or
+  else on the commissions.
 - When a press takes its button or dialog away, another on the same spot within half a second does
   nothing. So a double click or tap can't act on what has just appeared.
+
+### Commissions
+
+A commission is a mosaic whose number, from 1 to 999, decides its picture, plates, flaws and gaps.
+It's the same for everyone, and keeps its own game and best stars.
+
+- Commission 1 has one pile, 2 has two, 3 has three, 4 has one, and so on. A lone pile has three
+  plates, and otherwise each has two. Each pile is a different kind, chalked for three or four gaps.
+  The chalk is whole with one pile, as worn as the Goldfish's with two, and the Butterfly's with three.
+- Each can be finished with three stars by the maker's tosses, in any order, even if each is up to
+  3 mm out in reach and 2°/s out in spin. None is finished by leaving the sliders as they start.
+- The sixth tab totals their best stars, and opens the one last shown, or else 1. So does "On to the
+  commissions", after the Rooster. Step to the previous or next, or type a number and press Enter or
+  "Go". Anything but the digits of a number from 1 to 999 is refused, and changes nothing.
+- While one is shown, the address ends in its number, as in `#42`. Opening or pasting that address
+  shows it. Anything else after the `#` is ignored, and the address is put right. Moving between
+  mosaics adds nothing to the browser's history.
+- **"Show me how"** is offered when a commission is out of plates, and asks first. Agreeing starts a
+  new game. From then on, the remark gives the maker's toss for a pile that still has chalk, and a
+  game of that commission earns two stars at most, in any tab. A game that had already ended keeps
+  its stars, and so does your best.
 
 ## Limits
 
