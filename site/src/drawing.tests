@@ -1,7 +1,9 @@
 // Reads the drawings back, to see that they show what the rules worked with.
 import test_tabs { BrowserTab, becomes_true, css, open_tab, wait }
 import ./content/cupboard
+import ./content/series { Mosaic }
 import ./player { aim }
+import ./rules/game { Game }
 import ./rules/outline { Point, centroid, covers }
 import ./rules/rim { Form }
 import ./rules/toss { Toss }
@@ -173,4 +175,22 @@ test "the cracks are uncovered right across a plate of any form" {
   player.pick(tab, title)
   tab.click("{plate.name}, 2 left")
   expect plate.clay.form == form and cracks_spread_to(tab, Toss { height: 60 }, widest)
+}
+
+test "no flaw overlaps a gap's number, which is written on its own shard" {
+  set_time_limit(120s)
+  tab = open_tab("/")
+  mosaic = Mosaic.all[each(0..5)]
+  player.pick(tab, mosaic.title)
+  game = Game(mosaic.design().commission)
+  for index, pile in game.piles {
+    tab.click("{pile.plate.name}, {pile.count} left")
+    for i, mark in game.chalk_on(index) {
+      number = position(attribute(tab, "#bench > :nth-child({i + 1} of .tag)", "transform"))
+      expect covers(game.fitter.gaps[mark.gap].outline, Point.near(number))
+
+      // A number's disc and a flaw's outer ring, each with half of its stroke.
+      expect pile.plate.clay.flaws.all(flaw => (flaw - number).length() > 82.5 + 138.5)
+    }
+  }
 }

@@ -1,7 +1,7 @@
 // A mosaic's gaps are traced from shards that its maker once broke, so it can always be finished.
 import ./fitter { Gap, Pose }
 import ./outline { Point, covers }
-import ./plate { Plate }
+import ./plate { Plate, Shard }
 import ./toss { Toss }
 import ./vector { Vector, polar }
 
@@ -16,8 +16,11 @@ pub data Pile { plate: Plate, count: Size = 2, makers_toss: Toss, wants: List<Wa
 // the maker struck, so a larger smudge makes that spot harder to find.
 pub data Commission { piles: List<Pile>, smudge: F64 }
 
-// What's left of one gap's outline on a pile's plates.
-pub data Chalk { key gap: Int, pile: Int, center: Vector, dots: List<Point> }
+// A gap's number is drawn 83 units in radius, and a flaw's rings 139.
+const room_for_number = 225.0
+
+// What's left of one gap's outline on a pile's plates, and where its number is written.
+pub data Chalk { key gap: Int, pile: Int, number_at: Vector, dots: List<Point> }
 
 // Returns the gaps, and the chalk for each.
 pub fn Commission.traced(self) -> (List<Gap>, List<Chalk>) {
@@ -29,7 +32,8 @@ pub fn Commission.traced(self) -> (List<Gap>, List<Chalk>) {
       shard = shards.first_where(shard => covers(shard.outline, want.spot))
         else panic("a wanted spot is off the plate")
       dots = shard.outline.filter(corner => (corner.vector() - strike.spot).length() >= @smudge)
-      chalk.push(Chalk { gap: gaps.size, pile: index, center: shard.silhouette.center, dots })
+      number_at = spot_for_number(shard, pile.plate.clay.flaws)
+      chalk.push(Chalk { gap: gaps.size, pile: index, number_at, dots })
       gaps.push(Gap {
         outline: shard.outline,
         glaze: shard.glaze,
@@ -40,6 +44,22 @@ pub fn Commission.traced(self) -> (List<Gap>, List<Chalk>) {
   }
 
   (gaps, chalk)
+}
+
+pub fn has_room_for_number(spot: Vector, flaws: [Vector]) -> Bool {
+  room_at(spot, flaws) >= room_for_number
+}
+
+fn room_at(spot: Vector, flaws: [Vector]) -> F64 {
+  flaws.map(flaw => (flaw - spot).length()).min() else F64.infinity()
+}
+
+// The shard's center, or if a flaw is in the way, the clearest spot that's halfway to a corner.
+fn spot_for_number(shard: Shard, flaws: [Vector]) -> Vector {
+  center = shard.silhouette.center
+  if has_room_for_number(center, flaws) { return center }
+  halfway = shard.outline.map(corner => (center + corner.vector()) / 2.0)
+  halfway.max_by(spot => room_at(spot, flaws)) else panic("a shard has corners")
 }
 
 fn Want.pose(self, from_strike: Vector) -> Pose {

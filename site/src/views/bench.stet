@@ -94,7 +94,7 @@ view ChalkMarks(marks: [Chalk]) {
 
   <path class="chalk-shadow" d={@dots}/>
   <path class="chalk" d={@dots}/>
-  for mark in marks { <Tag gap={mark.gap} at={mark.center}/> }
+  for mark in marks { <Tag gap={mark.gap} at={mark.number_at}/> }
 }
 
 // Where the stone will strike, and the way that each crack will set off. The spin moves it round
