@@ -183,3 +183,7 @@ pub const harvest = Plate {
     ],
   },
 }
+
+pub const kinds: List<Plate> = [
+  picnic, marmalade, ivy, marigold, lemonade, damson, delft, lagoon, poppy, harvest,
+]

@@ -31,7 +31,7 @@ pub fn Commission.traced(self) -> (List<Gap>, List<Chalk>) {
     for want in pile.wants {
       shard = shards.first_where(shard => covers(shard.outline, want.spot))
         else panic("a wanted spot is off the plate")
-      dots = shard.outline.filter(corner => (corner.vector() - strike.spot).length() >= @smudge)
+      dots = chalk_left(shard.outline, strike.spot, @smudge)
       number_at = spot_for_number(shard, pile.plate.clay.flaws)
       chalk.push(Chalk { gap: gaps.size, pile: index, number_at, dots })
       gaps.push(Gap {
@@ -44,6 +44,10 @@ pub fn Commission.traced(self) -> (List<Gap>, List<Chalk>) {
   }
 
   (gaps, chalk)
+}
+
+pub fn chalk_left(outline: [Point], struck: Vector, smudge: F64) -> List<Point> {
+  outline.filter(corner => (corner.vector() - struck).length() >= smudge)
 }
 
 pub fn has_room_for_number(spot: Vector, flaws: [Vector]) -> Bool {
@@ -64,4 +68,10 @@ fn spot_for_number(shard: Shard, flaws: [Vector]) -> Vector {
 
 fn Want.pose(self, from_strike: Vector) -> Pose {
   Pose { at: @root + polar(from_strike.length(), @heading), turn: @heading - from_strike.angle() }
+}
+
+// The want that puts the shard whose center this is into a pose.
+pub fn Want.posed(center: Vector, struck: Vector, pose: Pose) -> Want {
+  from_strike = (center - struck).turned(pose.turn)
+  Want { spot: Point.near(center), root: pose.at - from_strike, heading: from_strike.angle() }
 }

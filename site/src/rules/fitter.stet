@@ -2,7 +2,7 @@
 import ./assignment {
   are_gaps, assign, filled_count, fills_the_most, is_valid, moves_only_to_fill_more, ousts_none,
 }
-import ./outline { Outline }
+import ./outline { Outline, Point, centroid }
 import ./pattern { Glaze }
 import ./plate { Shard }
 import ./silhouette { Likeness, Silhouette }
@@ -13,6 +13,11 @@ pub const least_overlap = 0.8
 
 // Where a shape's center is put, and how far the shape is turned about it.
 pub data Pose { at: Vector, turn: F64 }
+
+pub fn Pose.placed(self, outline: [Point]) -> List<Vector> {
+  center = centroid(outline)
+  outline.map(corner => (corner.vector() - center).turned(@turn) + @at)
+}
 
 pub data Gap { outline: Outline, glaze: Glaze, silhouette: Silhouette, pose: Pose }
 

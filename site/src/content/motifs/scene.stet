@@ -74,8 +74,10 @@ pub fn Petal.outline(self, length: F64, width: F64) -> List<Vector> {
 }
 
 pub fn leaves(petals: [Petal], length: F64, width: F64) -> Text {
-  petals.map(it => "M{it.outline(length, width).map(corner => pair(corner)).join("L")}Z").join("")
+  petals.map(it => polygon(it.outline(length, width))).join("")
 }
+
+pub fn polygon(corners: [Vector]) -> Text { "M{corners.map(corner => pair(corner)).join("L")}Z" }
 
 // A border that shows all round some petals.
 pub fn borders(petals: [Petal], scale: Scale) -> Text {
