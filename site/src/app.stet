@@ -20,7 +20,7 @@ view Page() {
         <div class="bench-area"><Bench/></div>
         <div class="hand-area">
           if play.game.is_over() {
-            <Ending key={play.mosaic}/>
+            <Ending key={play.puzzle}/>
           } else {
             <Shelf/>
             <Controls/>

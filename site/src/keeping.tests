@@ -82,9 +82,11 @@ test "the arrow keys pass over finished mosaics, and leave each one whole" {
   toss(tab, 125, -25, -50)
   expect tab.is_focused("On to the Goldfish")
   tab.focus(chosen)
-  for gaps in [7, 13, 6, 8, 3] {
+
+  // The first commission comes after the Rooster.
+  for (filled, gaps) in [(7, 7), (13, 13), (6, 6), (8, 8), (0, 3), (3, 3)] {
     tab.press("right")
-    expect tab.is_focused(chosen) and tab.is_visible("{gaps} of {gaps} gaps filled")
+    expect tab.is_focused(chosen) and tab.is_visible("{filled} of {gaps} gaps filled")
   }
 }
 

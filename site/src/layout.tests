@@ -51,7 +51,7 @@ fn expect_in_view(tab: BrowserTab, screen: (Int, Int), parts: Str, count: Int) {
   tab.resize(screen.0, screen.1)
   (width, height) = (F64(screen.0), F64(screen.1))
   boxes = tab.bounding_boxes(css("{always_shown}, {parts}"))
-  expect (screen, boxes.size) == (screen, 13 + count)
+  expect (screen, boxes.size) == (screen, 14 + count)
   outside = boxes.filter(
     it => it.x < 0.0 or it.y < 0.0 or it.x + it.width > width or it.y + it.height > height
   )

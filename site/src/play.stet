@@ -1,6 +1,7 @@
 // The page's state, and everything that the player can do to it.
 import widgets/dialog
-import ./content/series { Mosaic }
+import ./content/commissions/order { last_number }
+import ./content/puzzle { Puzzle }
 import ./record
 import ./rules/game { Game, Stars }
 import ./rules/toss { Toss }
@@ -19,8 +20,8 @@ pub table Phase | is_moving: Bool {
   settled       | false
 }
 
-pub var mosaic = record.first_unfinished() else Mosaic.regatta
-pub var game = record.resume(@mosaic)
+pub var puzzle = record.first_unfinished()
+pub var game = record.resume(@puzzle)
 pub var pile = pile_to_resume(@game)
 pub var toss = last_toss(@game)
 pub var phase = phase_to_resume(@game)
@@ -30,7 +31,7 @@ pub var progress = 0.0
 
 // The plate that has just broken. `game` only catches up once its shards have settled, so that
 // nothing on the page gives the result away.
-pub var wreck = final_wreck(@mosaic, @game)
+pub var wreck = final_wreck(@puzzle, @game)
 
 // Whether the game is still just as it was taken up, with no plate broken since.
 pub var is_as_resumed = true
@@ -38,13 +39,17 @@ pub var is_as_resumed = true
 // Stars are saved as the last plate breaks, so the page goes on showing these until it has settled.
 var best_before_toss: Stars = 0
 
-pub live design = @mosaic.design()
+pub live design = @puzzle.design()
 pub live plate = @game.piles[@pile].plate
 pub live will_break = @plate.clay.can_be_struck_at(@toss.strike().spot)
 pub live can_aim = not @phase.is_moving and not @game.is_over()
 
-pub fn best_stars(earned_by: Mosaic) -> Stars {
-  if earned_by == @mosaic and @phase.is_moving { @best_before_toss } else { record.best(earned_by) }
+pub fn best_stars(earned_by: Puzzle) -> Stars {
+  if earned_by == @puzzle and @phase.is_moving { @best_before_toss } else { record.best(earned_by) }
+}
+
+pub fn commission_stars() -> Int {
+  List.filled_by(last_number, i => Int(best_stars(:commission(i + 1)))).sum()
 }
 
 // Taking aim also clears the last plate away.
@@ -70,11 +75,11 @@ pub fn go_on() {
 action let_fly() {
   skip if running
 
-  @best_before_toss = record.best(@mosaic)
+  @best_before_toss = record.best(@puzzle)
   sound.lift()
   await animate(:flying, @toss.seconds())
   if Wreck.of_toss(@game, @pile, @toss) is some(broken) {
-    record.note(@mosaic, broken.after)
+    record.note(@puzzle, broken.after)
     @wreck = broken
     @is_as_resumed = false
     sound.crash(broken.fresh().size)
@@ -102,10 +107,22 @@ fn animate(next: Phase, seconds: F64) {
   }
 }
 
-pub fn turn_to(next: Mosaic) { take_up(next, record.resume(next)) }
+pub fn turn_to(next: Puzzle) {
+  if next == @puzzle { return }
+
+  // Another tab may have turned to a commission since this one did.
+  record.note_on_view(@puzzle)
+  take_up(next, record.resume(next))
+}
+
+task note_puzzle {
+  restart on @puzzle
+
+  record.note_on_view(@puzzle)
+}
 
 pub fn try_again() {
-  record.forget_game(@mosaic)
+  record.forget_game(@puzzle)
   show_new_game()
 }
 
@@ -119,7 +136,7 @@ pub action start_over() {
   }
 
   is_sure = await dialog.confirm(
-    "Start the {@mosaic.title} over?",
+    "Start {@puzzle.mention()} over?",
     detail: "Its gaps will be emptied, and you'll get all its plates back. You keep your best stars.",
     accept: "Yes, start over",
     decline: "Keep this game",
@@ -129,12 +146,12 @@ pub action start_over() {
   if is_sure { try_again() }
 }
 
-fn show_new_game() { take_up(@mosaic, Game(@design.commission)) }
+fn show_new_game() { take_up(@puzzle, Game(@design.commission)) }
 
-fn take_up(next: Mosaic, resumed: Game) {
+fn take_up(next: Puzzle, resumed: Game) {
   let_fly.stop()
   sound.hush()
-  @mosaic = next
+  @puzzle = next
   @game = resumed
   @pile = pile_to_resume(resumed)
   @toss = last_toss(resumed)
@@ -154,7 +171,7 @@ fn phase_to_resume(resumed: Game) -> Phase {
 }
 
 // A game that's over still has its last plate's leftovers on the bench.
-fn final_wreck(of: Mosaic, resumed: Game) -> Wreck? {
+fn final_wreck(of: Puzzle, resumed: Game) -> Wreck? {
   if not resumed.is_over() { return none }
   last = try resumed.broken.last()
   before = Game.replayed(of.design().commission, resumed.broken[..resumed.broken.size - 1])

@@ -52,3 +52,17 @@ pub fn start_over(tab: BrowserTab) {
   tab.click("Start over")
   tab.click("Yes, start over")
 }
+
+// The heading under the picture.
+pub fn title(tab: BrowserTab) -> Text { tab.texts(css(".maker-area h2")).join("") }
+
+pub fn piles(tab: BrowserTab) -> List<Text> { tab.texts(css(".pile small")) }
+
+// The stars beside a commission's title, and those on the sixth tab.
+pub fn best_and_total(tab: BrowserTab) -> (Int, Text) {
+  (tab.count(css(".best .earned")), tab.texts(css(".total")).join(""))
+}
+
+pub fn toss_unaimed(tab: BrowserTab, times: Int) {
+  for _ in 0..times { toss(tab, 220, -50, 0) }
+}

@@ -1,7 +1,10 @@
-// What the browser keeps: the most stars that each mosaic has earned, and its latest game.
+// What the browser keeps: the most stars that each puzzle has earned, and its latest game.
 import json { Json }
 import storage
+import ./content/commissions/order { Number }
+import ./content/puzzle { Puzzle }
 import ./content/series { Mosaic }
+import ./rules/best { award, stars_of }
 import ./rules/game { Breakage, Game, Stars }
 
 data Record { stars: Map<Text, Stars> = Map() }
@@ -15,28 +18,41 @@ UnderWay is Json
 // These are apart, so that a game that can't be read doesn't cost any stars.
 live saved = storage.slot("record", Record {})
 live under_way = storage.slot("under_way", UnderWay {})
+live commission_slot = storage.slot<Number>("last_commission", 1)
 
-pub fn best(mosaic: Mosaic) -> Stars { @saved.value.stars.get(mosaic.name) else 0 }
+// The commission that was shown last, in any tab.
+pub live last_commission = @commission_slot.value
+
+pub fn best(puzzle: Puzzle) -> Stars { stars_of(@saved.value.stars, puzzle.saved_name()) }
 
 // A finished mosaic has at least two stars.
-pub fn first_unfinished() -> Mosaic? { Mosaic.all.first_where(mosaic => best(mosaic) < 2) }
-
-// The mosaic's game as it was left, or else a new one.
-pub fn resume(mosaic: Mosaic) -> Game {
-  commission = mosaic.design().commission
-  Game.replayed(commission, @under_way.value.broken.get(mosaic.name) else []) else Game(commission)
+pub fn first_unfinished() -> Puzzle {
+  Mosaic.all.map(mosaic => Puzzle.mosaic(mosaic)).first_where(puzzle => best(puzzle) < 2)
+    else Puzzle.commission(@last_commission)
 }
 
-// This replaces the mosaic's saved game, even a longer one from another tab.
-pub fn note(mosaic: Mosaic, game: Game) {
+// The puzzle's game as it was left, or else a new one.
+pub fn resume(puzzle: Puzzle) -> Game {
+  commission = puzzle.design().commission
+  broken = @under_way.value.broken.get(puzzle.saved_name()) else []
+  Game.replayed(commission, broken) else Game(commission)
+}
+
+// This replaces the puzzle's saved game, even a longer one from another tab.
+pub fn note(puzzle: Puzzle, game: Game) {
+  name = puzzle.saved_name()
   if game.is_over() {
     stars = game.stars()
-    @saved.change(it => it.stars[mosaic.name] = max(stars, it.stars.get(mosaic.name) else 0))
+    @saved.change(it => award(edit it.stars, name, stars))
   }
 
-  @under_way.change(it => it.broken[mosaic.name] = game.broken)
+  @under_way.change(it => it.broken[name] = game.broken)
 }
 
-pub fn forget_game(mosaic: Mosaic) {
-  @under_way.change(it => _ = it.broken.swap_remove(mosaic.name))
+pub fn forget_game(puzzle: Puzzle) {
+  @under_way.change(it => _ = it.broken.swap_remove(puzzle.saved_name()))
+}
+
+pub fn note_on_view(puzzle: Puzzle) {
+  if puzzle is :commission(number) { @commission_slot.set(number) }
 }

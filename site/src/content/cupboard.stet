@@ -185,5 +185,14 @@ pub const harvest = Plate {
 }
 
 pub const kinds: List<Plate> = [
-  picnic, marmalade, ivy, marigold, lemonade, damson, delft, lagoon, poppy, harvest,
+  picnic,
+  marmalade,
+  ivy,
+  marigold,
+  lemonade,
+  damson,
+  delft,
+  lagoon,
+  poppy,
+  harvest,
 ]

@@ -1,10 +1,11 @@
 // This takes the place of the controls when a game is over.
-import ../content/series { Mosaic }
+import ../content/puzzle { Puzzle }
 import ../play
+import ../record
 import ./stars { StarRow }
 
 // If that game is over too, the focus stays off its buttons, where one more Enter could clear it.
-fn go_on_to(next: Mosaic) {
+fn go_on_to(next: Puzzle) {
   play.turn_to(next)
   Window.focus(if play.game.is_over() { "outcome" } else { "go" })
 }
@@ -23,9 +24,13 @@ pub view Ending() {
     <h2 id="outcome" tabindex="-1">
       if play.game.is_complete() { "Finished!" } else { "Out of plates" }
     </h2>
-    if play.game.is_complete() and play.mosaic.next() is some(next) {
+    if play.game.is_complete() and play.puzzle.next(record.last_commission) is some(next) {
       <button class="primary" autofocus={@takes_focus} on.click={go_on_to(next)}>
-        "On to the {next.title}"
+        if play.puzzle is :mosaic(_) and next is :commission(_) {
+          "On to the commissions"
+        } else {
+          "On to {next.mention()}"
+        }
       </button>
       <button on.click={try_again()}>"Try again"</button>
     } else {

@@ -1,24 +1,33 @@
-header { display: flex; align-items: center; justify-content: space-between; gap: 0 1rem }
+header { display: flex; align-items: center; justify-content: space-between; gap: 0 0.5rem }
 
-h1 { margin: 0; font-size: clamp(1.2rem, min(2.2vw, 4.5dvh), 1.8rem) }
+h1 { margin: 0; font-size: clamp(1.2rem, min(2.2vw, 4.5dvh), 1.8rem); white-space: nowrap }
 h1 em { color: var(--gold); font-weight: 400 }
 
-.choices { flex: none; margin: 0; border: 0; box-shadow: none }
+/* The tabs close up when there's little room. */
+.choices { flex: 0 1 31rem; justify-content: space-around; gap: 0; margin: 0; border: 0; box-shadow: none }
+.choices :global([role="tab"]) { padding-inline: min(0.25rem, 0.8vw) }
 .choice { display: grid; justify-items: center; line-height: 1.25 }
 .choice small { font-size: 0.7rem }
-.tools { display: flex }
+.short { display: none }
+.tools { display: flex; flex: none }
 
 @media (width <= 860px), (height < 640px) {
   header { --control-height: 2rem; column-gap: 0 }
   .tools { --control-height: 2.25rem }
 }
 
-@media (width <= 860px) and (orientation: landscape), (height < 440px) {
+@media (width <= 860px) and (orientation: landscape), (height < 440px), (860px < width < 960px) and (pointer: coarse) {
   .wide-only { display: none }
 }
 
 @media (width < 740px), (width <= 860px) and (orientation: portrait) {
   header { flex-wrap: wrap }
-  .choices { order: 1; flex-basis: 100%; justify-content: space-around; gap: 0 }
-  .choice-title { font-size: min(1em, 4vw) }
+  .choices { order: 1; flex-basis: 100% }
+  .choice-title { font-size: min(1em, 3.9vw) }
+}
+
+/* A phone has no room for the sixth tab's whole name, though a screen reader still gives it. */
+@media (width < 480px), (740px <= width < 800px) and (orientation: landscape) and (pointer: coarse) {
+  .full { position: absolute; width: 1px; height: 1px; overflow: hidden; clip-path: inset(50%) }
+  .short { display: block }
 }

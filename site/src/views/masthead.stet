@@ -1,13 +1,30 @@
 import icons { Icon }
 import widgets/tabs
+import ../content/puzzle { Puzzle }
 import ../content/series { Mosaic }
 import ../play
+import ../record
 import ../sound
 import ./help { Help }
-import ./stars { StarRow }
+import ./stars { StarRow, StarTotal }
+
+type Choice = mosaic(Mosaic) | commissions
+
+fn choice_of(puzzle: Puzzle) -> Choice {
+  if puzzle is :mosaic(mosaic) { :mosaic(mosaic) } else { :commissions }
+}
+
+fn choose(choice: Choice) {
+  if choice == choice_of(play.puzzle) { return }
+  match choice {
+    :mosaic(mosaic) => play.turn_to(:mosaic(mosaic))
+    :commissions => play.turn_to(:commission(record.last_commission))
+  }
+}
 
 pub view Masthead() {
   var shows_help = false
+  live total = play.commission_stars()
 
   <header>
     <h1>"Break It " <em>"for the Mosaic"</em></h1>
@@ -15,14 +32,23 @@ pub view Masthead() {
       id="mosaics"
       class="choices"
       aria-label="Mosaics"
-      items={Mosaic.all}
-      selected={play.mosaic}
-      on.select={if value != play.mosaic { play.turn_to(value) }}
+      items={Mosaic.all.map(mosaic => Choice.mosaic(mosaic)) + [Choice.commissions]}
+      selected={choice_of(play.puzzle)}
+      on.select={choose(value)}
     >
-      view label(mosaic) {
+      view label(choice) {
         <span class="choice">
-          <span class="choice-title">{mosaic.title}</span>
-          <small><StarRow earned={play.best_stars(mosaic)}/></small>
+          match choice {
+            :mosaic(mosaic) => {
+              <span class="choice-title">{mosaic.title}</span>
+              <small><StarRow earned={play.best_stars(:mosaic(mosaic))}/></small>
+            }
+            :commissions => {
+              <span class="choice-title full">"Commissions"</span>
+              <span class="choice-title short" aria-hidden="true">"More"</span>
+              <small><StarTotal earned={@total}/></small>
+            }
+          }
         </span>
       }
     </tabs.Tabs>

@@ -3,3 +3,6 @@
 .stars :global(svg) { width: 1em; height: 1em }
 .earned { color: var(--gold) }
 .earned :global(svg) { fill: currentColor }
+
+.total { align-items: center; gap: 0.2em; color: var(--gold); font-weight: 600; line-height: 1 }
+.total :global(svg) { fill: currentColor }

@@ -7,3 +7,9 @@ pub view StarRow(earned: Int) {
     }
   </span>
 }
+
+pub view StarTotal(earned: Int) {
+  <span class="stars total" role="img" aria-label="{earned.with_noun("star", "stars")} in all">
+    <Icon name={icons.star}/>"{earned}"
+  </span>
+}

@@ -23,7 +23,7 @@ pub view Wall() {
       id="mosaic"
       viewBox="0 0 {size} {size}"
       role="img"
-      aria-label="The {play.mosaic.title} mosaic"
+      aria-label="The {play.puzzle.title()} mosaic"
     >
       fitter = play.game.fitter
       for number, gap in fitter.gaps key number {

@@ -1,0 +1,117 @@
+// Commissions are played and kept as the five mosaics are.
+import test_tabs { becomes_true, css, open_tab, wait }
+import ./player {
+  aim, best_and_total, open_gaps, pick, piles, readings, remark, stars, title, toss,
+}
+
+with test_tabs
+
+test "the sixth tab opens Commission 1, which earns stars toward the total and leads on to 2" {
+  set_time_limit(120s)
+  tab = open_tab("/")
+  pick(tab, "Commissions")
+  expect title(tab) == "Commission 1" and best_and_total(tab) == (0, "0")
+  expect piles(tab) == ["3 left"] and open_gaps(tab) == ["1", "2", "3"]
+  toss(tab, 225, 26, 70)
+  expect stars(tab) == 3 and best_and_total(tab) == (3, "3")
+  expect remark(tab)
+    == "Every gap filled from 1 plate, and not one wasted. I couldn't have done better."
+  tab.click("On to Commission 2")
+  expect title(tab) == "Commission 2" and best_and_total(tab) == (0, "3")
+  expect piles(tab) == ["2 left", "2 left"] and open_gaps(tab).size == 6
+  expect tab.count(css("[role=tab] .earned")) == 0
+}
+
+test "the total counts every commission and none of the five" {
+  tab = open_tab("/")
+  saved = `{"stars":{"goldfish":3,"commission 1":1,"commission 500":2,"commission 999":3}}`
+  tab.store(:local, "record", saved)
+  pick(tab, "Commissions")
+  expect best_and_total(tab) == (1, "6")
+}
+
+test "neither the title's stars nor the total give a result away before the shards settle" {
+  set_time_limit(120s)
+  tab = open_tab("/")
+  tab.set_frame_rate(5)
+  pick(tab, "Commissions")
+  aim(tab, 225, 26, 70)
+  tab.click("Toss the plate")
+  expect becomes_true(4s, () => tab.count(css(".traveler")) > 0)
+  expect best_and_total(tab) == (0, "0")
+  pick(tab, "Regatta")
+  expect best_and_total(tab).1 == "3"
+}
+
+test "the Rooster leads on to the commissions, where the page then opens" {
+  set_time_limit(240s)
+  tab = open_tab("/")
+  tab.set_reduced_motion(true)
+  series: List<(Text, List<(Int, Int, Int)>)> = [
+    ("Regatta", [(125, -25, -50)]),
+    ("Goldfish", [(175, 30, -25), (225, -45, 15)]),
+    ("Sunflower", [(275, -10, 70), (275, -35, -25)]),
+    ("Butterfly", [(175, -22, 100), (225, -28, -70)]),
+    ("Rooster", [(225, 42, 15), (275, -18, -40), (175, -45, 60)]),
+  ]
+
+  for (name, tosses) in series {
+    pick(tab, name)
+    for (height, reach, spin) in tosses { toss(tab, height, reach, spin) }
+    expect stars(tab) == 3
+  }
+
+  tab.double_click("On to the commissions")
+  expect title(tab) == "Commission 1" and best_and_total(tab) == (0, "0")
+  expect readings(tab) == ["220 cm, 6 cracks", "50 mm short", "none"] and piles(tab) == ["3 left"]
+  expect title(open_tab("/")) == "Commission 1"
+}
+
+test "once the five have two stars each, the page opens on the commission that was shown last" {
+  (rooster, opening) = each((1, "Rooster"), (2, "Commission 42"))
+  tab = open_tab("/")
+  four = `"regatta":2,"goldfish":2,"sunflower":3,"butterfly":2`
+  tab.store(:local, "record", "\{\"stars\":\{{four},\"rooster\":{rooster}}}")
+  tab.store(:local, "last_commission", "42")
+  expect title(open_tab("/")) == opening
+}
+
+test "nothing follows 999, and a last commission that can't be read is 1" {
+  set_time_limit(120s)
+  tab = open_tab("/")
+  tab.store(:local, "last_commission", "999")
+  pick(tab, "Commissions")
+  for (height, reach, spin) in [(225, -21, 30), (175, -30, 35), (225, 33, -85)] {
+    toss(tab, height, reach, spin)
+  }
+
+  expect stars(tab) == 3 and tab.texts(css(".ending button")) == ["Try again"]
+  pick(tab, "Regatta")
+  tab.store(:local, "last_commission", "1000")
+  tab.reload()
+  pick(tab, "Commissions")
+  expect title(tab) == "Commission 1"
+}
+
+test "tabs that play a mosaic and two commissions at the same time each keep their own" {
+  set_time_limit(120s)
+  (regatta, first, second) = (open_tab("/"), open_tab("/"), open_tab("/"))
+  pick(first, "Commissions")
+  first.store(:local, "last_commission", "2")
+  pick(second, "Commissions")
+  aim(regatta, 125, -22, -17)
+  aim(first, 225, 26, 70)
+  aim(second, 125, 36, 80)
+  regatta.set_frame_rate(5)
+  for tab in [regatta, first, second] { tab.click("Toss the plate") }
+  wait(8s)
+  for tab in [regatta, first, second] {
+    was_on = if title(tab) == "Regatta" { "Regatta" } else { "Commissions" }
+    pick(tab, "Goldfish")
+    pick(tab, was_on)
+  }
+
+  expect regatta.is_visible("2 of 3 gaps filled") and piles(regatta) == ["2 left"]
+  expect stars(first) == 3 and best_and_total(first) == (3, "3")
+  expect piles(second) == ["1 left", "2 left"] and best_and_total(second) == (0, "3")
+}
