@@ -29,6 +29,18 @@
 .maker-area { grid-area: maker; position: relative }
 .wall-area { grid-area: wall }
 
+/* In every layout, the finder stays put as it steps between games that are over and those that aren't. */
+.finder-area { position: relative }
+
+@media (width > 860px) and (height >= 640px) {
+  .commission .game {
+    grid-template-areas: "yard yard wall" "bench hand wall" "bench hand maker" "bench hand finder";
+    grid-template-rows: auto auto auto 1fr;
+  }
+
+  .finder-area { grid-area: finder; margin-top: -0.8rem }
+}
+
 /* In a small window, the words and the controls take the room that they need, and each of the three
    drawings is as large as fits in its share of the rest. */
 @media (width <= 860px), (height < 640px) {
@@ -76,6 +88,11 @@
   }
 
   .maker-area { display: contents }
+  .commission .game { align-content: space-between }
+
+  /* This adds a row above the others. */
+  .finder-area { grid-area: span 1 / 1 / 1 / -1 }
+
   .hand-area { grid-template-columns: auto 1fr; gap: 0.7rem; align-items: center }
 
   .over .game {
@@ -105,6 +122,11 @@
     max-height: 60vw;
   }
 
+  /* The finder goes under the remark, so less of the mosaic is beside the sliders. */
+  .commission:not(.over) .game { grid-template-rows: minmax(0, 1fr) 1.9rem auto 4.6rem }
+  .commission:not(.over) .maker-area { margin-bottom: 2.1rem }
+  .finder-area { grid-area: maker; align-self: end }
+
   .yard-area { align-items: end }
   .hand-area { display: contents }
   .hand-area > :global(*) { grid-area: hand; align-self: center }
@@ -115,4 +137,6 @@
   }
 
   .over .wall-area { align-items: center }
+  .over .finder-area { grid-area: hand }
+  .over.commission .hand-area > :global(*) { margin-bottom: 2.1rem }
 }

@@ -5,6 +5,7 @@ import ./presses
 import ./views/bench { Bench }
 import ./views/controls { Controls }
 import ./views/ending { Ending }
+import ./views/finder { Finder }
 import ./views/maker { Maker }
 import ./views/masthead { Masthead }
 import ./views/shelf { Shelf }
@@ -12,7 +13,12 @@ import ./views/wall { Wall }
 import ./views/yard { Yard }
 
 view Page() {
-  <div class="workshop dark" class.over={play.game.is_over()} on.mount={presses.drop_strays()}>
+  <div
+    class="workshop dark"
+    class.over={play.game.is_over()}
+    class.commission={play.puzzle is :commission(_)}
+    on.mount={presses.drop_strays()}
+  >
     <Masthead/>
     <main>
       <tabs.Panel id="mosaics" class="game">
@@ -28,6 +34,9 @@ view Page() {
         </div>
         <div class="wall-area"><Wall/></div>
         <div class="maker-area"><Maker/></div>
+        if play.puzzle is :commission(number) {
+          <div class="finder-area"><Finder number={number}/></div>
+        }
       </tabs.Panel>
     </main>
     <dialog.ConfirmDialog/>

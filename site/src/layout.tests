@@ -1,6 +1,8 @@
 import test_tabs { BoundingBox, BrowserTab, css, open_blank_tab, open_tab, wait }
 import ./content/series { Mosaic }
-import ./player { makers_tosses, pick, save_games, saved_toss, toss }
+import ./player {
+  enter_number, makers_tosses, open_commission, pick, save_commission, save_games, saved_toss, toss,
+}
 
 with test_tabs
 
@@ -61,8 +63,12 @@ fn expect_in_view(tab: BrowserTab, screen: (Int, Int), parts: Str, count: Int) {
   expect not tab.overflows_horizontally(css("html, [role=tablist], .remark"))
 }
 
-fn expect_playable(tab: BrowserTab, screen: (Int, Int), piles: Int) {
-  expect_in_view(tab, screen, "#bench, #yard, .pile, label, #go", piles + 6)
+// A commission also has its best stars, and the four controls that choose a number.
+const commission_parts = ".best, .finder button, .finder input"
+
+fn expect_playable(tab: BrowserTab, screen: (Int, Int), piles: Int, extras: Int = 0) {
+  parts = "#bench, #yard, .pile, label, #go, {commission_parts}, .refusal:not(:empty)"
+  expect_in_view(tab, screen, parts, piles + 6 + extras)
 
   // The narrowest plate is an oval, which takes up 1,720 of the bench's 2,400 units.
   across = tab.bounding_box(css("#bench")).width * 1720.0 / 2400.0
@@ -126,9 +132,56 @@ test "so are the mosaic, the stars, the verdict and the buttons of a game that's
   }
 }
 
+// 1 has the tallest pile, and 453 has as many gaps as any.
+test "so is a commission, with the ways to choose a number and a refusal" {
+  set_time_limit(120s)
+  tab = open_on(each(false, true))
+  (number, piles, gaps) = each((1, 1, 3), (453, 3, 12), (999, 3, 10))
+  open_commission(tab, number)
+  enter_number(tab, "abc")
+  tab.type("Spin", "-360")
+  for screen in small_screens[..] + other_screens[..] + [(1366, 650)] {
+    expect_playable(tab, screen, piles, extras: 6)
+    expect_clear_discs(tab, screen, gaps)
+  }
+}
+
+test "so it is with the widest tally and a long report" {
+  set_time_limit(120s)
+  tab = open_on(each(false, true))
+  save_commission(tab, 453, [saved_toss(0, 225, -23, -75), saved_toss(1, 225, 53, -70)])
+  open_commission(tab, 453)
+  toss(tab, 225, 20, 20)
+  expect tab.is_visible("10 of 12 gaps filled") and player.remark(tab).ends_with("the right spot.")
+  for screen in small_screens[..] + other_screens[..] {
+    expect_playable(tab, screen, 3, extras: 5)
+    expect_clear_discs(tab, screen, 2)
+  }
+}
+
+test "so is a commission that's over, and its steps are just where they are on one that isn't" {
+  set_time_limit(120s)
+  tab = open_on(each(false, true))
+  save_commission(tab, 999, [0, 0, 1, 1, 2, 2].map(pile => saved_toss(pile, 220, -50, 0)))
+  screens = small_screens[..] + other_screens[..] + [(1366, 650)]
+  open_commission(tab, 998)
+  steps = screens.map(screen => {
+    tab.resize(screen.0, screen.1)
+    tab.bounding_box("Previous commission")
+  })
+
+  tab.click("Next commission")
+  for i, screen in screens {
+    expect_in_view(tab, screen, ".award, .ending button, {commission_parts}", 8)
+    now = tab.bounding_box("Previous commission")
+    expect (screen, (now.x - steps[i].x).abs() + (now.y - steps[i].y).abs() < 2.0) == (screen, true)
+  }
+}
+
 test "a window that's too small scrolls only up and down, and reaches the button" {
   set_time_limit(120s)
   tab = open_on(true)
+  if each(false, true) { open_commission(tab, 999) }
   for (width, height) in [(320, 568), (568, 320), (390, 600), (740, 320)] {
     tab.resize(width, height)
     (page, button) = (tab.bounding_box(css("html")), tab.bounding_box(css("#go")))

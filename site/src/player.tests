@@ -43,7 +43,15 @@ pub fn saved_toss(pile: Int, height: Int, reach: Int, spin: Int) -> Text {
 
 // Replaces the saved games, as another tab might.
 pub fn save_games(tab: BrowserTab, games: [(Mosaic, List<Text>)]) {
-  entries = games.map(((mosaic, tosses)) => "\"{mosaic.name}\":[{tosses.join(",")}]")
+  save_by_name(tab, games.map(((mosaic, tosses)) => ("{mosaic.name}", tosses)))
+}
+
+pub fn save_commission(tab: BrowserTab, number: Int, tosses: List<Text>) {
+  save_by_name(tab, [("commission {number}", tosses)])
+}
+
+fn save_by_name(tab: BrowserTab, games: [(Text, List<Text>)]) {
+  entries = games.map(((name, tosses)) => "\"{name}\":[{tosses.join(",")}]")
   tab.store(:local, "under_way", `{"broken":{` + entries.join(",") + "}}")
 }
 
@@ -65,4 +73,14 @@ pub fn best_and_total(tab: BrowserTab) -> (Int, Text) {
 
 pub fn toss_unaimed(tab: BrowserTab, times: Int) {
   for _ in 0..times { toss(tab, 220, -50, 0) }
+}
+
+pub fn enter_number(tab: BrowserTab, text: Str) {
+  tab.type("Commission number", text)
+  tab.press_in("Commission number", "enter")
+}
+
+pub fn open_commission(tab: BrowserTab, number: Int) {
+  pick(tab, "Commissions")
+  enter_number(tab, "{number}")
 }

@@ -1,25 +1,33 @@
-header { display: flex; align-items: baseline; justify-content: space-between; gap: 1rem; margin: 0 }
+header { display: flex; align-items: baseline; justify-content: space-between; flex-wrap: wrap; gap: 0 0.5rem; margin: 0 }
 h2 { font-size: 1.35rem }
+
+.best { margin-inline-end: auto; font-size: 0.9rem }
 
 .tally { color: var(--gold); font-weight: 600; font-variant-numeric: tabular-nums }
 
 /* It has room for its longest remark, so that nothing shifts under a finger when that changes. */
-.remark { min-height: 3lh; margin-top: 0.25rem; color: var(--soft); font: italic 1.08rem/1.35 var(--font-heading) }
+.remark { min-height: calc(3lh - var(--saved, 0lh)); margin-top: 0.25rem; color: var(--soft); font: italic 1.08rem/1.35 var(--font-heading) }
 
 @media (width <= 520px), (width <= 860px) and (height < 860px), (height < 640px) {
   h2 { font-size: 1.1rem }
+  .best { font-size: 0.7rem }
+  header:has(.best) > * { line-height: 1.15 }
   .remark { margin: 0; font-size: 0.95rem }
+}
+
+/* A commission's brief is shorter than the five's, which leaves a line for the finder. */
+@media (width <= 860px), (height < 640px), (width >= 980px) {
+  header:has(.best) + .remark { --saved: 1lh }
 }
 
 /* On an upright screen these are in the game's own grid, with the label under the mosaic. */
 @media (width < 740px), (width <= 860px) and (orientation: portrait) {
   header { grid-area: label; position: relative; display: block; text-align: center }
-  h2, .tally { margin: 0 }
+  h2, .best, .tally { margin: 0 }
   .remark { grid-area: remark }
 }
 
 @media (width >= 740px) and (height < 640px), (740px <= width <= 860px) and (orientation: landscape) {
-  header { gap: 0.5rem }
   .tally { font-size: 0.875rem }
-  .remark { min-height: 4lh }
+  .remark { min-height: calc(4lh - var(--saved, 0lh)) }
 }

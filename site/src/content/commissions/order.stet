@@ -12,6 +12,15 @@ import ../motifs/scene { Scale, Scene }
 pub const last_number = 999
 pub type Number = Int where 1 <= it <= last_number
 
+// It's none unless the text is just the digits of a commission's number.
+pub fn number_in(text: Str) -> Number? { Number.of(try text.parse_digits(10)) }
+
+expect ["1", "42", "042", "999"].map(it => number_in(it)) == [1, 42, 42, 999]
+
+expect ["0", "1000", "4.5", "abc", "", "-1", "1e2", "42 ", "9".repeat(30)].all(
+  it => number_in(it) is none
+)
+
 // A softer blow than `softest` seldom leaves enough shards that are small enough for the petals.
 pub table Grade | piles: Size | plates_each: Size | fewest_flaws: Size | scale: Scale
     | softest: Force {
