@@ -78,9 +78,7 @@ test "once the five have two stars each, the page opens on the commission that w
 
 test "nothing follows 999, and a last commission that can't be read is 1" {
   set_time_limit(120s)
-  tab = open_tab("/")
-  tab.store(:local, "last_commission", "999")
-  pick(tab, "Commissions")
+  tab = open_tab("/#999")
   for (height, reach, spin) in [(225, -21, 30), (175, -30, 35), (225, 33, -85)] {
     toss(tab, height, reach, spin)
   }
@@ -95,10 +93,7 @@ test "nothing follows 999, and a last commission that can't be read is 1" {
 
 test "tabs that play a mosaic and two commissions at the same time each keep their own" {
   set_time_limit(120s)
-  (regatta, first, second) = (open_tab("/"), open_tab("/"), open_tab("/"))
-  pick(first, "Commissions")
-  first.store(:local, "last_commission", "2")
-  pick(second, "Commissions")
+  (regatta, first, second) = (open_tab("/"), open_tab("/#1"), open_tab("/#2"))
   aim(regatta, 125, -22, -17)
   aim(first, 225, 26, 70)
   aim(second, 125, 36, 80)

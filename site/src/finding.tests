@@ -12,6 +12,7 @@ test "the steps and the field lead anywhere from 1 to 999, and no further" {
   expect tab.count(css(".finder")) == 0
   pick(tab, "Commissions")
   expect tab.is_disabled("Previous commission") and remark(tab).starts_with("A rosette")
+  expect tab.address() == "/#1"
   tab.click("Next commission")
   expect title(tab) == "Commission 2" and remark(tab).starts_with("A tree")
   expect piles(tab) == ["2 left", "2 left"] and open_gaps(tab).size == 6
@@ -30,7 +31,7 @@ test "anything but a whole number from 1 to 999 is refused, and changes nothing"
   tab.type("Spin", "9")
   for text in ["0", "1000", "4.5", "abc", "", "-3"] {
     enter_number(tab, text)
-    expect refusal(tab) == "Commissions run from 1 to 999."
+    expect refusal(tab) == "Commissions run from 1 to 999." and tab.address() == "/#42"
     expect title(tab) == "Commission 42" and readings(tab)[2] == "9°/s clockwise"
 
     // The number that's shown already is no mistake, and leaves the aim alone.
@@ -52,6 +53,7 @@ test "a commission that's left as its plate cracks keeps that plate, and the nex
   expect becomes_true(4s, () => tab.count(css(".cracks")) > 0)
   tab.click("Next commission")
   pick(tab, "Regatta")
+  expect tab.address() == "/"
   tab.reload()
   expect title(tab) == "Regatta"
   pick(tab, "Commissions")

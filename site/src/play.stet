@@ -1,5 +1,6 @@
 // The page's state, and everything that the player can do to it.
 import widgets/dialog
+import ./address
 import ./content/commissions/order { last_number }
 import ./content/puzzle { Puzzle }
 import ./record
@@ -20,7 +21,7 @@ pub table Phase | is_moving: Bool {
   settled       | false
 }
 
-pub var puzzle = record.first_unfinished()
+pub var puzzle = address.asked_for() else record.first_unfinished()
 pub var game = record.resume(@puzzle)
 pub var pile = pile_to_resume(@game)
 pub var toss = last_toss(@game)
@@ -110,6 +111,9 @@ fn animate(next: Phase, seconds: F64) {
 pub fn turn_to(next: Puzzle) {
   if next == @puzzle { return }
 
+  // A pasted address can turn the page behind a question, whose answer isn't about this puzzle.
+  start_over.stop()
+
   // Another tab may have turned to a commission since this one did.
   record.note_on_view(@puzzle)
   take_up(next, record.resume(next))
@@ -119,6 +123,14 @@ task note_puzzle {
   restart on @puzzle
 
   record.note_on_view(@puzzle)
+  address.point_to(@puzzle)
+}
+
+task follow_address {
+  restart on address.fragment
+
+  if address.asked_for() is some(asked) { turn_to(asked) }
+  address.point_to(@puzzle)
 }
 
 pub fn try_again() {
