@@ -2,6 +2,7 @@ import widgets/dialog
 import widgets/tabs
 import ./play
 import ./presses
+import ./record
 import ./views/bench { Bench }
 import ./views/controls { Controls }
 import ./views/ending { Ending }
@@ -11,6 +12,8 @@ import ./views/masthead { Masthead }
 import ./views/shelf { Shelf }
 import ./views/wall { Wall }
 import ./views/yard { Yard }
+
+claim before record.note_shown_how(_) { dialog.confirm returned true }
 
 view Page() {
   <div

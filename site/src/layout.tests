@@ -162,9 +162,13 @@ test "so it is with the widest tally and a long report" {
 test "so is a commission that's over, and its steps are just where they are on one that isn't" {
   set_time_limit(120s)
   tab = open_on(each(false, true))
-  save_commission(tab, 999, [0, 0, 1, 1, 2, 2].map(pile => saved_toss(pile, 220, -50, 0)))
+  (number, tosses) = each(
+    (999, [0, 0, 1, 1, 2, 2].map(pile => saved_toss(pile, 220, -50, 0))),
+    (2, [(0, 125, 36, 80), (1, 225, -12, -40)].map(it => saved_toss(it.0, it.1, it.2, it.3))),
+  )
+  save_commission(tab, number, tosses)
   screens = small_screens[..] + other_screens[..] + [(1366, 650)]
-  open_commission(tab, 998)
+  open_commission(tab, number - 1)
   steps = screens.map(screen => {
     tab.resize(screen.0, screen.1)
     tab.bounding_box("Previous commission")
@@ -172,7 +176,7 @@ test "so is a commission that's over, and its steps are just where they are on o
 
   tab.click("Next commission")
   for i, screen in screens {
-    expect_in_view(tab, screen, ".award, .ending button, {commission_parts}", 8)
+    expect_in_view(tab, screen, ".award, .ending button, {commission_parts}", 9)
     now = tab.bounding_box("Previous commission")
     expect (screen, (now.x - steps[i].x).abs() + (now.y - steps[i].y).abs() < 2.0) == (screen, true)
   }

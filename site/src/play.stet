@@ -1,7 +1,7 @@
 // The page's state, and everything that the player can do to it.
 import widgets/dialog
 import ./address
-import ./content/commissions/order { last_number }
+import ./content/commissions/order { Number, last_number }
 import ./content/puzzle { Puzzle }
 import ./record
 import ./rules/game { Game, Stars }
@@ -36,6 +36,10 @@ pub var wreck = final_wreck(@puzzle, @game)
 
 // Whether the game is still just as it was taken up, with no plate broken since.
 pub var is_as_resumed = true
+
+// Whether the player had been shown how by the time that the last plate broke. A game that's over
+// stays as it ended, even if another tab is shown how afterward.
+pub var is_helped = record.was_shown_how(@puzzle)
 
 // Stars are saved as the last plate breaks, so the page goes on showing these until it has settled.
 var best_before_toss: Stars = 0
@@ -81,6 +85,7 @@ action let_fly() {
   await animate(:flying, @toss.seconds())
   if Wreck.of_toss(@game, @pile, @toss) is some(broken) {
     record.note(@puzzle, broken.after)
+    @is_helped = record.was_shown_how(@puzzle)
     @wreck = broken
     @is_as_resumed = false
     sound.crash(broken.fresh().size)
@@ -113,6 +118,7 @@ pub fn turn_to(next: Puzzle) {
 
   // A pasted address can turn the page behind a question, whose answer isn't about this puzzle.
   start_over.stop()
+  show_me_how.stop()
 
   // Another tab may have turned to a commission since this one did.
   record.note_on_view(@puzzle)
@@ -158,6 +164,23 @@ pub action start_over() {
   if is_sure { try_again() }
 }
 
+pub action show_me_how(number: Number) {
+  skip if running
+
+  is_sure = await dialog.confirm(
+    "Be shown how?",
+    detail: "It costs the third star. You'll start a new game with the maker's tosses to follow, but from now on Commission {number} earns two stars at most. You keep your best stars.",
+    accept: "Yes, show me",
+    decline: "No, thanks",
+    is_destructive: true,
+  )
+
+  if not is_sure { return }
+  record.note_shown_how(number)
+  try_again()
+  Window.focus("go")
+}
+
 fn show_new_game() { take_up(@puzzle, Game(@design.commission)) }
 
 fn take_up(next: Puzzle, resumed: Game) {
@@ -170,6 +193,7 @@ fn take_up(next: Puzzle, resumed: Game) {
   @wreck = final_wreck(next, resumed)
   @phase = phase_to_resume(resumed)
   @is_as_resumed = true
+  @is_helped = record.was_shown_how(next)
 }
 
 fn pile_to_resume(resumed: Game) -> Int {

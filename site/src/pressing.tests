@@ -1,6 +1,6 @@
 // The second half of a double click doesn't act on whatever the first half put under the pointer.
 import test_tabs { BrowserTab, css, open_blank_tab, open_tab, wait }
-import ./player { makers_tosses, readings, save_games, saved_toss, toss }
+import ./player { makers_tosses, readings, save_commission, save_games, saved_toss, toss }
 import ./rules/vector { Vector, xy }
 
 with test_tabs
@@ -17,7 +17,7 @@ test "a double click on the way to the next mosaic leaves its toss as it starts"
 }
 
 // Each of these goes away when it's pressed.
-type Exit = onward | try_again | help_button | outside_help | agree | decline
+type Exit = onward | try_again | help_button | outside_help | agree | decline | be_shown
 
 // Brings up an exit, always from the same state, and returns some spots on it.
 fn bring_up(tab: BrowserTab, exit: Exit) -> List<Vector> {
@@ -25,6 +25,11 @@ fn bring_up(tab: BrowserTab, exit: Exit) -> List<Vector> {
     :onward | :try_again => save_games(tab, [(:regatta, makers_tosses(:regatta))])
     :agree | :decline => save_games(tab, [(:regatta, [saved_toss(0, 125, -22, -17)])])
     :help_button | :outside_help => save_games(tab, [])
+    :be_shown => {
+      save_commission(tab, 1, List.filled(3, saved_toss(0, 220, -50, 0)))
+      tab.store(:local, "shown_how", none)
+      tab.visit("/#1")
+    }
   }
 
   tab.reload()
@@ -32,6 +37,7 @@ fn bring_up(tab: BrowserTab, exit: Exit) -> List<Vector> {
     :onward | :try_again => {}
     :help_button | :outside_help => tab.press_in("How to play", "enter")
     :agree | :decline => tab.press_in("Start over", "enter")
+    :be_shown => tab.press_in("Show me how", "enter")
   }
 
   wait(200ms)
@@ -41,6 +47,7 @@ fn bring_up(tab: BrowserTab, exit: Exit) -> List<Vector> {
     :help_button => spots_on(tab, "Back to the plates")
     :agree => spots_on(tab, "Yes, start over")
     :decline => spots_on(tab, "Keep this game")
+    :be_shown => spots_on(tab, "Yes, show me")
     :outside_help => {
       help = tab.bounding_box(css("dialog"))
       [0.2, 0.5, 0.8].map(share => xy(help.x - 6.0, help.y + share * help.height))

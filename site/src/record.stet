@@ -1,4 +1,5 @@
-// What the browser keeps: the most stars that each puzzle has earned, and its latest game.
+// What the browser keeps: the most stars that each puzzle has earned, its latest game, and whether
+// the player has been shown how.
 import json { Json }
 import storage
 import ./content/commissions/order { Number }
@@ -19,8 +20,9 @@ UnderWay is Json
 live saved = storage.slot("record", Record {})
 live under_way = storage.slot("under_way", UnderWay {})
 live commission_slot = storage.slot<Number>("last_commission", 1)
+live shown_how = storage.slot("shown_how", List<Number>())
 
-// The commission that was shown last, in any tab.
+// The commission that was last on view, in any tab.
 pub live last_commission = @commission_slot.value
 
 pub fn best(puzzle: Puzzle) -> Stars { stars_of(@saved.value.stars, puzzle.saved_name()) }
@@ -40,9 +42,11 @@ pub fn resume(puzzle: Puzzle) -> Game {
 
 // This replaces the puzzle's saved game, even a longer one from another tab.
 pub fn note(puzzle: Puzzle, game: Game) {
+  // Another tab may have been shown how, and this one not have heard yet.
+  @shown_how.read_again()
   name = puzzle.saved_name()
   if game.is_over() {
-    stars = game.stars()
+    stars = game.stars_earned(was_shown_how(puzzle))
     @saved.change(it => award(edit it.stars, name, stars))
   }
 
@@ -51,6 +55,14 @@ pub fn note(puzzle: Puzzle, game: Game) {
 
 pub fn forget_game(puzzle: Puzzle) {
   @under_way.change(it => _ = it.broken.swap_remove(puzzle.saved_name()))
+}
+
+pub fn was_shown_how(puzzle: Puzzle) -> Bool {
+  puzzle is :commission(number) and @shown_how.value.has(number)
+}
+
+pub fn note_shown_how(number: Number) {
+  @shown_how.change(it => if not it.has(number) { it.push(number) })
 }
 
 pub fn note_on_view(puzzle: Puzzle) {

@@ -24,6 +24,11 @@ pub fn hint(game: Game, pile: Int) -> Text? {
   advice.for_pile(game, pile).map(given => advised(given))
 }
 
+pub fn suggestion(toss: Toss) -> Text { "Try {toss.height} cm, {reach(toss)}, and {spin(toss)}." }
+
+expect suggestion(Toss { height: 175, reach: 30, spin: -25 })
+  == "Try 175 cm, 30 mm long, and 25°/s counterclockwise."
+
 pub fn report(wreck: Wreck, pile: Int) -> Text {
   used = wreck.used_count()
   count =
@@ -44,10 +49,11 @@ fn advised(given: Advice) -> Text {
   }
 }
 
-pub fn verdict(game: Game) -> Text {
+pub fn verdict(game: Game, is_helped: Bool) -> Text {
   plates = game.broken.size.with_noun("plate", "plates")
-  match game.stars() {
+  match game.stars_earned(is_helped) {
     3 => "Every gap filled from {plates}, and not one wasted. I couldn't have done better."
+    2 if is_helped => "Every gap filled from {plates}, with a little help."
     2 => "Every gap filled from {plates}. Lovely! It can be done with {game.piles.size}."
     1 => "That was the last plate, and we got at least halfway. I'll find you another stack."
     else => "That was the last plate. Never mind, the attic is full of them."

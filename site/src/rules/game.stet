@@ -104,3 +104,11 @@ pub fn Game.stars(self) -> Stars {
 
   if 2 * @fitter.filled() >= @fitter.gaps.size { 1 } else { 0 }
 }
+
+// Being shown the maker's tosses costs the third star, and no other.
+pub fn Game.stars_earned(self, is_helped: Bool) -> Stars {
+  claim (result == 3) == (@stars() == 3 and not is_helped)
+  claim (result >= 2) == (@stars() >= 2) and (result >= 1) == (@stars() >= 1)
+
+  if is_helped { min(@stars(), 2) } else { @stars() }
+}

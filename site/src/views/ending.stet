@@ -20,7 +20,7 @@ pub view Ending() {
   live takes_focus = not play.is_as_resumed
 
   <div class="ending">
-    <p class="award"><StarRow earned={play.game.stars()}/></p>
+    <p class="award"><StarRow earned={play.game.stars_earned(play.is_helped)}/></p>
     <h2 id="outcome" tabindex="-1">
       if play.game.is_complete() { "Finished!" } else { "Out of plates" }
     </h2>
@@ -35,6 +35,11 @@ pub view Ending() {
       <button on.click={try_again()}>"Try again"</button>
     } else {
       <button class="primary" autofocus={@takes_focus} on.click={try_again()}>"Try again"</button>
+    }
+    if not play.game.is_complete()
+        and play.puzzle is :commission(number)
+        and not record.was_shown_how(play.puzzle) {
+      <button on.click={play.show_me_how(number)}>"Show me how"</button>
     }
   </div>
 }
