@@ -70,17 +70,19 @@ test "an empty pile can't be chosen" {
   expect tab.attribute("Ivy, 2 left", "aria-pressed") == "true"
 }
 
-test "the help opens, gives the rule for fitting, and closes" {
+test "the help opens, gives the rule for fitting, covers the commissions, and closes" {
   tab = open_tab("/")
   tab.click("How to play")
   expect tab.has_text(css("dialog"), "at least 80% alike")
+  expect tab.has_text(css("dialog"), "999 more mosaics")
+    and tab.has_text(css("dialog"), "Show me how")
   tab.press("escape")
   expect tab.count(css("dialog")) == 0
 }
 
 test "random clicks and keys never break the page" {
   set_time_limit(120s)
-  tab = open_tab("/")
+  tab = open_tab(each("/", "/#1"))
   tab.set_frame_rate(5)
   tab.set_reduced_motion(each(true, false))
   tab.run_random_steps(60)

@@ -1,4 +1,5 @@
 import widgets/dialog
+import ../content/commissions/order { last_number }
 import ../rules/fitter { least_overlap }
 
 pub view Help(on.close) {
@@ -29,6 +30,12 @@ pub view Help(on.close) {
       <dt>"Stars"</dt>
       <dd>
         "One for filling half the gaps, two for all of them, and three if you needed no spare plate."
+      </dd>
+      <dt>"Commissions"</dt>
+      <dd>
+        "The last tab has {last_number} more mosaics. Step through them or type a number. Each is the "
+        "same for everyone, so you can send its address to a friend. If you run out of plates, "
+        "“Show me how” gives you the maker's tosses, but costs that commission's third star."
       </dd>
     </dl>
     <button class="primary" on.click={on.close()}>"Back to the plates"</button>
