@@ -48,13 +48,13 @@ It's the same for everyone, and keeps its own game and best stars.
   plates, and otherwise each has two. Each pile is a different kind, chalked for three or four gaps.
   The chalk is whole with one pile, as worn as the Goldfish's with two, and the Butterfly's with three.
 - Each can be finished with three stars by the maker's tosses, in any order, even if each is up to
-  3 mm out in reach and 2°/s out in spin. None is finished by leaving the sliders as they start.
-- The sixth tab totals their best stars, and opens the one last shown, or else 1. So does "On to the
-  commissions", after the Rooster. Step to the previous or next, or type a number and press Enter or
-  "Go". Anything but the digits of a number from 1 to 999 is refused, and changes nothing.
+  3 mm out in reach and 2°/s out in spin. Leaving the sliders as they start earns no star.
+- The sixth tab, which a phone calls "More", totals their best stars. It opens the one last shown, or
+  else 1, as does "On to the commissions" after the Rooster. Step to the previous or next, or type a
+  number and press Enter or "Go". Anything but the digits of a number from 1 to 999 is refused.
 - While one is shown, the address ends in its number, as in `#42`. Opening or pasting that address
   shows it. Anything else after the `#` is ignored, and the address is put right. Moving between
-  mosaics adds nothing to the browser's history.
+  mosaics adds nothing to the browser's history, and takes away any question that's being asked.
 - **"Show me how"** is offered when a commission is out of plates, and asks first. Agreeing starts a
   new game. From then on, the remark gives the maker's toss for a pile that still has chalk, and a
   game of that commission earns two stars at most, in any tab. A game that had already ended keeps
@@ -69,6 +69,10 @@ It's the same for everyone, and keeps its own game and best stars.
   the plate is at least 150 pixels across, and the gaps' numbered discs at least 12. A smaller window
   may scroll up and down. The arc gets the room that's left, and on the smallest screens its captions
   are too small to read. The Height slider gives the number of cracks too.
+- **A commission opens in under a second** on the machine that it was built on, where each of the 999
+  took at most 0.2 s. Loading the page on a game of six hard tosses, with all 999 saved, took 0.8 s.
+  That was measured by hand, and a slow phone may take longer.
+- **Storage has no lock,** so if two tabs save within a few milliseconds, one save may be lost.
 
 ## The rules that it keeps
 
@@ -102,6 +106,10 @@ No proof covers what the page draws.
   that's set goes where the fitter put it, and none turns up in a gap without traveling. That every
   leftover tries a gap too is only tested.
 - **A game's stars** are as described above (`Game.stars`). When a game ends is only tested.
+- **Help costs the third star, and no other** (`Game.stars_earned`), and a commission is marked as
+  shown only after a yes in a dialog (`app.stet`). Which games count as helped is only tested.
+- **Awarding stars never lowers a best, or changes one that has another name** (`award`). That each
+  mosaic and commission has a name of its own, and that the result is saved, are only tested.
 
 ### Checked as it runs
 
@@ -116,6 +124,11 @@ checked too, and a tangled one panics. The first proof above shows that these ch
 | A hit starts as many cracks as the page says | `rules/fracture`, `content/series` |
 | On a sample of real shards, the estimates of overlap and glaze are within three percentage points of a count by the millimeter | `content/series` |
 | Every mosaic can be finished with three stars, even by tosses a few millimeters out, and its gaps keep their areas | `content/series` |
+| All 999 commissions have the piles and chalk that they should, and gaps that are their own, in the frame and apart. Each earns three stars by tosses that are exact or as far out as allowed, and none unaimed | `content/commissions/commissions` |
+| A number is the same puzzle for everyone, and its plates, flaws and gaps haven't changed since they were vetted | `content/commissions/commissions`, `addressing` |
+| No flaw overlaps a gap's number | `drawing`, `content/commissions/commissions` |
+| Each commission keeps its own game and stars, and is found by its tab, its steps, its number or its address | `commissioning`, `finding`, `addressing`, `content/puzzle` |
+| "Show me how" asks, gives the maker's toss, and holds in every tab | `showing` |
 | Each plate and shard shows its own pattern through its own outline, wherever it's drawn | `glazing`, `views/paths` |
 | A shard lies in its gap as it was found to fit, and its overhang is nipped off | `setting` |
 | A shard that moves over shows just once in every frame | `setting` |
@@ -124,13 +137,17 @@ checked too, and a tangled one panics. The first proof above shows that these ch
 | "Start over" asks just when a plate is broken, and declining loses nothing | `starting_over` |
 | A double click or tap does what a single one does, where the first half takes its button away | `pressing` |
 | The bench shows the flaws, chalk, cracks and leftovers that the rules worked with | `drawing` |
-| The whole game is in view and large enough, in 27 windows, with a mouse or a touch screen | `layout` |
+| The whole game is in view and large enough, on mosaics and commissions, in 27 windows, with a mouse or a touch screen | `layout` |
 | The maker's advice, dragging, interrupted tosses, and saving | `maker`, `rules/advice`, `dragging`, `flight`, `saving` |
 
 The page's tests read its SVG and its layout, and not its pixels. `test/browser.py` checks on the
 built page that no style turns off the clip of a plate or a set shard, that the remark and the
-labels keep their size on a small screen, that a toss is heard, and that muting or leaving silences
-it. Nothing checks what the sounds are like.
+labels keep their size on a small screen, that a toss is heard, that muting or leaving silences
+it, and that a commission opens with all 999 saved. Nothing checks what the sounds are like.
+
+The tests try each commission's tosses at five slips. `slow/vet.stet`, which the gate doesn't run,
+tries all 35 in whole millimeters and degrees, and finds that each fills its own pile's gaps. Since
+the fitter fills the most gaps, they then finish the commission in any order and any combination.
 
 ## The code
 
@@ -138,6 +155,10 @@ it. Nothing checks what the sounds are like.
 - `site/src/content/` has the plates and the pictures. A mosaic's gaps are traced from its maker's
   own tosses, so a change to how cracks run reshapes them. `content/series.tests` then fails, and
   you should look at all five pictures before you update it.
+- `site/src/content/motifs/` has the commissions' seven motifs and eight palettes, and
+  `site/src/content/commissions/` drafts their piles. Most drafts aren't fair to play, so
+  `ledger.txt` says which to use. `slow/vet.stet` writes it, in about three minutes on four cores,
+  and has the command at its top. People share numbers, so change nothing that alters a commission.
 - `site/src/play.stet` has the page's state, `site/src/record.stet` saves it, and `site/src/views/`
   draws it. A game is saved as its tosses, so a change to the cracks also changes saved games.
 - `site/src/app.css` has three layouts: a laptop's, an upright one and a sideways one. The views' own
@@ -145,5 +166,6 @@ it. Nothing checks what the sounds are like.
 
 It uses Stet's look, icons, tabs and dialog. It leaves out toasts, since the maker's advice has to
 stay in view while you aim; shortcuts, since the sliders and buttons already take keys; and tooltips,
-since the help covers the controls, on a touch screen too. It has its own matching in place of
+since the help covers the controls, on a touch screen too. A commission's number is typed in a plain
+field, since a combobox's list of 999 bare numbers would help nobody choose. It has its own matching in place of
 `graph`'s, whose claim doesn't say that the result is the largest.

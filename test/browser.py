@@ -32,6 +32,17 @@ async function mute_in_another_tab() {
   await find('[aria-label="Turn sound on"]')
   await drawn()
 }
+// Saves three stars, a showing and a game of the hardest tosses for every commission.
+function save_all_commissions() {
+  const other = document.body.appendChild(document.createElement("iframe")).contentWindow.localStorage
+  const numbers = Array.from({ length: 999 }, (_, i) => i + 1)
+  const each = value => Object.fromEntries(numbers.map(n => [`commission ${n}`, value(n)]))
+  const piles = [[0, 0, 1, 1, 2, 2], [0, 0, 0], [0, 0, 1, 1]]
+  const tosses = n => piles[n % 3].map(pile => ({ pile, toss: { height: 299, reach: -10, spin: -360 } }))
+  other.setItem("under_way", JSON.stringify({ broken: each(tosses) }))
+  other.setItem("shown_how", JSON.stringify(numbers))
+  other.setItem("record", JSON.stringify({ stars: each(() => 3) }))
+}
 async function finish_regatta() {
   for (const [name, value] of [["Height", 125], ["Reach", -25], ["Spin", -50]]) {
     const slider = await find(`[aria-label=${name}]`)
@@ -63,6 +74,11 @@ CHECKS = {
     "no style turns off the clip of a plate, a shard or a nip":
         """await find('#go'); const at_start = are_clipped()
         await finish_regatta(); return at_start && are_clipped()""",
+    "a commission with the most gaps opens when all 999 have games saved":
+        """const total = await find('.total'); save_all_commissions()
+        while (total.textContent != '2997') await drawn()
+        location.hash = 453; await find('.ending')
+        return document.querySelectorAll('.gap').length == 12""",
 }
 
 # This is run in each of these windows, with a mouse and then with a touch screen.
