@@ -24,13 +24,22 @@ flaw overlaps a gap's number.
 - A shard fits a gap if its main glaze is the gap's, and their shapes overlap by an estimated 80% or
   more. It may be turned but not flipped, and whatever overhangs the gap is nipped off.
 - No shard is set for good. Those from earlier plates move over, but only if that fills more gaps.
+- A shard that would be left over takes a filled gap instead, if it fits at least five percentage
+  points more closely than the shard that's there, by the same estimate, unrounded. If several could
+  take one gap, the closest does, and one that could take several goes where it fits best. Only the
+  plate that has just broken is tried, so an earlier leftover never comes back.
+- The rougher shard stays in view until the closer one arrives. Then it's lifted out and fades away
+  for good, or goes at once with reduced motion. The remark counts these replacements apart from the
+  shards that found a gap. A shard that loses out to another of its own plate was never set, so it
+  counts as neither, unless it replaces one elsewhere.
 - A plate that misses the stone lands in the straw, and goes back on its pile.
 - The same toss always breaks a plate the same way.
 - When the plates run out, half the gaps earn one star. Filling them all earns two, or three if you
   broke no more plates than there are piles.
 - The browser keeps your best stars, which never go down, each mosaic's game, and whether the sound
   is off. A plate counts from the moment that it breaks, and leaving before then calls the toss off.
-  If two tabs play one mosaic, the game that's kept is the last to break a plate.
+  If two tabs play one mosaic, the game that's kept is the last to break a plate. A game that was
+  saved before shards replaced each other opens as if they always had.
 - A game that's over stays as it ended. "Try again" starts a new one at once, and "Start over" asks
   first if a plate has been broken. Both clear the mosaic's saved game, whichever tab saved it, but
   with no plate broken "Start over" clears nothing that's saved.
