@@ -91,7 +91,7 @@ action let_fly() {
     sound.crash(broken.fresh().size)
     await animate(:cracking, 0.8)
     await animate(:parting, 0.45)
-    sound.chimes(broken.used_count(), delay: 0.6)
+    sound.chimes(broken.found_count() + broken.replaced_count(), delay: 0.6)
     await animate(:fitting, 2.3)
     @game = broken.after
     @phase = :settled

@@ -44,7 +44,7 @@ pub fn crash(shard_count: Int) {
   }
 }
 
-// A rising note for each shard that finds a gap.
+// A rising note for each shard that's set.
 pub fn chimes(count: Int, delay: F64) {
   pentatonic = [0, 2, 4, 7, 9]
   for note in 0..count {

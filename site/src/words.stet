@@ -30,9 +30,7 @@ expect suggestion(Toss { height: 175, reach: 30, spin: -25 })
   == "Try 175 cm, 30 mm long, and 25°/s counterclockwise."
 
 pub fn report(wreck: Wreck, pile: Int) -> Text {
-  used = wreck.used_count()
-  count =
-    "{if used == 0 { "None" } else { "{used}" }} of the {wreck.fresh().size} shards found a gap."
+  count = tally(wreck.found_count(), wreck.replaced_count(), wreck.fresh().size)
   plates = "the {wreck.after.piles[pile].plate.name} plates"
   match advice.for_pile(wreck.after, pile) {
     none => "{count} That's all I need from {plates}."
@@ -40,6 +38,15 @@ pub fn report(wreck: Wreck, pile: Int) -> Text {
     some(given) => "{count} {advised(given)}"
   }
 }
+
+fn tally(found: Int, replaced: Int, shards: Int) -> Text {
+  finds = "{if found == 0 { "None" } else { "{found}" }} of the {shards} shards found a gap"
+  if replaced == 0 { return "{finds}." }
+  rougher = if replaced == 1 { "a rougher one" } else { "rougher ones" }
+  "{finds}, {if found == 0 { "but" } else { "and" }} {replaced} replaced {rougher}."
+}
+
+expect tally(0, 1, 13) == "None of the 13 shards found a gap, but 1 replaced a rougher one."
 
 fn advised(given: Advice) -> Text {
   match given {

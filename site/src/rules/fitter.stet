@@ -5,6 +5,7 @@ import ./assignment {
 import ./outline { Outline, Point, centroid }
 import ./pattern { Glaze }
 import ./plate { Shard }
+import ./replacement { set_closer }
 import ./silhouette { Likeness, Silhouette }
 import ./vector { Vector }
 
@@ -33,7 +34,7 @@ pub fn pose_in(shard: Shard, gap: Gap) -> Pose {
 }
 
 // It keeps every shard that it's given, and sets none for good, so an earlier one can move over if
-// that lets a later one in.
+// that lets a later one in, or be replaced by one that fits more closely.
 pub type Fitter {
   pub readonly gaps: List<Gap>,
   pub readonly shards: List<Shard>,
@@ -72,8 +73,15 @@ pub fn Fitter.add(edit self, shards: [Shard]) {
   // Earlier shards win ties for a gap, so the closest fits go first.
   arrivals = shards.sorted_by(shard => -best_overlap(shard, @gaps))
   @matches.append(arrivals.map(shard => gaps_for(shard, @gaps)))
+  first_new = @shards.size
   @shards.append(arrivals)
-  @assignment = assign(@assignment, @matches)
+  fullest = assign(@assignment, @matches)
+  @assignment = set_closer(
+    fullest,
+    @matches,
+    first_new,
+    (shard, gap) => likeness(@shards[shard], @gaps[gap]).overlap,
+  )
 }
 
 fn best_overlap(shard: Shard, gaps: [Gap]) -> F64 {

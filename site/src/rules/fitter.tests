@@ -49,3 +49,28 @@ test "a shard from an earlier plate gives up a perfect fit if that fills one mor
   fitter.add([tile(340)])
   expect widths(fitter) == [340, 400]
 }
+
+test "a later shard replaces one that's at least five points rougher, if it has the gap's glaze" {
+  var fitter = Fitter([gap_for(tile(400))])
+  fitter.add([tile(340)])
+  fitter.add([tile(355), tile(400, glaze: :teal)])
+  expect widths(fitter) == [340]
+  fitter.add([tile(385), tile(395), tile(375)])
+  expect widths(fitter) == [395]
+}
+
+test "a rough shard moves over if that fills a gap, and isn't replaced" {
+  var fitter = Fitter([gap_for(tile(400)), gap_for(tile(520))])
+  fitter.add([tile(450)])
+  expect widths(fitter) == [450, none]
+  fitter.add([tile(400)])
+  expect widths(fitter) == [400, 450]
+}
+
+// 450 is sorted first for its perfect fit in the first gap, but goes to the open one.
+test "a shard isn't left over for a rougher one of its own plate, which then tries elsewhere" {
+  var fitter = Fitter([gap_for(tile(450)), gap_for(tile(530))])
+  fitter.add([tile(380)])
+  fitter.add([tile(450), tile(580)])
+  expect widths(fitter) == [450, 580]
+}

@@ -5,8 +5,14 @@ import ./outline { Point }
 import ./plate { Shard }
 import ./toss { Toss }
 
-// `tries` is a shard that's held up to the gap most like it, and then put back.
-pub type Errand = fills(gap: Int) | tries(gap: Int) | moves_over(from: Int, to: Int)
+// `replaces` is a shard that takes a gap from a rougher one, which leaves the mosaic.
+// `tries` is one that's held up to the gap most like it, and then put back.
+pub type Errand =
+  | fills(gap: Int)
+  | replaces(gap: Int)
+  | tries(gap: Int)
+  | moves_over(from: Int, to: Int)
+
 pub data Traveler { key number: Int, shard: Shard, errand: Errand }
 
 pub data Wreck { after: Game, cracks: List<List<Point>>, travelers: List<Traveler> }
@@ -14,7 +20,10 @@ pub data Wreck { after: Game, cracks: List<List<Point>>, travelers: List<Travele
 // Whether an errand takes a shard from where it was to where the fitter has now put it.
 spec fn is_true_to(errand: Errand, number: Int, before: [Int?], after: [Int?]) -> Bool {
   match errand {
-    :fills(gap) => not before.has(number) and holds(after, gap, number)
+    :fills(gap) =>
+      not before.has(number) and holds(after, gap, number) and not is_lifted(gap, before, after)
+    :replaces(gap) =>
+      not before.has(number) and holds(after, gap, number) and is_lifted(gap, before, after)
     :tries(_) => not before.has(number) and not after.has(number)
     :moves_over(from, to) => from != to and holds(before, from, number) and holds(after, to, number)
   }
@@ -22,6 +31,11 @@ spec fn is_true_to(errand: Errand, number: Int, before: [Int?], after: [Int?]) -
 
 spec fn holds(assignment: [Int?], gap: Int, number: Int) -> Bool {
   0 <= gap < assignment.size and assignment[gap] == number
+}
+
+// The shard that was in this gap is no longer in any.
+spec fn is_lifted(gap: Int, before: [Int?], after: [Int?]) -> Bool {
+  0 <= gap < before.size and before[gap] is not none and not after.has(before[gap])
 }
 
 // Returns none if the toss wouldn't break a plate.
@@ -93,6 +107,9 @@ fn errand_of(number: Int, before: Game, after: Game) -> Errand? {
 
   match (before.fitter.assignment.find(number), after.fitter.assignment.find(number)) {
     (some(from), some(to)) if from != to => Errand.moves_over(from, to)
+    (none, some(gap))
+      if before.fitter.assignment[gap] is some(rougher)
+        and not after.fitter.assignment.has(rougher) => Errand.replaces(gap)
     (none, some(gap)) => Errand.fills(gap)
     (none, none) if number >= before.fitter.shards.size =>
       Errand.tries(try likeliest_gap(after.fitter.shards[number], before))
@@ -112,4 +129,6 @@ pub fn Wreck.fresh(self) -> List<Traveler> {
 
 pub fn Wreck.leftovers(self) -> List<Traveler> { @travelers.filter(it => it.errand is :tries(_)) }
 
-pub fn Wreck.used_count(self) -> Int { @travelers.count(it => it.errand is :fills(_)) }
+pub fn Wreck.found_count(self) -> Int { @travelers.count(it => it.errand is :fills(_)) }
+
+pub fn Wreck.replaced_count(self) -> Int { @travelers.count(it => it.errand is :replaces(_)) }

@@ -34,7 +34,7 @@ test "the errands turn the old assignment into the new one" {
       wreck = tapped(before, next_spin, reach: reach) else continue
       var assignment = copy before.fitter.assignment
       for traveler in wreck.travelers {
-        if traveler.errand is :fills(gap) | :moves_over(_, gap) {
+        if traveler.errand is :fills(gap) | :replaces(gap) | :moves_over(_, gap) {
           assignment[gap] = traveler.number
         }
 

@@ -45,7 +45,8 @@ pub fn placement(
 
   going = eased(progress, 0.0, 0.38)
   match traveler.errand {
-    :fills(gap) => jiggled(between(home, over(shard, gaps[gap]), going), progress, 4.0)
+    :fills(gap) | :replaces(gap) =>
+      jiggled(between(home, over(shard, gaps[gap]), going), progress, 4.0)
     :moves_over(from, to) => between(over(shard, gaps[from]), over(shard, gaps[to]), going)
     :tries(gap) => {
       there_and_back = going - eased(progress, 0.66, 1.0)

@@ -1,0 +1,148 @@
+// A closer shard takes the place of a rougher one.
+import test_tabs { BrowserTab, becomes_true, css, open_tab, wait }
+import ./content/puzzle { Puzzle }
+import ./player { aim, open_gaps, pick, remark, saved_toss, stars }
+import ./rules/fitter { likeness }
+import ./rules/toss { Toss }
+import ./views/paths
+
+with test_tabs
+
+const goldfish = Puzzle.mosaic(:goldfish)
+const ivy = 1
+const rough = Toss { height: 225, reach: -40, spin: -5 }
+const perfect = Toss { height: 225, reach: -45, spin: 15 }
+
+fn make(tab: BrowserTab, it: Toss) { player.toss(tab, it.height, it.reach, it.spin) }
+
+fn take_ivy(tab: BrowserTab) {
+  pick(tab, "Goldfish")
+  tab.click("Ivy, 2 left")
+}
+
+// The gaps that show one of this toss's shards, by the numbers that a player sees, and each shard's
+// overlap as a percentage.
+fn held_from(tab: BrowserTab, puzzle: Puzzle, pile: Int, made: Toss) -> List<(Int, Int)> {
+  commission = puzzle.design().commission
+  shards = commission.piles[pile].plate.shatter(made.strike())
+  var held = List<(Int, Int)>()
+  for number, gap in commission.traced().0 {
+    edge = css("#gap-{number} .set .broken-edge")
+    if tab.count(edge) == 0 { continue }
+    shown = tab.attribute(edge, "d")
+    shard = shards.first_where(it => shown == paths.closed(it.outline)) else continue
+    percent = (100.0 * likeness(shard, gap).overlap).round().to_int() else panic("it's a share")
+    held.push((number + 1, percent))
+  }
+
+  held
+}
+
+const all_perfect: List<(Int, Int)> = [(4, 100), (5, 100), (6, 100), (7, 100)]
+
+test "a perfect toss replaces rough shards, which don't go to the bench" {
+  set_time_limit(120s)
+  tab = open_tab("/")
+  take_ivy(tab)
+  make(tab, rough)
+  expect held_from(tab, goldfish, ivy, rough) == [(4, 86), (6, 86)]
+  make(tab, perfect)
+  expect held_from(tab, goldfish, ivy, perfect) == all_perfect
+  expect tab.count(css(".leftover")) == 9 and tab.count(css("#mosaic .broken-edge")) == 4
+  expect remark(tab)
+    == "2 of the 13 shards found a gap, and 2 replaced rougher ones. That's all I need from the Ivy plates."
+}
+
+test "a gain of four points replaces nothing, and one of eight does" {
+  set_time_limit(120s)
+  tab = open_tab("/")
+  take_ivy(tab)
+  near = Toss { height: 225, reach: -48, spin: 15 }
+  make(tab, near)
+  expect held_from(tab, goldfish, ivy, near) == [(4, 96), (5, 96), (6, 92), (7, 92)]
+  tab.click("Ivy, 1 left")
+  make(tab, perfect)
+  expect held_from(tab, goldfish, ivy, near) == [(4, 96), (5, 96)]
+  expect held_from(tab, goldfish, ivy, perfect) == [(6, 100), (7, 100)]
+  expect tab.count(css(".leftover")) == 11
+  expect remark(tab)
+    == "None of the 13 shards found a gap, but 2 replaced rougher ones. That's all I need from the Ivy plates."
+}
+
+test "neither a rougher shard nor one that's just the same replaces any" {
+  set_time_limit(120s)
+  tab = open_tab("/")
+  take_ivy(tab)
+  make(tab, perfect)
+  tab.click("Ivy, 1 left")
+  make(tab, rough)
+  expect held_from(tab, goldfish, ivy, perfect) == all_perfect
+  expect remark(tab) == "None of the 14 shards found a gap. That's all I need from the Ivy plates."
+  player.start_over(tab)
+  tab.click("Ivy, 2 left")
+  for _ in 0..2 { make(tab, rough) }
+
+  // The two plates' shards look alike, so it's the bench that shows the second's were all left.
+  expect held_from(tab, goldfish, ivy, rough) == [(4, 86), (6, 86)]
+  expect tab.count(css(".leftover")) == 14
+  expect remark(tab) == "None of the 14 shards found a gap. That was the last of the Ivy plates."
+}
+
+test "the closer of two shards is set, by the plate that finishes a commission" {
+  set_time_limit(120s)
+  tab = open_tab("/#1")
+  (first, second) =
+    (Toss { height: 225, reach: 35, spin: 60 }, Toss { height: 225, reach: 26, spin: 65 })
+  make(tab, first)
+  expect held_from(tab, :commission(1), 0, first) == [(2, 81)]
+  make(tab, second)
+  held = held_from(tab, :commission(1), 0, second)
+  expect held.size == 3 and held[1] == (2, 97) and stars(tab) == 2
+  expect remark(tab) == "Every gap filled from 2 plates. Lovely! It can be done with 1."
+}
+
+test "a shard replaces one from another kind of plate" {
+  set_time_limit(120s)
+  tab = open_tab("/#42")
+  piles = Puzzle.commission(42).design().commission.piles.map(it => it.plate.name)
+  [picnic, poppy] = ["Picnic", "Poppy"].map(name => piles.find(name) else panic("42 has both"))
+    else panic("there are two")
+  (first, second) =
+    (Toss { height: 275, reach: -17, spin: -15 }, Toss { height: 275, reach: 17, spin: 60 })
+  tab.click("Picnic, 2 left")
+  make(tab, first)
+  before = held_from(tab, :commission(42), picnic, first)
+  expect before.map(it => it.0) == [5, 6, 8] and before[2] == (8, 82)
+  tab.click("Poppy, 2 left")
+  make(tab, second)
+  after = held_from(tab, :commission(42), poppy, second)
+  expect after.map(it => it.0) == [8, 9, 10] and after[0] == (8, 98)
+  expect held_from(tab, :commission(42), picnic, first) == before[..2]
+  expect remark(tab)
+    == "2 of the 20 shards found a gap, and 1 replaced a rougher one. That's all I need from the Poppy plates."
+}
+
+test "the last plate of a game that's lost replaces a shard too, and a reload keeps it" {
+  set_time_limit(120s)
+  tab = open_tab("/#1")
+  (second, last) =
+    (Toss { height: 225, reach: 33, spin: 60 }, Toss { height: 225, reach: 26, spin: 50 })
+  player.toss_unaimed(tab, 1)
+  make(tab, second)
+  expect held_from(tab, :commission(1), 0, second) == [(2, 84)]
+  make(tab, last)
+  (held, leftovers) = (held_from(tab, :commission(1), 0, last), tab.count(css(".leftover")))
+  expect held.map(it => it.0) == [1, 2] and held[1] == (2, 93)
+  expect tab.is_visible("Out of plates") and stars(tab) == 1
+  tab.reload()
+  expect held_from(tab, :commission(1), 0, last) == held and stars(tab) == 1
+  expect tab.count(css(".leftover")) == leftovers
+}
+
+test "a game that was saved before shards replaced each other opens as if they had" {
+  tab = open_tab("/")
+  tosses = [saved_toss(ivy, 225, -40, -5), saved_toss(ivy, 225, -45, 15)]
+  player.save_games(tab, [(:goldfish, tosses)])
+  pick(tab, "Goldfish")
+  expect held_from(tab, goldfish, ivy, perfect) == all_perfect
+}
