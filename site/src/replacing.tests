@@ -4,6 +4,7 @@ import ./content/puzzle { Puzzle }
 import ./player { aim, open_gaps, pick, remark, saved_toss, stars }
 import ./rules/fitter { likeness }
 import ./rules/toss { Toss }
+import ./svg { attribute }
 import ./views/paths
 
 with test_tabs
@@ -145,4 +146,80 @@ test "a game that was saved before shards replaced each other opens as if they h
   player.save_games(tab, [(:goldfish, tosses)])
   pick(tab, "Goldfish")
   expect held_from(tab, goldfish, ivy, perfect) == all_perfect
+}
+
+// Starts the perfect toss over the rough one. It returns a selector for the edge of each of the two
+// rough shards, which are in gaps 4 and 6.
+fn toss_to_replace_two(tab: BrowserTab) -> List<Text> {
+  take_ivy(tab)
+  make(tab, rough)
+  edges = [3, 5].map(gap => ".broken-edge[d='{attribute(tab, "#gap-{gap} .broken-edge", "d")}']")
+  aim(tab, perfect.height, perfect.reach, perfect.spin)
+  tab.set_frame_rate(20)
+  tab.click("Toss the plate")
+  edges
+}
+
+test "in no frame does a replaced gap's number come back, or its rougher shard go to the bench" {
+  set_time_limit(120s)
+  tab = open_tab("/")
+  edges = toss_to_replace_two(tab)
+  always(
+    () => tab.count(css("#gap-3 .tag, #gap-5 .tag")) == 0
+      and not tab.is_visible(css("#gap-3 .wash"))
+      and edges.all(it => tab.count(css(it)) <= 1 and tab.count(css("#bench {it}")) == 0),
+    () => wait(6s),
+  )
+
+  expect tab.is_visible(css("#gap-0 .wash")) and open_gaps(tab) == ["1", "2", "3"]
+  expect edges.all(it => tab.count(css(it)) == 0) and tab.count(css(".lifted")) == 0
+}
+
+test "a rougher shard stays until the closer one arrives, and then rises and fades" {
+  set_time_limit(120s)
+  tab = open_tab("/")
+  (nth, gap) = each((0, 3), (1, 5))
+  edge = toss_to_replace_two(tab)[nth]
+  lifted = ".lifted:has({edge})"
+  place = tab.bounding_box(css(edge))
+  always(
+    () => tab.count(css("#gap-{gap} {edge}, {lifted}")) == 1,
+    () => expect becomes_true(6s, () => tab.count(css(lifted)) == 1),
+  )
+
+  // The perfect shard has just the gap's outline, and is over it by now.
+  closer = ".traveler:has(> .broken-edge[d='{attribute(tab, "#gap-{gap} .mortar", "d")}'])"
+  (arrived, hollow) =
+    (tab.bounding_box(css("{closer} > .broken-edge")), tab.bounding_box(css("#gap-{gap} .mortar")))
+  expect (arrived.x - hollow.x).abs() < 8.0 and (arrived.y - hollow.y).abs() < 8.0
+  expect (tab.bounding_box(css(edge)).y - place.y).abs() < 8.0
+  expect attribute(tab, lifted, "opacity") == "1"
+
+  wait(550ms)
+  expect tab.bounding_box(css(edge)).y < place.y - 25.0
+  expect 0.1 < (attribute(tab, lifted, "opacity").to_float() else panic("it's a number")) < 0.9
+  wait(400ms)
+  expect attribute(tab, lifted, "opacity") == "0"
+}
+
+test "with reduced motion, the change is immediate" {
+  set_time_limit(120s)
+  tab = open_tab("/")
+  tab.set_reduced_motion(true)
+  edges = toss_to_replace_two(tab)
+  expect held_from(tab, goldfish, ivy, perfect) == all_perfect
+  expect edges.all(it => tab.count(css(it)) == 0)
+}
+
+test "leaving while the shards travel keeps the closer ones, and nothing of the rougher" {
+  set_time_limit(120s)
+  tab = open_tab("/")
+  edges = toss_to_replace_two(tab)
+  stage = each(".traveler", ".lifted")
+  expect becomes_true(6s, () => tab.count(css(stage)) > 0)
+  if each(true, false) { pick(tab, "Regatta") } else { tab.reload() }
+  expect tab.count(css("#mosaic .broken-edge")) == 0
+  pick(tab, "Goldfish")
+  expect held_from(tab, goldfish, ivy, perfect) == all_perfect
+  expect edges.all(it => tab.count(css(it)) == 0) and tab.count(css(".lifted")) == 0
 }

@@ -1,8 +1,8 @@
-// Where a shard is at each moment on its way to the mosaic.
+// Where a shard is at each moment on its way to the mosaic, or out of it.
 import math { pi }
 import ../rules/fitter { Gap, Pose, pose_in }
 import ../rules/plate { Shard }
-import ../rules/vector { Vector, wrapped }
+import ../rules/vector { Vector, wrapped, xy }
 import ../rules/wreck { Traveler }
 
 // The shards of a broken plate drift this much farther from its middle.
@@ -11,11 +11,20 @@ const scatter = 0.13
 // Each shard's journey takes this share of the whole time, and they set off one after another.
 const journey_share = 0.6
 
+// A shard reaches its gap this far into its own journey.
+const arrival = 0.38
+
+// A shard that's lifted out rises this far, in the mosaic's units.
+const lift_height = 520.0
+
 // A pose in the mosaic's units, and the size that something is drawn at there.
 pub data Placement { pose: Pose, scale: F64 = 1.0 }
 
 // The middle of the bench in the mosaic's units, and how much larger it draws things.
 pub data BenchPosition { middle: Vector = Vector {}, scale: F64 = 1.0 }
+
+// A rougher shard on its way out of a gap. The placement is for the gap's middle.
+pub data Lift { key gap: Int, placement: Placement, opacity: F64 }
 
 pub fn scattered(shard: Shard, amount: F64 = 1.0) -> Pose {
   Pose { at: shard.silhouette.center * (1.0 + scatter * amount), turn: 0.0 }
@@ -43,7 +52,7 @@ pub fn placement(
     scale: bench.scale,
   }
 
-  going = eased(progress, 0.0, 0.38)
+  going = eased(progress, 0.0, arrival)
   match traveler.errand {
     :fills(gap) | :replaces(gap) =>
       jiggled(between(home, over(shard, gaps[gap]), going), progress, 4.0)
@@ -53,6 +62,25 @@ pub fn placement(
       jiggled(between(home, over(shard, gaps[gap]), there_and_back), progress, 12.0)
     }
   }
+}
+
+// A rougher shard stays in its gap until the one that replaces it has arrived.
+pub fn lifts(travelers: [Traveler], gaps: [Gap], progress: F64) -> List<Lift> {
+  var found = List<Lift>()
+  for i, traveler in travelers {
+    own = own_progress(progress, i, travelers.size)
+    if traveler.errand is :replaces(gap) and own > arrival {
+      raised = eased(own, arrival, 0.8)
+      pose = Pose { at: gaps[gap].pose.at - xy(0.0, lift_height * raised), turn: 0.0 }
+      found.push(Lift {
+        gap,
+        placement: Placement { pose, scale: 1.0 + 0.12 * raised },
+        opacity: 1.0 - eased(own, 0.6, 1.0),
+      })
+    }
+  }
+
+  found
 }
 
 fn over(shard: Shard, gap: Gap) -> Placement { Placement { pose: pose_in(shard, gap) } }

@@ -22,6 +22,12 @@ test "a shard that fits goes from the bench to its gap" {
   expect place_at(:fills(1), 1.0) == (2000.0, 50.0, 40.0)
 }
 
+test "so does one that replaces another" {
+  for progress in [0.0, 0.2, 0.5, 1.0] {
+    expect place_at(:replaces(1), progress) == place_at(:fills(1), progress)
+  }
+}
+
 test "a shard that doesn't fit visits a gap and comes back" {
   expect place_at(:tries(0), 0.5).0 == 1000.0
   expect place_at(:tries(0), 1.0) == (-274.0, 452.0, 0.0)

@@ -15,7 +15,7 @@
 
 .mortar { fill: #4a423c; stroke: var(--grout); stroke-width: 44; stroke-linejoin: round }
 .wash { fill-opacity: 0.3; stroke-width: 20; stroke-dasharray: 50 42; stroke-linecap: round; stroke-linejoin: round }
-.gap:has(.set) .wash { display: none }
+.gap:has(.set) .wash, .vacated .wash { display: none }
 
 /* A smaller mosaic has larger discs, so that they stay 12 pixels wide. At the largest they still
    clear each other, even on the Rooster's comb. */

@@ -3,6 +3,7 @@ import ../play
 import ../rules/fitter { Gap, pose_in }
 import ../rules/plate { Shard }
 import ./china { ShardFace }
+import ./journey { Lift }
 import ./paths
 import ./picture { Picture }
 import ./tag { Tag }
@@ -17,6 +18,14 @@ pub view Wall() {
     []
   }
 
+  live lifts = if play.phase == :fitting and play.wreck is some(wreck) {
+    journey.lifts(wreck.travelers, wreck.after.fitter.gaps, play.progress)
+  } else {
+    []
+  }
+
+  live vacated = @lifts.map(it => it.gap)
+
   <div class="frame">
     <Picture patches={play.design.picture}/>
     <svg
@@ -27,15 +36,18 @@ pub view Wall() {
     >
       fitter = play.game.fitter
       for number, gap in fitter.gaps key number {
-        <g class="gap" id="gap-{number}">
+        <g class="gap" class.vacated={@vacated.has(number)} id="gap-{number}">
           <Hollow gap={gap}/>
           if fitter.assignment[number] is some(shard) and not @airborne.has(shard) {
-            <SetShard shard={fitter.shards[shard]} gap={gap} number={number}/>
+            if not @vacated.has(number) {
+              <SetShard shard={fitter.shards[shard]} gap={gap} number={number}/>
+            }
           } else {
             <Tag gap={number} at={gap.pose.at}/>
           }
         </g>
       }
+      for lift in @lifts { <Lifted lift={lift}/> }
       if play.phase == :fitting and play.wreck is some(wreck) {
         <Travelers wreck={wreck} mosaic_size={size}/>
       }
@@ -50,6 +62,20 @@ view Hollow(gap: Gap) {
   <g class="hollow" transform={paths.posed(gap.silhouette.center, gap.pose)}>
     <path class="mortar" d={@edge}/>
     <path class="wash" d={@edge} fill={gap.glaze.color} stroke={gap.glaze.color}/>
+  </g>
+}
+
+// It's drawn after all the gaps, so that it passes over its neighbors.
+view Lifted(lift: Lift) {
+  live gap = play.game.fitter.gaps[lift.gap]
+  live rougher = play.game.fitter.assignment[lift.gap] else panic("only a filled gap is replaced")
+
+  <g
+    class="lifted"
+    opacity={lift.opacity.round_to(3)}
+    transform={paths.posed(@gap.pose.at, lift.placement.pose, scale: lift.placement.scale)}
+  >
+    <SetShard shard={play.game.fitter.shards[@rougher]} gap={@gap} number={lift.gap}/>
   </g>
 }
 
