@@ -43,16 +43,16 @@ function save_all_commissions() {
   other.setItem("shown_how", JSON.stringify(numbers))
   other.setItem("record", JSON.stringify({ stars: each(() => 3) }))
 }
-async function finish_regatta() {
-  for (const [name, value] of [["Height", 125], ["Reach", -25], ["Spin", -50]]) {
+async function toss(height, reach, spin) {
+  for (const [name, value] of [["Height", height], ["Reach", reach], ["Spin", spin]]) {
     const slider = await find(`[aria-label=${name}]`)
     slider.value = value
     slider.dispatchEvent(new Event("input", { bubbles: true }))
     await drawn()
   }
   await click("#go")
-  await find(".ending")
 }
+async function finish_regatta() { await toss(125, -25, -50); await find(".ending") }
 """
 
 # Each of these is run on a new page, and has to return true.
@@ -81,11 +81,19 @@ CHECKS = {
         return document.querySelectorAll('.gap').length == 12""",
 }
 
-# This is run in each of these windows, with a mouse and then with a touch screen.
+# These are run in each of these windows, with a mouse and then with a touch screen.
 SCREENS = [(360, 640), (390, 664), (740, 360), (844, 390), (768, 1024)]
 IS_LEGIBLE = """await find('#go')
     const labels = matchMedia('(pointer: coarse)').matches ? 16 : 14
     return has_text_of('.remark', 15.2) && has_text_of('label span', labels)"""
+
+# A squeezed remark keeps its box clear of the arc, while its last line spills out of that box.
+HOLDS_LONGEST_REPORT = """await find('#go'); location.hash = 453
+    await press('Ivy, 2 left'); await toss(225, -24, -101)
+    await press('Picnic, 2 left'); await toss(225, 51, -71)
+    await press('Marigold, 2 left'); await toss(175, 2, 35)
+    const remark = await find('.remark')
+    return remark.textContent.length == 124 && remark.scrollHeight <= remark.clientHeight"""
 
 
 class Files(http.server.SimpleHTTPRequestHandler):
@@ -147,6 +155,7 @@ def run_checks(tab, origin):
             screen = {"width": width, "height": height, "deviceScaleFactor": 1, "mobile": is_touch}
             tab.call("Emulation.setDeviceMetricsOverride", **screen)
             failures += fails(tab, origin, f"the words are large enough on {screen}", IS_LEGIBLE)
+            failures += fails(tab, origin, f"a long report has room on {screen}", HOLDS_LONGEST_REPORT)
     return failures
 
 

@@ -88,7 +88,7 @@
   }
 
   .maker-area { display: contents }
-  .commission .game { align-content: space-between }
+  .commission .game { align-content: space-between; row-gap: 0.15rem }
 
   /* This adds a row above the others. */
   .finder-area { grid-area: span 1 / 1 / 1 / -1 }

@@ -159,6 +159,35 @@ test "so it is with the widest tally and a long report" {
   }
 }
 
+// Taking aim clears the report away, so the sliders would otherwise move under a finger.
+test "so it is with the longest report, of a replacement, and nothing shifts when that goes" {
+  set_time_limit(120s)
+  tab = open_on(each(false, true))
+  earlier = [(1, 53, -57), (1, 61, -55), (0, -24, -51), (0, -15, -86)]
+  save_commission(tab, 453, earlier.map(it => saved_toss(it.0, 225, it.1, it.2)))
+  open_commission(tab, 453)
+  toss(tab, 175, -3, 19)
+  expect tab.is_visible("10 of 12 gaps filled")
+  expect player.remark(tab)
+    == "None of the 10 shards found a gap, but 1 replaced a rougher one. That plate landed too softly. Toss higher, for more cracks."
+  screens = small_screens[..] + other_screens[..] + [(1366, 650)]
+  var places = List<List<BoundingBox>>()
+  for screen in screens {
+    expect_playable(tab, screen, 3, extras: 5)
+    expect_clear_discs(tab, screen, 2)
+    places.push(tab.bounding_boxes(css("#bench, #yard, input")))
+  }
+
+  tab.click("Next plate")
+  for i, screen in screens {
+    tab.resize(screen.0, screen.1)
+    for j, now in tab.bounding_boxes(css("#bench, #yard, input")) {
+      shift = (now.x - places[i][j].x).abs() + (now.y - places[i][j].y).abs()
+      expect (screen, j, shift < 1.0) == (screen, j, true)
+    }
+  }
+}
+
 test "so is a commission that's over, and its steps are just where they are on one that isn't" {
   set_time_limit(120s)
   tab = open_on(each(false, true))

@@ -6,7 +6,7 @@ h2 { font-size: 1.35rem }
 .tally { color: var(--gold); font-weight: 600; font-variant-numeric: tabular-nums }
 
 /* It has room for its longest remark, so that nothing shifts under a finger when that changes. */
-.remark { min-height: calc(3lh - var(--saved, 0lh)); margin-top: 0.25rem; color: var(--soft); font: italic 1.08rem/1.35 var(--font-heading) }
+.remark { min-height: 3lh; margin-top: 0.25rem; color: var(--soft); font: italic 1.08rem/1.35 var(--font-heading) }
 
 @media (width <= 520px), (width <= 860px) and (height < 860px), (height < 640px) {
   h2 { font-size: 1.1rem }
@@ -15,9 +15,9 @@ h2 { font-size: 1.35rem }
   .remark { margin: 0; font-size: 0.95rem }
 }
 
-/* A commission's brief is shorter than the five's, which leaves a line for the finder. */
+/* A commission's lines are closer together, which leaves room for the finder. */
 @media (width <= 860px), (height < 640px), (width >= 980px) {
-  header:has(.best) + .remark { --saved: 1lh }
+  header:has(.best) + .remark { line-height: 1.15 }
 }
 
 /* On an upright screen these are in the game's own grid, with the label under the mosaic. */
@@ -29,5 +29,5 @@ h2 { font-size: 1.35rem }
 
 @media (width >= 740px) and (height < 640px), (740px <= width <= 860px) and (orientation: landscape) {
   .tally { font-size: 0.875rem }
-  .remark { min-height: calc(4lh - var(--saved, 0lh)) }
+  .remark { min-height: 4lh }
 }
