@@ -74,6 +74,7 @@ test "the help opens, gives the rule for fitting, covers the commissions, and cl
   tab = open_tab("/")
   tab.click("How to play")
   expect tab.has_text(css("dialog"), "at least 80% alike")
+  expect tab.has_text(css("dialog"), "at least 5 percentage points more closely")
   expect tab.has_text(css("dialog"), "999 more mosaics")
     and tab.has_text(css("dialog"), "Show me how")
   tab.press("escape")

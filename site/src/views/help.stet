@@ -1,6 +1,7 @@
 import widgets/dialog
 import ../content/commissions/order { last_number }
 import ../rules/fitter { least_overlap }
+import ../rules/replacement { least_gain }
 
 pub view Help(on.close) {
   <dialog.Dialog class="help" aria-label="How to play" on.close={on.close()}>
@@ -25,7 +26,9 @@ pub view Help(on.close) {
       <dt>"Fitting"</dt>
       <dd>
         "A shard fits if its main color is the gap's, and their shapes are at least "
-        "{(100.0 * least_overlap).round()}% alike. Shards move over for each other if that fills more gaps."
+        "{(100.0 * least_overlap).round()}% alike. Shards move over for each other if that fills more gaps. "
+        "A shard that would be left over replaces a rougher one, if it fits that gap at least "
+        "{(100.0 * least_gain).round()} percentage points more closely."
       </dd>
       <dt>"Stars"</dt>
       <dd>
