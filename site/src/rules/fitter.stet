@@ -1,11 +1,12 @@
 // Tries shards in a mosaic's gaps.
 import ./assignment {
-  are_gaps, assign, filled_count, fills_the_most, is_valid, moves_only_to_fill_more, ousts_none,
+  are_gaps, assign, filled_count, fills_the_most, is_valid, moves_only_to_fill_more,
+  no_loose_shard_comes_back, no_mover_is_swapped_out, ousts_none,
 }
 import ./outline { Outline, Point, centroid }
 import ./pattern { Glaze }
 import ./plate { Shard }
-import ./replacement { set_closer }
+import ./replacement { is_much_closer, only_gains, set_closer }
 import ./silhouette { Likeness, Silhouette }
 import ./vector { Vector }
 
@@ -58,6 +59,22 @@ pub fn Fitter.filled(self) -> Int { filled_count(@assignment) }
 
 pub fn Fitter.is_open(self, gap: Int) -> Bool { @assignment[gap] is none }
 
+fn Fitter.overlap(self, shard: Int, gap: Int) -> F64 {
+  likeness(@shards[shard], @gaps[gap]).overlap
+}
+
+// No shard from this number on is left over, though it fits a gap five points more closely than the
+// shard that's there.
+pub spec fn Fitter.wastes_none(self, first_new: Size) -> Bool {
+  every spare in first_new..@shards.size {
+    @assignment.has(spare) or every gap, filler in @assignment {
+      if filler is some(set) and fits(@shards[spare], @gaps[gap]) {
+        not is_much_closer(@overlap(spare, gap), @overlap(set, gap))
+      }
+    }
+  }
+}
+
 pub fn Fitter.add(edit self, shards: [Shard]) {
   claim identical(@gaps, old @gaps)
   claim is_permutation(@shards, old @shards + shards)
@@ -67,14 +84,45 @@ pub fn Fitter.add(edit self, shards: [Shard]) {
 
   // Breaking another plate never sets the picture back.
   claim @filled() >= old @filled()
-  claim ousts_none(old @assignment, @assignment)
-  claim moves_only_to_fill_more(old @assignment, @assignment, @matches)
+
+  // Shards move over only to fill more gaps, and after that only give way to closer ones.
+  claim any moved: List<Int?> {
+    ousts_none(old @assignment, moved)
+      and moves_only_to_fill_more(old @assignment, moved, @matches)
+      and only_gains(moved, @assignment, old @shards.size, (shard, gap) => @overlap(shard, gap))
+  }
+
+  claim @wastes_none(old @shards.size)
+
+  // A shard leaves the mosaic only for a new one that takes its own gap and is five points closer,
+  // and no new one that's left over is closer still.
+  claim every gap, filler in old @assignment {
+    if filler is some(rougher) and not @assignment.has(rougher) {
+      @assignment[gap] is some(closer)
+        and closer >= old @shards.size
+        and is_much_closer(@overlap(closer, gap), @overlap(rougher, gap))
+        and every spare in old @shards.size..@shards.size {
+          if fits(@shards[spare], @gaps[gap]) and @overlap(spare, gap) > @overlap(closer, gap) {
+            @assignment.has(spare)
+          }
+        }
+    }
+  }
+
+  // A shard that's been replaced or left over never comes back.
+  claim every shard in 0..old @shards.size {
+    old @assignment.has(shard) or not @assignment.has(shard)
+  }
 
   // Earlier shards win ties for a gap, so the closest fits go first.
   arrivals = shards.sorted_by(shard => -best_overlap(shard, @gaps))
   @matches.append(arrivals.map(shard => gaps_for(shard, @gaps)))
   first_new = @shards.size
   @shards.append(arrivals)
+  prove every s, shard in @shards {
+    every g, gap in @gaps { @matches[s].has(g) == fits(shard, gap) }
+  }
+
   fullest = assign(@assignment, @matches)
   @assignment = set_closer(
     fullest,
@@ -82,6 +130,18 @@ pub fn Fitter.add(edit self, shards: [Shard]) {
     first_new,
     (shard, gap) => likeness(@shards[shard], @gaps[gap]).overlap,
   )
+
+  prove every gap, filler in old @assignment {
+    if filler is not none and not @assignment.has(filler) { fullest[gap] == filler }
+  } by {
+    no_mover_is_swapped_out(old @assignment, fullest, @assignment, @matches, first_new, gap)
+  }
+
+  prove every shard in 0..first_new {
+    if fullest.has(shard) { old @assignment.has(shard) }
+  } by {
+    no_loose_shard_comes_back(old @assignment, fullest, old @matches, @matches, shard)
+  }
 }
 
 fn best_overlap(shard: Shard, gaps: [Gap]) -> F64 {

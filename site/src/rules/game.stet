@@ -72,6 +72,7 @@ pub fn Game.toss(edit self, pile: Int, toss: Toss) -> Bool {
   claim if not result { identical(self, old self) }
   claim if result { @left_in(pile) == old @left_in(pile) - 1 }
   claim @fitter.filled() >= old @fitter.filled()
+  claim @fitter.wastes_none(old @fitter.shards.size)
 
   // The fitter gets each of the plate's shards, and gets it only once.
   claim if result {

@@ -6,8 +6,10 @@ import ./vector { Vector, polar, wrapped }
 const spoke_count = 72
 const spoke_degrees = 360.0 / F64(spoke_count)
 
+type Slices = List<F64> where it.size == spoke_count
+
 // A shape as thin slices round its center. Each number is in proportion to a slice's area.
-pub type Silhouette { pub readonly center: Vector, slices: List<F64> }
+pub type Silhouette { pub readonly center: Vector, slices: Slices }
 
 // `overlap` is the area that two shapes share, out of the area that either covers, once the first
 // has been turned by `turn`. It's an estimate, which ignores any hollow that the center can't see.
@@ -36,6 +38,8 @@ fn reach(corners: [Vector], spoke: Vector) -> F64 {
 
 // Tries every turn, and returns the best.
 pub fn Silhouette.likeness(self, other: Silhouette) -> Likeness {
+  claim never panics
+
   var best = Likeness { overlap: 0.0, turn: 0.0 }
   for shift in 0..spoke_count {
     var shared = 0.0, either = 0.0

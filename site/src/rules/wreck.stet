@@ -47,6 +47,7 @@ pub fn Wreck.of_toss(before: Game, pile: Int, toss: Toss) -> Wreck? {
       and identical(wreck.after.fitter.gaps, before.fitter.gaps)
       and wreck.after.broken == before.broken + [Breakage { pile, toss }]
       and wreck.after.fitter.filled() >= before.fitter.filled()
+      and wreck.after.fitter.wastes_none(before.fitter.shards.size)
       and is_permutation(
         wreck.after.fitter.shards,
         before.fitter.shards + before.piles[pile].plate.shatter(toss.strike()),
@@ -73,6 +74,15 @@ pub fn Wreck.of_toss(before: Game, pile: Int, toss: Toss) -> Wreck? {
       if filler is some(number) {
         holds(before.fitter.assignment, gap, number)
           or any it in wreck.travelers { it.number == number }
+      }
+    }
+  }
+
+  // No shard leaves the mosaic unless one travels to its gap to replace it.
+  claim if result is some(wreck) {
+    every gap in 0..before.fitter.assignment.size {
+      if is_lifted(gap, before.fitter.assignment, wreck.after.fitter.assignment) {
+        any it in wreck.travelers { it.errand == :replaces(gap) }
       }
     }
   }
