@@ -310,7 +310,6 @@ pub proof fn no_mover_is_swapped_out(
   rival = put_back(gap, before, moved, after)
   prove is_valid(rival, matches)
   prove stays(gap, before, rival)
-  prove every g in 0..moved.size { not stays(g, before, moved) or stays(g, before, rival) }
   pigeonhole(filled_gaps(moved), g => g, filled_gaps(rival))
 }
 
