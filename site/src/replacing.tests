@@ -202,6 +202,30 @@ test "a rougher shard stays until the closer one arrives, and then rises and fad
   expect attribute(tab, lifted, "opacity") == "0"
 }
 
+test "one shard moves over while another is replaced, and a reload leaves each where it is" {
+  set_time_limit(120s)
+  tab = open_tab("/")
+  sunflower = Puzzle.mosaic(:sunflower)
+  (first, second) =
+    (Toss { height: 275, reach: 5, spin: 72 }, Toss { height: 275, reach: 4, spin: 69 })
+  pick(tab, "Sunflower")
+  make(tab, first)
+  before = held_from(tab, sunflower, 0, first)
+  aim(tab, second.height, second.reach, second.spin)
+  tab.click("Toss the plate")
+  expect becomes_true(6s, () => tab.count(css(".lifted")) > 0)
+  expect tab.count(css(".lifted")) == 1 and tab.count(css(".traveler")) == 20 + 1
+  wait(4s)
+  expect remark(tab).starts_with("2 of the 20 shards found a gap, and 1 replaced a rougher one.")
+  (kept, fresh) = (held_from(tab, sunflower, 0, first), held_from(tab, sunflower, 0, second))
+  expect kept.size == before.size - 1 and kept.count(it => not before.has(it)) == 1
+  expect fresh.size == 3 and tab.count(css(".leftover")) == 17
+  tab.reload()
+  pick(tab, "Sunflower")
+  expect held_from(tab, sunflower, 0, first) == kept
+    and held_from(tab, sunflower, 0, second) == fresh
+}
+
 test "with reduced motion, the change is immediate" {
   set_time_limit(120s)
   tab = open_tab("/")

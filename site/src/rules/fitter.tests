@@ -3,6 +3,11 @@ import ./pattern { Pattern }
 import ./shapes { points, rectangle }
 import ./vector { xy }
 
+// Tiles of these widths often fit each other, and often don't.
+type Step = Int where 0 <= it < 16
+type FewSteps = List<Step> where it.size <= 4
+type FewPlates = List<FewSteps> where it.size <= 4
+
 fn tile(width: Coordinate, glaze: Glaze = :blue) -> Shard {
   Shard(rectangle(width, 200), Pattern { ground: glaze })
 }
@@ -73,4 +78,16 @@ test "a shard isn't left over for a rougher one of its own plate, which then tri
   fitter.add([tile(380)])
   fitter.add([tile(450), tile(580)])
   expect widths(fitter) == [450, 580]
+}
+
+test "a filled gap stays filled, however shards move over and replace each other" (
+  gaps: FewSteps,
+  plates: FewPlates,
+) {
+  var fitter = Fitter(gaps.map(step => gap_for(tile(320 + 15 * step))))
+  for plate in plates {
+    before = copy fitter.assignment
+    fitter.add(plate.map(step => tile(320 + 15 * step)))
+    for gap, filler in before { expect filler is none or not fitter.is_open(gap) }
+  }
 }
