@@ -31,7 +31,7 @@ flaw overlaps a gap's number.
 - The rougher shard stays in view until the closer one arrives. Then it's lifted out and fades away
   for good, or goes at once with reduced motion. The remark counts these replacements apart from the
   shards that found a gap. A shard that loses out to another of its own plate was never set, so it
-  counts as neither, unless it replaces one elsewhere.
+  counts as neither, unless it replaces one elsewhere. Each shard that's set gets a chime.
 - A plate that misses the stone lands in the straw, and goes back on its pile.
 - The same toss always breaks a plate the same way.
 - When the plates run out, half the gaps earn one star. Filling them all earns two, or three if you
@@ -105,15 +105,21 @@ No proof covers what the page draws.
   80% or more (`Fitter`). Finding the glaze and estimating the overlap are only tested.
 - **The fitter fills the most gaps.** No other assignment of the matches that it found fills more,
   counting the shards of every plate so far (`assign`). It tries every shard against every gap.
-- **A set shard leaves its gap only if that fills more gaps** than leaving it there would, beside
-  those that do stay, and it never leaves the mosaic (`Fitter.add`). That a filled gap stays filled,
-  and that no leftover comes back, are only tested.
+- **A set shard moves to another gap only if that fills more gaps** than leaving it would, beside
+  those that don't move (`Fitter.add`). That a filled gap stays filled is only tested.
+- **None of a plate's shards is left over that fits a gap five points more closely** than the shard
+  in it, once they've settled (`Fitter.add`, `Wreck.of_toss`).
+- **A shard leaves the mosaic only for a closer one,** which is from the new plate, takes that very
+  gap, and is at least five points closer. None of that plate's leftovers is closer still. A shard
+  that's been replaced or left over never comes back (`Fitter.add`). Which of several gaps a closer
+  shard takes is only tested.
 - **A toss uses a plate just when** it hits the stone, its pile has one left, and a gap is open
   (`Game.toss`, `Wreck.of_toss`). The fitter then gets each of its shards once, and no fewer gaps are
   filled. Any other toss changes nothing. Where it strikes, and whether that's a hit, are only tested.
 - **The shards that travel agree with the fitter** (`Wreck.of_toss`). None is listed twice, each one
-  that's set goes where the fitter put it, and none turns up in a gap without traveling. That every
-  leftover tries a gap too is only tested.
+  that's set goes where the fitter put it, and none turns up in a gap without traveling. One
+  counts as a replacement just when its gap's shard leaves the mosaic, and none leaves without one.
+  That every leftover tries a gap too is only tested.
 - **A game's stars** are as described above (`Game.stars`). When a game ends is only tested.
 - **Help costs the third star, and no other** (`Game.stars_earned`), and a commission is marked as
   shown only after a yes in a dialog (`app.stet`). Which games count as helped is only tested.
@@ -141,6 +147,8 @@ checked too, and a tangled one panics. The first proof above shows that these ch
 | Each plate and shard shows its own pattern through its own outline, wherever it's drawn | `glazing`, `views/paths` |
 | A shard lies in its gap as it was found to fit, and its overhang is nipped off | `setting` |
 | A shard that moves over shows just once in every frame | `setting` |
+| A rougher shard stays until the closer one arrives and then fades, its gap's number stays away, and the remark counts it | `replacing` |
+| After a reload, every gap holds the shard that it held, and an older saved game gets its replacements | `replacing`, `rules/game` |
 | A game is as it was left, and the last plate's stars are kept however soon you leave | `resuming`, `saving` |
 | A game that's over stays as it ended, until it's started again | `keeping`, `rules/game` |
 | "Start over" asks just when a plate is broken, and declining loses nothing | `starting_over` |
@@ -151,8 +159,9 @@ checked too, and a tangled one panics. The first proof above shows that these ch
 
 The page's tests read its SVG and its layout, and not its pixels. `test/browser.py` checks on the
 built page that no style turns off the clip of a plate or a set shard, that the remark and the
-labels keep their size on a small screen, that a toss is heard, that muting or leaving silences
-it, and that a commission opens with all 999 saved. Nothing checks what the sounds are like.
+labels keep their size on a small screen, that the longest report has room there, that a toss is
+heard, that muting or leaving silences it, and that a commission opens with all 999 saved. Nothing
+checks what the sounds are like.
 
 The tests try each commission's tosses at five slips. `slow/vet.stet`, which the gate doesn't run,
 tries all 35 in whole millimeters and degrees, and finds that each fills its own pile's gaps. Since
@@ -169,7 +178,8 @@ the fitter fills the most gaps, they then finish the commission in any order and
   `ledger.txt` says which to use. `slow/vet.stet` writes it, in about three minutes on four cores,
   and has the command at its top. People share numbers, so change nothing that alters a commission.
 - `site/src/play.stet` has the page's state, `site/src/record.stet` saves it, and `site/src/views/`
-  draws it. A game is saved as its tosses, so a change to the cracks also changes saved games.
+  draws it. A game is saved as its tosses, so a change to the cracks or the fitter also changes
+  saved games.
 - `site/src/app.css` has three layouts: a laptop's, an upright one and a sideways one. The views' own
   style sheets repeat its media queries, so change them together.
 
