@@ -1,0 +1,52 @@
+# Reviews
+
+## 2027-01-08, after "Set the closer shard"
+
+**No bug was found.** A toss is given as height, reach, spin.
+
+### What was tried
+
+- **The rules, on all 999 commissions and the five mosaics.** In 700,000 random hits, none panicked,
+  crossed two cracks or started the wrong number. In 22,000 random games, no gap was emptied, no
+  shard five points closer was left over, the remark's counts added up, and a replay set the same
+  shards. In 141,000 near fits, the estimate of overlap was within README.md's 4 points.
+- **The built page, in Chromium.** Each commission opened within half a second on a saved game of
+  tosses 3 mm and 2°/s out, with three stars. In 249 random games it showed the shards that the
+  rules had set, and on 82 plates the shards' areas added up to the plate's.
+- **Doing things twice, or at a bad moment:** double taps, a held Enter, sliders on a slow
+  processor, typing a number or being asked a question as the last plate lands, starting over as a
+  shard is lifted out, and reloading in each part of a toss.
+- **Saving and finding:** two tabs, full storage, a saved game cut short, odd addresses and Back.
+- **The longest remarks,** in 35 windows, with a mouse and with a touch screen.
+
+### For the owner to decide
+
+Each of these keeps to README.md, but could disappoint a player.
+
+1. **An old tab can erase a finished picture without asking.** Open the Regatta in two tabs. Run out
+   of plates in the first (290, 0, 0 three times), and finish it in the second (125, -25, -50).
+   "Try again" in the first then clears the second's saved game. The best stars stay. Agreeing to
+   "Show me how" does the same. Should a tab clear only the game that it shows?
+2. **A later plate can turn perfect gaps rough.** On the Sunflower, toss Lemonade at 275, -35, -25,
+   which fills gaps 9 to 13 at 100%. Toss the other at 275, -29, -30. Shards move over to fill more
+   gaps, as SPEC.md asks, and gaps 9 and 10 drop to 80%. The remark doesn't mention it.
+3. **Perfect tosses can finish with a rough gap.** On Commission 3, make the maker's tosses: Marigold
+   at 275, 34, 15, Ivy at 275, 18, 70, and Lagoon at 225, 21, -90. Gap 3 ends at 85%. Its perfect
+   shard was put in gap 6, to fill one more, and Ivy's then replaced it for good. With the piles in
+   order, 99, 131, 186, 294, 527, 674, 861 and 927 also end with a gap under 90%. Should a replaced
+   shard try the other gaps?
+4. **A perfect shard can go to a gap that a leftover would have filled as well.** On Commission 527,
+   toss Marigold at 225, -33, -11, and then at 225, -38, -15. Gap 5 stays at 88%. Its perfect shard
+   goes in gap 4 at 84%, and one that fits gap 4 slightly better goes to the bench. Swapping them
+   would fill as many gaps, both more closely.
+5. **The closest shard doesn't always get a gap that's open, or that a shard moves out of.** On
+   Commission 236, toss Lagoon at 225, 21, -31, and then at 225, 24, -30. Gap 2's shard moves over.
+   The gap gets one at 88%, and one at 91% goes to the bench. The ticket's "the closest does" has
+   been taken to cover only replacements. Should it cover these too?
+
+### A claim that says less than its rule
+
+`Fitter.add` doesn't claim all of "a set shard moves only if that fills more gaps". Its `moved` may
+hold one shard in two gaps. So the claim would let a shard move to an open gap, to make way for one
+five points closer that could have filled the open gap itself. The prover accepts such a `moved`.
+The code doesn't do this, and `assign` has the whole claim for its own step.
