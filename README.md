@@ -87,49 +87,66 @@ It's the same for everyone, and keeps its own game and best stars.
 
 ### Proved, and where each proof stops
 
-These hold for every call that returns. It isn't proved that the code always ends, or never panics.
-No proof covers what the page draws.
+The proofs are about the game's rules, and they all stop at the same places:
 
-- **A plate's shards cover its outline without overlapping.** Every point of the plate is in exactly
-  one shard, and no other point is in any (`Plate.shatter`). The points are those of the grid that
-  all the corners are on, which is about 2,000 across a plate. The proof takes `covers` as its
-  definition of "in", and that's only tested. So is the plate's coming apart at all.
-- **Each shard keeps its part of the pattern.** It has the plate's pattern unchanged, and its outline
-  stays where it was on the plate. Drawing the one through the other is only tested.
+- What the page draws, what it saves, and how it brings a game back are only tested.
+- They take a shard's glaze, and how closely it fits, from the estimates, which are only tested.
+- It isn't proved that the code always ends, or never panics.
+
+**Breaking a plate**
+
+- **A plate's shards cover its outline without overlapping** (`Plate.shatter`). Every point of the
+  plate is in exactly one shard, and no shard reaches outside it, on a grid about 2,000 points
+  across. Telling whether a point is in a shape (`covers`) is only tested. So is that the plate
+  comes apart at all.
+- **Each shard keeps its part of the pattern.** It carries the plate's whole pattern unchanged, and
+  its outline stays where it was on the plate.
 - **Every crack ends on the rim or on an earlier crack** (`Clay.fracture`). That it crosses none on
-  the way, and that the cracks are just the shards' edges, is tested on generated plates.
-- **Every crack's course is given all of the plate's flaws, and the spot that was struck,** even a
-  fork's. That it then bends toward the flaws and runs outward is only tested. Its last step may go
-  sideways or back, to reach a corner. In 1.9 million hits, it went back by 3.3 mm at most.
-- **Each shard fills at most one gap,** and only one of its own glaze, with an estimated overlap of
-  80% or more (`Fitter`). Finding the glaze and estimating the overlap are only tested.
-- **The fitter fills the most gaps.** No other assignment of the matches that it found fills more,
-  counting the shards of every plate so far (`assign`). It tries every shard against every gap.
-- **A set shard moves to another gap only if that fills more gaps** than leaving it would, beside
-  those that don't move (`Fitter.add`). That a filled gap stays filled is only tested.
+  the way, and that the cracks are just the shards' edges, is only tested.
+- **Cracks run outward and bend toward flaws,** but that's only tested. What's proved is that the
+  code that steers each crack, even a fork, is given all the flaws and the spot that was struck. A
+  crack's last step may go sideways or back. In 1.9 million hits, it went back by 3.3 mm at most.
+
+**Fitting its shards**
+
+- **Each shard fills at most one gap,** and only one of its own glaze that it overlaps by 80% or more
+  (`Fitter`).
+- **The fitter fills the most gaps** (`Fitter`). It tries every shard of every plate so far against
+  every gap, and no other way of placing those that fit fills more. It needn't be the way that fits
+  most closely, so a gap can get rougher when its shard moves over.
+- **A set shard moves over only if that fills more gaps** than leaving it with those that stay.
+  That's proved of the step that fills gaps (`assign`). The proof for a whole plate (`Fitter.add`)
+  would also let it move to make way for a shard five points closer, though the code never does
+  that. That a filled gap stays filled is only tested.
 - **None of a plate's shards is left over that fits a gap five points more closely** than the shard
   in it, once they've settled (`Fitter.add`, `Wreck.of_toss`).
-- **A shard leaves the mosaic only for a closer one,** which is from the new plate, takes that very
-  gap, and is at least five points closer. None of that plate's leftovers is closer still. A shard
-  that's been replaced or left over never comes back (`Fitter.add`). Which of several gaps a closer
-  shard takes is only tested.
+- **A shard leaves the mosaic only for a closer one** from the new plate, which takes that very gap
+  and is at least five points closer (`Fitter.add`). None of that plate's leftovers fits there more
+  closely. Which of several gaps a closer shard takes is only tested.
+- **A shard that's been replaced or left over never comes back** (`Fitter.add`).
+- **Shards travel to where the fitter put them** (`Wreck.of_toss`). None sets out twice, and none
+  turns up in a gap without traveling. A shard counts as a replacement just when the one that was in
+  its gap leaves the mosaic. That every leftover is held up to a gap too is only tested.
+
+**Plates and stars**
+
 - **A toss uses a plate just when** it hits the stone, its pile has one left, and a gap is open
-  (`Game.toss`, `Wreck.of_toss`). The fitter then gets each of its shards once, and no fewer gaps are
-  filled. Any other toss changes nothing. Where it strikes, and whether that's a hit, are only tested.
-- **The shards that travel agree with the fitter** (`Wreck.of_toss`). None is listed twice, each one
-  that's set goes where the fitter put it, and none turns up in a gap without traveling. One
-  counts as a replacement just when its gap's shard leaves the mosaic, and none leaves without one.
-  That every leftover tries a gap too is only tested.
-- **A game's stars** are as described above (`Game.stars`). When a game ends is only tested.
-- **Help costs the third star, and no other** (`Game.stars_earned`), and a commission is marked as
-  shown only after a yes in a dialog (`app.stet`). Which games count as helped is only tested.
-- **Awarding stars never lowers a best, or changes one that has another name** (`award`). That each
-  mosaic and commission has a name of its own, and that the result is saved, are only tested.
+  (`Game.toss`, `Wreck.of_toss`). The fitter then gets each of its shards once, and the count of
+  filled gaps doesn't go down. Any other toss changes nothing. Where it strikes, and whether that's
+  a hit, are only tested.
+- **Half the gaps earn one star, and all of them two,** or three if you broke no more plates than
+  there are piles (`Game.stars`). When a game ends is only tested.
+- **Help costs the third star, and no other** (`Game.stars_earned`). The step that marks a
+  commission as shown comes only after a yes in a dialog (`app.stet`). Which games count as helped,
+  and when the maker's toss is shown, are only tested.
+- **Awarding stars never lowers a best, or changes another mosaic's** (`award`). Bests are kept by
+  name, and that no two mosaics or commissions share a name is only tested.
 
 ### Checked as it runs
 
 Each cut is checked as it's made, and one that would tangle a shard is left out. A plate's rim is
-checked too, and a tangled one panics. The first proof above shows that these checks are enough.
+checked too, and a tangled one panics. These checks are proved to be enough for the shards to
+cover the plate without overlapping.
 
 ### Only tested
 
