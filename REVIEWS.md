@@ -50,3 +50,56 @@ Each of these keeps to README.md, but could disappoint a player.
 hold one shard in two gaps. So the claim would let a shard move to an open gap, to make way for one
 five points closer that could have filled the open gap itself. The prover accepts such a `moved`.
 The code doesn't do this, and `assign` has the whole claim for its own step.
+
+## 2027-01-08, a second look at the same code
+
+**Three small bugs were found,** each seen on the built page in Chromium. None loses a game or a
+star. A toss is given as height, reach, spin, and each case begins with nothing saved.
+
+### Bugs, worst first
+
+1. **With a larger font in the browser's settings, the game doesn't fit the window.**
+   - Input: set the font size to "Large" (20 pixels), and open the Regatta in a window of 1366 by 650.
+   - Right: all of it shows. README.md says "The whole game is in view in any window of at least 360
+     by 640, or at least 740 by 360", and makes no exception for the font.
+   - Seen: the page scrolls by 90 pixels. "Toss the plate" is wholly below the window, and the Spin
+     slider, the remark and the plate are cut off. On Commission 3 it scrolls at 1280 by 720 too. At
+     "Very large" (24 pixels), that commission's "0 of 11 gaps filled" is printed over its remark at
+     800 by 900, and at 900 by 700 the Rooster's and the commissions' tabs are out of sight.
+2. **In high contrast, the chosen pile's name can't be read.**
+   - Input: turn on forced colors, as a Windows contrast theme does, and open Commission 3. This was
+     tried with Chromium's emulation of them.
+   - Right: "Marigold" is as plain as "Ivy" and "Lagoon" beside it. The remarks call piles by name,
+     and the setting is there to make text easier to read.
+   - Seen: it's white on cream in the light theme, where "2 left" is faint too, and black on nearly
+     black in the dark one.
+3. **The maker can fault a toss for being "0 mm from the right spot".**
+   - Input: on Commission 387, choose Delft and toss at 275, -28, -195. A spin of 286 does it too.
+   - Right: advice that the player can act on. The toss is 0.3 mm out and leaves gap 5 open, so the
+     remark mustn't say that it was no distance out.
+   - Seen: "4 of the 19 shards found a gap. That was the right force, but 0 mm from the right spot."
+     The advice stays up for the next plate. The search below found it on no other pile.
+
+### For the owner to decide
+
+1. **On at least 24 commissions, a hit about 1 mm out can leave a chalked gap open.** README.md's
+   allowance covers only the maker's exact height. On Commission 762, Poppy at 175, 17, 47 fills its
+   gaps, but at 176, 17, 47 it doesn't. Players aim by the blue mark, and can reach one spot by many
+   tosses. Should the allowance be a distance on the plate?
+2. **The blue mark can hide a gap's number as a commission opens,** as it does 2 on Commission 783,
+   and 1 on 915. Moving the mark uncovers it.
+
+### What was tried
+
+- **The maker's advice,** on 190,000 hits within 1.5 mm of the right spot, with the right force
+  and many heights and spins, over every pile. On the five mosaics, each filled all of its pile's gaps.
+- **Pixels.** On 90 commissions, the picture after play matched the one on a new page. Sample plates,
+  pictures and frames of a replacement were looked at, and the screen was turned as shards traveled.
+- **7,500 random window sizes** within README.md's limits, in six states, with a mouse or a touch
+  screen. With the usual font, nothing scrolled, overlapped or was too small.
+- **Browser settings:** font sizes, forced colors, a light theme, and storage that's blocked outright.
+- **Leaving for another site and coming back,** with and without the browser's page cache, in the
+  middle of a toss, and after another tab had played.
+- **Input:** the keyboard alone, a drag that's held past a game's end, two mouse buttons at once, and
+  5,800 random taps, keys, two-finger drags and resizes. Nothing threw, and 119 reloads lost nothing.
+- **A long visit.** Stepping through all 999 commissions left the heap at 6 MB.
