@@ -1,6 +1,7 @@
 #!/usr/bin/env python3
 """Checks the built page in Chromium, for what a page test can't hear or see."""
-import functools, http.server, json, os, shutil, signal, subprocess, sys, tempfile, threading
+import sys
+import chromium
 
 # The page gets an audio context whose clock stands still, so every note is still to come when a
 # step is taken. `is_heard` then plays them all, and no check depends on the machine's speed.
@@ -9,13 +10,6 @@ window.AudioContext = function () { return window.audio = new OfflineAudioContex
 async function is_heard() {
   return !!window.audio && (await audio.startRendering()).getChannelData(0).some(it => it != 0)
 }
-const drawn = () => new Promise(done => requestAnimationFrame(() => setTimeout(done)))
-async function find(selector) {
-  while (!document.querySelector(selector)) await drawn()
-  return document.querySelector(selector)
-}
-async function click(selector) { (await find(selector)).click(); await drawn() }
-const press = label => click(`[aria-label="${label}"]`)
 function are_clipped() {
   const clipped = [...document.querySelectorAll("[clip-path]")]
   const in_force = it => getComputedStyle(it).clipPath.replaceAll('"', "")
@@ -42,15 +36,6 @@ function save_all_commissions() {
   other.setItem("under_way", JSON.stringify({ broken: each(tosses) }))
   other.setItem("shown_how", JSON.stringify(numbers))
   other.setItem("record", JSON.stringify({ stars: each(() => 3) }))
-}
-async function toss(height, reach, spin) {
-  for (const [name, value] of [["Height", height], ["Reach", reach], ["Spin", spin]]) {
-    const slider = await find(`[aria-label=${name}]`)
-    slider.value = value
-    slider.dispatchEvent(new Event("input", { bubbles: true }))
-    await drawn()
-  }
-  await click("#go")
 }
 async function finish_regatta() { await toss(125, -25, -50); await find(".ending") }
 """
@@ -96,46 +81,8 @@ HOLDS_LONGEST_REPORT = """await find('#go'); location.hash = 453
     return remark.textContent.length == 124 && remark.scrollHeight <= remark.clientHeight"""
 
 
-class Files(http.server.SimpleHTTPRequestHandler):
-    def log_message(self, *_):
-        pass
-
-
-class Tab:
-    """Talks to Chromium over its debugging pipe, where a zero byte ends each message."""
-
-    def __init__(self, browser):
-        self.browser, self.session, self.last_id, self.unread = browser, {}, 0, b""
-        target = self.call("Target.createTarget", url="about:blank")
-        self.session = self.call("Target.attachToTarget", flatten=True, **target)
-
-    def call(self, method, **params):
-        self.last_id += 1
-        request = {"id": self.last_id, "method": method, "params": params, **self.session}
-        self.browser.stdin.write(json.dumps(request).encode() + b"\0")
-        while (message := self.next_message()).get("id") != self.last_id:
-            pass
-        return message["result"]
-
-    def next_message(self):
-        while b"\0" not in self.unread:
-            self.unread += self.browser.stdout.read(65536) or sys.exit("Chromium has gone")
-        message, self.unread = self.unread.split(b"\0", 1)
-        return json.loads(message)
-
-    def open_afresh(self, origin):
-        self.call("Storage.clearDataForOrigin", origin=origin, storageTypes="local_storage")
-        self.call("Page.navigate", url=origin)
-        while self.next_message().get("method") != "Page.loadEventFired":
-            pass
-
-    def run(self, steps):
-        script = "(async () => { %s })()" % steps
-        return self.call("Runtime.evaluate", expression=script, awaitPromise=True)["result"]
-
-
-def fails(tab, origin, title, steps):
-    tab.open_afresh(origin)
+def fails(tab, title, steps):
+    tab.open_afresh()
     result = tab.run(steps)
     has_failed = result.get("value") is not True
     if has_failed:
@@ -143,38 +90,14 @@ def fails(tab, origin, title, steps):
     return has_failed
 
 
-def run_checks(tab, origin):
-    tab.call("Page.enable")
-    tab.call("Page.addScriptToEvaluateOnNewDocument", source=HELPERS)
-    less_motion = {"name": "prefers-reduced-motion", "value": "reduce"}
-    tab.call("Emulation.setEmulatedMedia", features=[less_motion])
-    failures = sum(fails(tab, origin, title, steps) for title, steps in CHECKS.items())
+def run_checks(tab):
+    failures = sum(fails(tab, title, steps) for title, steps in CHECKS.items())
     for is_touch in [False, True]:
-        tab.call("Emulation.setTouchEmulationEnabled", enabled=is_touch)
         for width, height in SCREENS:
-            screen = {"width": width, "height": height, "deviceScaleFactor": 1, "mobile": is_touch}
-            tab.call("Emulation.setDeviceMetricsOverride", **screen)
-            failures += fails(tab, origin, f"the words are large enough on {screen}", IS_LEGIBLE)
-            failures += fails(tab, origin, f"a long report has room on {screen}", HOLDS_LONGEST_REPORT)
+            screen = tab.resize(width, height, is_touch)
+            failures += fails(tab, f"the words are large enough on {screen}", IS_LEGIBLE)
+            failures += fails(tab, f"a long report has room on {screen}", HOLDS_LONGEST_REPORT)
     return failures
 
 
-def main():
-    signal.signal(signal.SIGALRM, lambda *_: sys.exit("the checks didn't end"))
-    signal.alarm(180)
-    files = functools.partial(Files, directory=os.environ["SITE"])
-    server = http.server.ThreadingHTTPServer(("127.0.0.1", 0), files)
-    threading.Thread(target=server.serve_forever, daemon=True).start()
-    chromium = os.environ.get("CHROME_PATH") or shutil.which("chromium") or "google-chrome"
-    with tempfile.TemporaryDirectory(ignore_cleanup_errors=True) as profile:
-        flags = ["--headless", "--remote-debugging-pipe", "--user-data-dir=" + profile]
-        if os.geteuid() == 0:
-            flags.append("--no-sandbox")  # Chromium won't start as root without this.
-
-        # Chromium reads commands from descriptor 3, answers on 4, and quits once 3 is closed.
-        command = ["sh", "-c", 'exec "$@" 3<&0 4>&1 </dev/null >/dev/null 2>&1', "sh", chromium, *flags]
-        with subprocess.Popen(command, 0, stdin=subprocess.PIPE, stdout=subprocess.PIPE) as browser:
-            return run_checks(Tab(browser), f"http://127.0.0.1:{server.server_port}")
-
-
-sys.exit(main())
+sys.exit(chromium.with_tab(run_checks, HELPERS))

@@ -1,0 +1,90 @@
+"""Opens the built page in Chromium, for the scripts in this folder."""
+import functools, http.server, json, os, shutil, signal, subprocess, sys, tempfile, threading
+
+STEPS = """
+const drawn = () => new Promise(done => requestAnimationFrame(() => setTimeout(done)))
+async function find(selector) {
+  while (!document.querySelector(selector)) await drawn()
+  return document.querySelector(selector)
+}
+async function click(selector) { (await find(selector)).click(); await drawn() }
+const press = label => click(`[aria-label="${label}"]`)
+async function toss(height, reach, spin) {
+  for (const [name, value] of [["Height", height], ["Reach", reach], ["Spin", spin]]) {
+    const slider = await find(`[aria-label=${name}]`)
+    slider.value = value
+    slider.dispatchEvent(new Event("input", { bubbles: true }))
+    await drawn()
+  }
+  await click("#go")
+}
+"""
+
+
+class Files(http.server.SimpleHTTPRequestHandler):
+    def log_message(self, *_):
+        pass
+
+
+class Tab:
+    """Talks to Chromium over its debugging pipe, where a zero byte ends each message."""
+
+    def __init__(self, browser, origin, helpers):
+        self.browser, self.origin = browser, origin
+        self.session, self.last_id, self.unread = {}, 0, b""
+        target = self.call("Target.createTarget", url="about:blank")
+        self.session = self.call("Target.attachToTarget", flatten=True, **target)
+        self.call("Page.enable")
+        self.call("Page.addScriptToEvaluateOnNewDocument", source=STEPS + helpers)
+        less_motion = {"name": "prefers-reduced-motion", "value": "reduce"}
+        self.call("Emulation.setEmulatedMedia", features=[less_motion])
+
+    def call(self, method, **params):
+        self.last_id += 1
+        request = {"id": self.last_id, "method": method, "params": params, **self.session}
+        self.browser.stdin.write(json.dumps(request).encode() + b"\0")
+        while (message := self.next_message()).get("id") != self.last_id:
+            pass
+        return message["result"]
+
+    def next_message(self):
+        while b"\0" not in self.unread:
+            self.unread += self.browser.stdout.read(65536) or sys.exit("Chromium has gone")
+        message, self.unread = self.unread.split(b"\0", 1)
+        return json.loads(message)
+
+    def resize(self, width, height, is_touch=False):
+        """Returns a description of the screen."""
+        screen = {"width": width, "height": height, "deviceScaleFactor": 1, "mobile": is_touch}
+        self.call("Emulation.setTouchEmulationEnabled", enabled=is_touch)
+        self.call("Emulation.setDeviceMetricsOverride", **screen)
+        return f"{width} by {height}" + (", by touch" if is_touch else "")
+
+    def open_afresh(self):
+        self.call("Storage.clearDataForOrigin", origin=self.origin, storageTypes="local_storage")
+        self.call("Page.navigate", url=self.origin)
+        while self.next_message().get("method") != "Page.loadEventFired":
+            pass
+
+    def run(self, steps):
+        script = "(async () => { %s })()" % steps
+        return self.call("Runtime.evaluate", expression=script, awaitPromise=True)["result"]
+
+
+def with_tab(run_checks, helpers):
+    """Returns what `run_checks` does, given a tab whose pages all have these helpers."""
+    signal.signal(signal.SIGALRM, lambda *_: sys.exit("the checks didn't end"))
+    signal.alarm(180)
+    files = functools.partial(Files, directory=os.environ["SITE"])
+    server = http.server.ThreadingHTTPServer(("127.0.0.1", 0), files)
+    threading.Thread(target=server.serve_forever, daemon=True).start()
+    chromium = os.environ.get("CHROME_PATH") or shutil.which("chromium") or "google-chrome"
+    with tempfile.TemporaryDirectory(ignore_cleanup_errors=True) as profile:
+        flags = ["--headless", "--remote-debugging-pipe", "--user-data-dir=" + profile]
+        if os.geteuid() == 0:
+            flags.append("--no-sandbox")  # Chromium won't start as root without this.
+
+        # Chromium reads commands from descriptor 3, answers on 4, and quits once 3 is closed.
+        command = ["sh", "-c", 'exec "$@" 3<&0 4>&1 </dev/null >/dev/null 2>&1', "sh", chromium, *flags]
+        with subprocess.Popen(command, 0, stdin=subprocess.PIPE, stdout=subprocess.PIPE) as browser:
+            return run_checks(Tab(browser, f"http://127.0.0.1:{server.server_port}", helpers))
