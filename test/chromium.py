@@ -9,6 +9,12 @@ async function find(selector) {
 }
 async function click(selector) { (await find(selector)).click(); await drawn() }
 const press = label => click(`[aria-label="${label}"]`)
+async function open_commission(number) {
+  await find("#go")
+  location.hash = number
+  await find(".finder")
+  await drawn()
+}
 async function toss(height, reach, spin) {
   for (const [name, value] of [["Height", height], ["Reach", reach], ["Spin", spin]]) {
     const slider = await find(`[aria-label=${name}]`)
@@ -60,6 +66,10 @@ class Tab:
         self.call("Emulation.setDeviceMetricsOverride", **screen)
         return f"{width} by {height}" + (", by touch" if is_touch else "")
 
+    def set_font(self, pixels):
+        """Chooses the font size, as in the browser's settings."""
+        self.call("Page.setFontSizes", fontSizes={"standard": pixels})
+
     def open_afresh(self):
         self.call("Storage.clearDataForOrigin", origin=self.origin, storageTypes="local_storage")
         self.call("Page.navigate", url=self.origin)
@@ -69,6 +79,11 @@ class Tab:
     def run(self, steps):
         script = "(async () => { %s })()" % steps
         return self.call("Runtime.evaluate", expression=script, awaitPromise=True)["result"]
+
+    def ask(self, steps):
+        """Returns what the steps do, and ends the script if they throw."""
+        answer = self.run("return JSON.stringify(await (async () => { %s })() ?? null)" % steps)
+        return json.loads(answer.get("value") or sys.exit(answer["description"]))
 
 
 def with_tab(run_checks, helpers):
