@@ -73,10 +73,7 @@ IS_LEGIBLE = """await find('#go')
     return has_text_of('.remark', 15.2) && has_text_of('label span', labels)"""
 
 # A squeezed remark keeps its box clear of the arc, while its last line spills out of that box.
-HOLDS_LONGEST_REPORT = """await find('#go'); location.hash = 453
-    await press('Ivy, 2 left'); await toss(225, -24, -101)
-    await press('Picnic, 2 left'); await toss(225, 51, -71)
-    await press('Marigold, 2 left'); await toss(175, 2, 35)
+HOLDS_LONGEST_REPORT = """await toss_for_longest_report()
     const remark = await find('.remark')
     return remark.textContent.length == 124 && remark.scrollHeight <= remark.clientHeight"""
 

@@ -15,14 +15,20 @@ async function open_commission(number) {
   await find(".finder")
   await drawn()
 }
-async function toss(height, reach, spin) {
+async function aim(height, reach, spin) {
   for (const [name, value] of [["Height", height], ["Reach", reach], ["Spin", spin]]) {
     const slider = await find(`[aria-label=${name}]`)
     slider.value = value
     slider.dispatchEvent(new Event("input", { bubbles: true }))
     await drawn()
   }
-  await click("#go")
+}
+async function toss(height, reach, spin) { await aim(height, reach, spin); await click("#go") }
+async function toss_for_longest_report() {
+  await open_commission(453)
+  await press("Ivy, 2 left"); await toss(225, -24, -101)
+  await press("Picnic, 2 left"); await toss(225, 51, -71)
+  await press("Marigold, 2 left"); await toss(175, 2, 35)
 }
 """
 

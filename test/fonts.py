@@ -1,6 +1,6 @@
 #!/usr/bin/env python3
 """Checks the layout with a larger font in the browser's settings, which a page test can't set."""
-import sys
+import math, random, sys
 import chromium
 
 HELPERS = """
@@ -56,7 +56,8 @@ function faults(has_to_fit) {
   return [...new Set(found)]
 }
 
-const sizes = () => all(".remark").map(it => [named(it), parseFloat(getComputedStyle(it).fontSize)])
+const sizes = () => all("h1, h2, p, button, small, span, dd").filter(it => it.textContent)
+  .map(it => [named(it), parseFloat(getComputedStyle(it).fontSize), it.matches(".remark")])
 """
 
 OPENINGS = {
@@ -64,38 +65,69 @@ OPENINGS = {
     "the Rooster": "await click('[role=tab]:nth-child(5)')",
     "Commission 3": "await open_commission(3)",
 }
+PLAIN = OPENINGS | {f"{name}, after a toss": f"{it}; await toss(290, 0, 0)" for name, it in OPENINGS.items()}
 
-# The windows that have to show the whole game, and some that may scroll, for each font.
-WHOLE = {
-    20: [(1366, 650), (1280, 720), (925, 450), (450, 800)],
-    24: [(1366, 650), (1110, 540), (540, 960)],
+# These have the most to show, of each kind.
+OUT_OF_PLATES = "await open_commission(999); while (!all('.ending').length) await toss(220, -50, 0)"
+CROWDED = {
+    "the longest brief and reading": "await aim(220, -50, -360)",
+    "the longest report": "await toss_for_longest_report()",
+    "a refusal": "await open_commission(999); await aim(220, -110, -360); await click('.finder input + button')",
+    "a finished mosaic": "await toss(125, -25, -50)",
+    "a commission that's out of plates": OUT_OF_PLATES,
+    "a question": OUT_OF_PLATES + "; await click('.ending button:last-child'); await find('dialog')",
+    "the help": "await press('How to play')",
 }
-SCROLLING = [(800, 900), (900, 700), (360, 640), (740, 360)]
+
+# A case is a font, a width, a height, and whether it's a touch screen.
+LISTED = [(20, *it, False) for it in [(1366, 650), (1280, 720), (925, 450), (450, 800)]] + [
+    (24, *it, False)
+    for it in [(1366, 650), (1110, 540), (540, 960), (800, 900), (900, 700), (360, 640), (740, 360)]
+]
+
+# The tightest windows of each layout, with a font of 16 pixels.
+TIGHTEST = [(360, 640), (521, 860), (740, 360), (740, 440), (860, 860), (861, 640), (861, 701)]
 
 
-def faults_in(tab, font, window, has_to_fit):
-    tab.resize(*window)
+def drawn_cases(draw):
+    for font in [17, draw.randint(18, 23), 24]:
+        scaled = lambda window: [math.ceil(side * font / 16) for side in window]
+        windows = [(360, 640), (740, 360), scaled((360, 640)), scaled((740, 360))]
+        windows += [scaled(draw.choice(TIGHTEST)), draw.choice(TIGHTEST)]
+        windows += [(draw.randint(360, 740), draw.randint(640, 1100))]
+        windows += [(draw.randint(740, 1500), draw.randint(360, 1100))]
+        for window in windows:
+            yield font, *window, draw.random() < 0.5
+
+
+def has_to_fit(font, width, height):
+    return any(16 * width >= font * w and 16 * height >= font * h for w, h in [(360, 640), (740, 360)])
+
+
+def fails(tab, state, font, width, height, is_touch):
+    screen = tab.resize(width, height, is_touch)
     tab.set_font(16)
     usual = tab.ask("return sizes()")
     tab.set_font(font)
-    larger = tab.ask("return sizes()")
-    stunted = [f"{name} hasn't grown" for (name, old), (_, new) in zip(usual, larger) if new <= old]
-    return stunted + tab.ask(f"return faults({int(has_to_fit)})")
+    faults = [
+        f"{name} has gone from {old} to {new} pixels"
+        for (name, old, _), (_, new, is_remark) in zip(usual, tab.ask("return sizes()"))
+        if new < old or (is_remark and new == old)
+    ]
+    faults += tab.ask(f"return faults({int(has_to_fit(font, width, height))})")
+    if faults:
+        print(f"failed: {state}, in {screen}, with a font of {font}:", "; ".join(faults))
+    return bool(faults)
 
 
 def run_checks(tab):
-    cases = [(font, window, True) for font in WHOLE for window in WHOLE[font]]
-    cases += [(24, window, False) for window in SCROLLING]
-    has_failed = False
-    for state, opening in OPENINGS.items():
+    draw, failures = random.Random(1), 0
+    for state, steps in (PLAIN | CROWDED).items():
         tab.open_afresh()
-        for steps in [opening, "await toss(290, 0, 0)"]:
-            tab.ask(steps)
-            for font, window, has_to_fit in cases:
-                if faults := faults_in(tab, font, window, has_to_fit):
-                    print(f"failed: {state} in {window} with a font of {font}:", "; ".join(faults))
-                    has_failed = True
-    return has_failed
+        tab.ask(steps)
+        cases = LISTED if state in PLAIN else drawn_cases(draw)
+        failures += sum(fails(tab, state, *case) for case in cases)
+    return failures > 0
 
 
 sys.exit(chromium.with_tab(run_checks, HELPERS))
