@@ -78,6 +78,10 @@ It's the same for everyone, and keeps its own game and best stars.
   the plate is at least 150 pixels across, and the gaps' numbered discs at least 12. A smaller window
   may scroll up and down. The arc gets the room that's left, and on the smallest screens its captions
   are too small to read. The Height slider gives the number of cracks too.
+- **Those windows grow in step with the browser's font,** from 16 pixels up to 24, as the text does.
+  At 20 they're 450 by 800 and 925 by 450, and at 24 they're 540 by 960 and 1110 by 540. A smaller
+  window, down to 360 by 640 or 740 by 360, may scroll up and down, but no text covers other text,
+  and every tab and control can be reached. A font above 24 pixels hasn't been tried.
 - **A commission opens in under a second** on the machine that it was built on, where each of the 999
   took at most 0.2 s. Loading the page on a game of six hard tosses, with all 999 saved, took 0.8 s.
   That was measured by hand, and a slow phone may take longer.
@@ -178,7 +182,8 @@ The page's tests read its SVG and its layout, and not its pixels. `test/browser.
 built page that no style turns off the clip of a plate or a set shard, that the remark and the
 labels keep their size on a small screen, that the longest report has room there, that a toss is
 heard, that muting or leaving silences it, and that a commission opens with all 999 saved. Nothing
-checks what the sounds are like.
+checks what the sounds are like. `test/fonts.py` checks the limits for larger fonts, in a sample of
+windows.
 
 The tests try each commission's tosses at five slips. `slow/vet.stet`, which the gate doesn't run,
 tries all 35 in whole millimeters and degrees, and finds that each fills its own pile's gaps. Since
@@ -197,8 +202,9 @@ the fitter fills the most gaps, they then finish the commission in any order and
 - `site/src/play.stet` has the page's state, `site/src/record.stet` saves it, and `site/src/views/`
   draws it. A game is saved as its tosses, so a change to the cracks or the fitter also changes
   saved games.
-- `site/src/app.css` has three layouts: a laptop's, an upright one and a sideways one. The views' own
-  style sheets repeat its media queries, so change them together.
+- `site/src/app.css` has three layouts: a laptop's, an upright one and a sideways one. A fourth is
+  only for a large font in a narrow window. The views' own style sheets repeat its media queries, so
+  change them together, and keep them in ems, which follow the browser's font.
 
 It uses Stet's look, icons, tabs and dialog. It leaves out toasts, since the maker's advice has to
 stay in view while you aim; shortcuts, since the sliders and buttons already take keys; and tooltips,

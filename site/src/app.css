@@ -1,3 +1,6 @@
+/* The layouts change at sizes in ems, so the window that each needs grows with the browser's font.
+   A range from 360px to 22.5em is empty unless that font is larger than 16 pixels. */
+
 .workshop {
   display: grid;
   /* The width follows the window's height, so that the whole game is in view. */
@@ -32,7 +35,7 @@
 /* In every layout, the finder stays put as it steps between games that are over and those that aren't. */
 .finder-area { position: relative }
 
-@media (width > 860px) and (height >= 640px) {
+@media (width > 53.75em) and (height >= 40em) {
   .commission .game {
     grid-template-areas: "yard yard wall" "bench hand wall" "bench hand maker" "bench hand finder";
     grid-template-rows: auto auto auto 1fr;
@@ -43,7 +46,7 @@
 
 /* In a small window, the words and the controls take the room that they need, and each of the three
    drawings is as large as fits in its share of the rest. */
-@media (width <= 860px), (height < 640px) {
+@media (width <= 53.75em), (height < 40em) {
   .workshop {
     grid-template-rows: auto minmax(0, 1fr);
     gap: 0.25rem;
@@ -73,7 +76,7 @@
 }
 
 /* Upright. */
-@media (width < 740px), (width <= 860px) and (orientation: portrait) {
+@media (width < 46.25em), (width <= 53.75em) and (orientation: portrait) {
   .workshop { grid-template-columns: minmax(0, max(30rem, 80dvh)); height: max(100dvh, 40rem) }
 
   .game {
@@ -103,12 +106,12 @@
 }
 
 /* Here more of the words wrap, and would squeeze the arc out. */
-@media (width < 360px) {
+@media (width < 22.5em) {
   .workshop { height: auto }
 }
 
 /* Sideways. The piles go under the plate, and the sliders under the arc. */
-@media (width >= 740px) and (height < 640px), (740px <= width <= 860px) and (orientation: landscape) {
+@media (width >= 46.25em) and (height < 40em), (46.25em <= width <= 53.75em) and (orientation: landscape) {
   .workshop { grid-template-columns: minmax(0, max(46rem, 215dvh)); height: max(100dvh, 22.5rem) }
 
   .game {
@@ -139,4 +142,26 @@
   .over .wall-area { align-items: center }
   .over .finder-area { grid-area: hand }
   .over.commission .hand-area > :global(*) { margin-bottom: 2.1rem }
+}
+
+/* A large font in a narrow window. The page scrolls, so the words get its whole width, and the
+   plate goes next to the controls that aim it. */
+@media (360px <= width < 22.5em) {
+  .game {
+    grid-template:
+      "label label" auto
+      "remark remark" auto
+      "yard yard" 41vw
+      "bench wall" 58vw
+      "hand hand" auto
+      / minmax(0, 58fr) minmax(0, 42fr);
+  }
+
+  .wall-area { align-items: center }
+  .hand-area { grid-template-columns: minmax(0, 1fr) }
+}
+
+/* A large font in a low window. The page scrolls, so its width needn't follow the height. */
+@media (width >= 46.25em) and (360px <= height < 22.5em) {
+  .workshop { grid-template-columns: minmax(0, 50rem) }
 }

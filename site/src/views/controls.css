@@ -8,12 +8,12 @@ input { grid-column: 1 / -1; width: 100% }
 
 #go { min-height: 2.9rem; font-size: 1.05rem; font-weight: 700 }
 
-@media (max-width: 860px), (max-height: 700px) {
+@media (max-width: 53.75em), (max-height: 43.75em) {
   .controls { gap: 0.25rem }
   label { row-gap: 0 }
 }
 
-@media (width < 740px) and (height < 740px), (height < 440px) {
+@media (width < 46.25em) and (height < 46.25em), (height < 27.5em) {
   .controls { gap: 0 }
   label { line-height: 1.15 }
   #go { min-height: 2.75rem; margin-top: 0.15rem }

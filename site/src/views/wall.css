@@ -7,7 +7,7 @@
   box-shadow: 0 14px 36px rgb(0 0 0 / 0.5);
 }
 
-@media (width <= 860px), (height < 640px) {
+@media (width <= 53.75em), (height < 40em) {
   .frame { border-width: clamp(3px, 2.5cqmin, 12px) }
 }
 
@@ -17,9 +17,9 @@
 .wash { fill-opacity: 0.3; stroke-width: 20; stroke-dasharray: 50 42; stroke-linecap: round; stroke-linejoin: round }
 .gap:has(.set) .wash, .vacated .wash { display: none }
 
-/* A smaller mosaic has larger discs, so that they stay 12 pixels wide. At the largest they still
-   clear each other, even on the Rooster's comb. */
-@container (width < 310px) { #mosaic { --tag-scale: 1.25 } }
-@container (width < 248px) { #mosaic { --tag-scale: 1.55 } }
-@container (width < 200px) { #mosaic { --tag-scale: 1.9 } }
-@container (width < 163px) { #mosaic { --tag-scale: 2.25 } }
+/* A smaller mosaic has larger discs, so that they stay 12 pixels wide, or more with a larger font.
+   At the largest they still clear each other, even on the Rooster's comb. */
+@container (width < max(310px, 19.375rem)) { #mosaic { --tag-scale: 1.25 } }
+@container (width < max(248px, 15.5rem)) { #mosaic { --tag-scale: 1.55 } }
+@container (width < max(200px, 12.5rem)) { #mosaic { --tag-scale: 1.9 } }
+@container (width < max(163px, 10.1875rem)) { #mosaic { --tag-scale: 2.25 } }
