@@ -30,6 +30,41 @@ async function toss_for_longest_report() {
   await press("Picnic, 2 left"); await toss(225, 51, -71)
   await press("Marigold, 2 left"); await toss(175, 2, 35)
 }
+
+const all = selector => [...document.querySelectorAll(selector)]
+const named = it => it.ariaLabel || it.id || it.textContent.slice(0, 24) || it.className
+
+// Each line of text outside the pictures, less the blank space above and below its letters.
+function lines_in(root) {
+  const found = [], walk = document.createTreeWalker(root, NodeFilter.SHOW_TEXT), range = new Range()
+  while (walk.nextNode()) {
+    const element = walk.currentNode.parentElement
+    if (element.closest("svg") || element.getBoundingClientRect().width <= 1) continue
+    range.selectNode(walk.currentNode)
+    for (const { x, y, width, height } of range.getClientRects()) {
+      found.push({ element, box: new DOMRect(x, y + height * 0.15, width, height * 0.7) })
+    }
+  }
+  return found
+}
+
+// Keeps a screenshot, for `pixels_in` to read.
+async function load_picture(png) {
+  const image = await createImageBitmap(new Blob([Uint8Array.from(atob(png), it => it.charCodeAt(0))]))
+  window.picture = new OffscreenCanvas(image.width, image.height).getContext("2d", { willReadFrequently: true })
+  picture.drawImage(image, 0, 0)
+}
+function pixels_in({ x, y, width, height }) {
+  const { data } = picture.getImageData(...[x, y, width, height].map(it => Math.round(it * devicePixelRatio)))
+  return Array.from({ length: data.length / 4 }, (_, i) => data.subarray(4 * i, 4 * i + 3))
+}
+
+// These are as WCAG defines them.
+function luminance(color) {
+  const linear = it => it <= 0.04045 ? it / 12.92 : ((it + 0.055) / 1.055) ** 2.4
+  return 0.2126 * linear(color[0] / 255) + 0.7152 * linear(color[1] / 255) + 0.0722 * linear(color[2] / 255)
+}
+const contrast = (a, b) => (Math.max(a, b) + 0.05) / (Math.min(a, b) + 0.05)
 """
 
 
@@ -48,8 +83,7 @@ class Tab:
         self.session = self.call("Target.attachToTarget", flatten=True, **target)
         self.call("Page.enable")
         self.call("Page.addScriptToEvaluateOnNewDocument", source=STEPS + helpers)
-        less_motion = {"name": "prefers-reduced-motion", "value": "reduce"}
-        self.call("Emulation.setEmulatedMedia", features=[less_motion])
+        self.set_media({})
 
     def call(self, method, **params):
         self.last_id += 1
@@ -65,9 +99,9 @@ class Tab:
         message, self.unread = self.unread.split(b"\0", 1)
         return json.loads(message)
 
-    def resize(self, width, height, is_touch=False):
+    def resize(self, width, height, is_touch=False, scale=1):
         """Returns a description of the screen."""
-        screen = {"width": width, "height": height, "deviceScaleFactor": 1, "mobile": is_touch}
+        screen = {"width": width, "height": height, "deviceScaleFactor": scale, "mobile": is_touch}
         self.call("Emulation.setTouchEmulationEnabled", enabled=is_touch)
         self.call("Emulation.setDeviceMetricsOverride", **screen)
         return f"{width} by {height}" + (", by touch" if is_touch else "")
@@ -75,6 +109,16 @@ class Tab:
     def set_font(self, pixels):
         """Chooses the font size, as in the browser's settings."""
         self.call("Page.setFontSizes", fontSizes={"standard": pixels})
+
+    def set_media(self, features):
+        """Motion is always reduced, so that no check has to wait for it."""
+        features = features | {"prefers-reduced-motion": "reduce"}
+        self.call("Emulation.setEmulatedMedia", features=[{"name": k, "value": v} for k, v in features.items()])
+
+    def take_picture(self):
+        self.ask("await drawn(); document.getAnimations().forEach(it => it.finish())")
+        png = self.call("Page.captureScreenshot", optimizeForSpeed=True)["data"]
+        self.ask(f"await load_picture('{png}')")
 
     def open_afresh(self):
         self.call("Storage.clearDataForOrigin", origin=self.origin, storageTypes="local_storage")

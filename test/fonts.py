@@ -4,25 +4,9 @@ import math, random, sys
 import chromium
 
 HELPERS = """
-const all = selector => [...document.querySelectorAll(selector)]
-const named = it => it.ariaLabel || it.id || it.textContent.slice(0, 24) || it.className
 const overlap = (a, b) => Math.min(a.right, b.right) - Math.max(a.left, b.left) > 0.5
   && Math.min(a.bottom, b.bottom) - Math.max(a.top, b.top) > 0.5
 const pairs = items => items.flatMap((a, i) => items.slice(0, i).map(b => [a, b]))
-
-// Each line of text outside the pictures, less the blank space above and below its letters.
-function lines_in(root) {
-  const found = [], walk = document.createTreeWalker(root, NodeFilter.SHOW_TEXT), range = new Range()
-  while (walk.nextNode()) {
-    const element = walk.currentNode.parentElement
-    if (element.closest("svg") || element.getBoundingClientRect().width <= 1) continue
-    range.selectNode(walk.currentNode)
-    for (const { x, y, width, height } of range.getClientRects()) {
-      found.push({ element, box: new DOMRect(x, y + height * 0.15, width, height * 0.7) })
-    }
-  }
-  return found
-}
 
 function is_reachable(control) {
   control.scrollIntoView({ block: "center", behavior: "instant" })
