@@ -19,39 +19,88 @@ function contrast_in(box) {
 }
 
 function faint_text() {
-  const lines = all(".pile, .total").flatMap(lines_in)
-  return lines.filter(it => contrast_in(it.box) < 4.5)
+  const root = document.querySelector("dialog") ?? document.body
+  const inner_box = element => {
+    const { x, y, width, height } = element.getBoundingClientRect(), edge = element.matches("input") ? 6 : 0
+    return { element: element.closest("[aria-label]"), box: new DOMRect(x + edge, y + edge, width - 2 * edge, height - 2 * edge) }
+  }
+  const others = [...root.querySelectorAll(".stars svg, .finder input")].map(inner_box)
+  return [...lines_in(root), ...others]
+    .filter(it => it.box.width > 5 && !it.element.closest(":disabled") && contrast_in(it.box) < 4.5)
     .map(it => `${named(it.element)} has a contrast of ${contrast_in(it.box).toFixed(1)}`)
 }
 
 function unclear_choices() {
+  if (document.querySelector("dialog")) return []
   const is_clear = (chosen, others) => all(others)
     .every(other => other == chosen || contrast(ground_of(chosen), ground_of(other)) >= 3)
   const piles = all("[aria-pressed=true]").filter(it => !is_clear(it, ".pile"))
   const tabs = all("[aria-selected=true]").filter(it => !is_clear(it, "[role=tab]"))
   return [...piles, ...tabs].map(it => `${named(it)} doesn't look chosen`)
 }
+
+// A patch from the middle of each picture.
+const patches = () => all("#yard, #bench, #mosaic, .pile svg").map(it => {
+  const { x, y, width, height } = it.getBoundingClientRect()
+  return pixels_in(new DOMRect(x + 0.45 * width, y + 0.45 * height, 0.1 * width, 0.1 * height))
+})
+const mean_color = pixels => [0, 1, 2].map(i => pixels.reduce((sum, it) => sum + it[i], 0) / pixels.length)
 """
 
 # Each of these follows on from the one before.
 STATES = {
     "Commission 3": "await open_commission(3)",
     "its Ivy pile": "await press('Ivy, 2 left')",
+    "a refusal": "await click('.finder input + button')",
+    "a pile that's just used up": "await toss(220, -50, 0); await toss(221, -50, 0)",
+    "a game that's lost": "while (!all('.ending').length) await toss(220, -50, 0)",
+    "a question": "await click('.ending button:last-child'); await find('dialog')",
+    "the Regatta": "await click('dialog .danger'); await click('[role=tab]')",
+    "a game that's won": "await toss(125, -25, -50)",
+    "the help": "await press('How to play')",
 }
+
+
+def force(tab, pseudo_classes):
+    """Has every control look as if it were under the pointer, say."""
+    root = tab.call("DOM.getDocument")["root"]["nodeId"]
+    for node in tab.call("DOM.querySelectorAll", nodeId=root, selector="button, input")["nodeIds"]:
+        tab.call("CSS.forcePseudoState", nodeId=node, forcedPseudoClasses=pseudo_classes)
+
+
+def faults_in_text(tab):
+    tab.open_afresh()
+    for state, steps in STATES.items():
+        tab.ask(steps)
+        for pseudo_classes in [[], ["hover", "focus-visible"]]:
+            force(tab, pseudo_classes)
+            tab.take_picture()
+            if faults := tab.ask("return [...faint_text(), ...unclear_choices()]"):
+                yield f"{', '.join([state, *pseudo_classes])}: {'; '.join(faults)}"
+        force(tab, [])
+
+
+def colors_of_pictures(tab):
+    tab.open_afresh()
+    tab.ask("await open_commission(3)")
+    tab.take_picture()
+    return [it for color in tab.ask("return patches().map(mean_color)") for it in color]
 
 
 def run_checks(tab):
     failures = 0
-    tab.resize(1366, 650, scale=2)
+    tab.call("DOM.enable")
+    tab.call("CSS.enable")
+    tab.resize(1100, 650, scale=2)
+    usual_colors = colors_of_pictures(tab)
     for theme in ["light", "dark"]:
         tab.set_media({"forced-colors": "active", "prefers-color-scheme": theme})
-        tab.open_afresh()
-        for state, steps in STATES.items():
-            tab.ask(steps)
-            tab.take_picture()
-            if faults := tab.ask("return [...faint_text(), ...unclear_choices()]"):
-                print(f"failed: {state}, in a {theme} theme:", "; ".join(faults))
-                failures += 1
+        faults = list(faults_in_text(tab))
+        if any(abs(old - new) > 2 for old, new in zip(usual_colors, colors_of_pictures(tab))):
+            faults.append("a picture has changed its colors")
+        for fault in faults:
+            print(f"failed: in a {theme} theme, {fault}")
+        failures += len(faults)
     return failures
 
 
