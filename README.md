@@ -82,6 +82,9 @@ It's the same for everyone, and keeps its own game and best stars.
   At 20 they're 450 by 800 and 925 by 450, and at 24 they're 540 by 960 and 1110 by 540. A smaller
   window, down to 360 by 640 or 740 by 360, may scroll up and down, but no text covers other text,
   and every tab and control can be reached. A font above 24 pixels hasn't been tried.
+- **In high contrast** (forced colors), light or dark, all text outside the pictures has a contrast
+  of at least 4.5 to 1, unless its control is disabled. The chosen pile and tab take the theme's
+  highlight, and the pictures keep their colors. That was measured in Chromium's two emulated themes.
 - **A commission opens in under a second** on the machine that it was built on, where each of the 999
   took at most 0.2 s. Loading the page on a game of six hard tosses, with all 999 saved, took 0.8 s.
   That was measured by hand, and a slow phone may take longer.
@@ -183,7 +186,7 @@ built page that no style turns off the clip of a plate or a set shard, that the 
 labels keep their size on a small screen, that the longest report has room there, that a toss is
 heard, that muting or leaving silences it, and that a commission opens with all 999 saved. Nothing
 checks what the sounds are like. `test/fonts.py` checks the limits for larger fonts, in a sample of
-windows.
+windows. `test/contrast.py` reads the pixels with forced colors on.
 
 The tests try each commission's tosses at five slips. `slow/vet.stet`, which the gate doesn't run,
 tries all 35 in whole millimeters and degrees, and finds that each fills its own pile's gaps. Since

@@ -44,3 +44,9 @@ small { color: var(--soft) }
   .shelf { flex-direction: row }
   .pile { flex: 0 1 5.6rem; padding-inline: 0 }
 }
+
+/* The look gives what's chosen the theme's highlight, and leaves any color of ours in force there. */
+@media (forced-colors: active) {
+  .pile[aria-pressed="true"] { border-color: Highlight; background: Highlight; opacity: 1 }
+  small { color: inherit }
+}

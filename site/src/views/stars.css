@@ -6,3 +6,8 @@
 
 .total { align-items: center; gap: 0.2em; color: var(--gold); font-weight: 600; line-height: 1 }
 .total :global(svg) { fill: currentColor }
+
+/* Our own colors would otherwise stay on a chosen tab. An earned star is still the one that's filled. */
+@media (forced-colors: active) {
+  .stars, .earned { color: inherit }
+}
