@@ -123,6 +123,23 @@ test "a shard replaces one from another kind of plate" {
     == "2 of the 20 shards found a gap, and 1 replaced a rougher one. That's all I need from the Poppy plates."
 }
 
+test "a set shard doesn't move over for a closer one that can take the open gap itself" {
+  set_time_limit(120s)
+  tab = open_tab("/#30")
+  puzzle = Puzzle.commission(30)
+  (first, second) =
+    (Toss { height: 175, reach: -32, spin: 33 }, Toss { height: 175, reach: -39, spin: 9 })
+  tab.click("Marmalade, 2 left")
+  make(tab, first)
+  expect held_from(tab, puzzle, 0, first) == [(2, 87)]
+  make(tab, second)
+  expect held_from(tab, puzzle, 0, first) == [(2, 87)]
+  held = held_from(tab, puzzle, 0, second)
+  expect held.map(it => it.0) == [1, 3] and held[1] == (3, 86)
+  expect remark(tab)
+    == "2 of the 13 shards found a gap. That's all I need from the Marmalade plates."
+}
+
 test "the last plate of a game that's lost replaces a shard too, and a reload keeps it" {
   set_time_limit(120s)
   tab = open_tab("/#1")
