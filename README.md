@@ -121,10 +121,10 @@ The proofs are about the game's rules, and they all stop at the same places:
 - **The fitter fills the most gaps** (`Fitter`). It tries every shard of every plate so far against
   every gap, and no other way of placing those that fit fills more. It needn't be the way that fits
   most closely, so a gap can get rougher when its shard moves over.
-- **A set shard moves over only if that fills more gaps** than leaving it with those that stay.
-  That's proved of the step that fills gaps (`assign`). The proof for a whole plate (`Fitter.add`)
-  would also let it move to make way for a shard five points closer, though the code never does
-  that. That a filled gap stays filled is only tested.
+- **A set shard moves over only if that fills more gaps** than leaving it where it was, along with
+  all those that didn't move over. That holds of a whole plate, replacements and all (`Fitter.add`,
+  `Wreck.of_toss`), so none moves just to make way for a closer one. That a filled gap stays filled
+  is only tested.
 - **None of a plate's shards is left over that fits a gap five points more closely** than the shard
   in it, once they've settled (`Fitter.add`, `Wreck.of_toss`).
 - **A shard leaves the mosaic only for a closer one** from the new plate, which takes that very gap

@@ -36,20 +36,40 @@ spec fn stays(gap: Int, before: [Int?], after: [Int?]) -> Bool {
   0 <= gap < min(before.size, after.size) and before[gap] is not none and after[gap] == before[gap]
 }
 
-// Every shard that left its gap had to: leaving it there too would have filled fewer gaps.
+// The shard that was in this gap is now in another.
+spec fn moves_over(gap: Int, before: [Int?], after: [Int?]) -> Bool {
+  0 <= gap < before.size
+    and before[gap] is not none
+    and not stays(gap, before, after)
+    and after.has(before[gap])
+}
+
+// Every shard that moved over had to: leaving it where it was, along with all those that didn't
+// move over, would have filled fewer gaps.
 pub spec fn moves_only_to_fill_more(before: [Int?], after: [Int?], matches: [List<Int>]) -> Bool {
   every rival: List<Int?> {
     if rival.size == after.size
         and is_valid(rival, matches)
         and (every gap in 0..after.size {
-          not stays(gap, before, after) or stays(gap, before, rival)
+          before.get(gap) is not some(some(_))
+            or moves_over(gap, before, after)
+            or stays(gap, before, rival)
         })
         and (any gap in 0..after.size {
-          stays(gap, before, rival) and not stays(gap, before, after)
+          moves_over(gap, before, after) and stays(gap, before, rival)
         }) {
       filled_count(rival) < filled_count(after)
     }
   }
+}
+
+// That rule doesn't let a shard move to an open gap for a new one that fits there too.
+pub proof fn making_way_is_ruled_out(matches: [List<Int>]) {
+  require matches.size == 2 and every gaps in matches { gaps.has(0) and gaps.has(1) }
+  claim not moves_only_to_fill_more([0, none], [1, 0], matches)
+
+  rival: List<Int?> = [0, 1]
+  prove is_valid(rival, matches) and filled_count(rival) == 2
 }
 
 pub spec fn are_gaps(matches: [List<Int>], gap_count: Int) -> Bool {
@@ -298,7 +318,7 @@ pub proof fn no_mover_is_swapped_out(
 ) {
   require before.size == moved.size == after.size and 0 <= gap < before.size
   require is_valid(before, matches) and is_valid(moved, matches) and is_valid(after, matches)
-  require moves_only_to_fill_more(before, moved, matches)
+  require moves_only_to_fill_more(before, moved, matches) and ousts_none(before, moved)
   require every filler in before { filler is not some(shard) or shard < first_new }
   require every g in 0..after.size {
     after[g] == moved[g] or (after[g] is some(shard) and shard >= first_new)

@@ -75,6 +75,11 @@ pub spec fn Fitter.wastes_none(self, first_new: Size) -> Bool {
   }
 }
 
+// No shard has changed gaps since `before`, unless that filled more of them.
+pub spec fn Fitter.moved_only_to_fill_more(self, before: [Int?]) -> Bool {
+  moves_only_to_fill_more(before, @assignment, @matches)
+}
+
 pub fn Fitter.add(edit self, shards: [Shard]) {
   claim identical(@gaps, old @gaps)
   claim is_permutation(@shards, old @shards + shards)
@@ -85,9 +90,12 @@ pub fn Fitter.add(edit self, shards: [Shard]) {
   // Breaking another plate never sets the picture back.
   claim @filled() >= old @filled()
 
-  // Shards move over only to fill more gaps, and after that only give way to closer ones.
+  claim @moved_only_to_fill_more(old @assignment)
+
+  // Shards move over first, and after that only give way to closer ones.
   claim any moved: List<Int?> {
-    ousts_none(old @assignment, moved)
+    is_valid(moved, @matches)
+      and ousts_none(old @assignment, moved)
       and moves_only_to_fill_more(old @assignment, moved, @matches)
       and only_gains(moved, @assignment, old @shards.size, (shard, gap) => @overlap(shard, gap))
   }

@@ -73,6 +73,7 @@ pub fn Game.toss(edit self, pile: Int, toss: Toss) -> Bool {
   claim if result { @left_in(pile) == old @left_in(pile) - 1 }
   claim @fitter.filled() >= old @fitter.filled()
   claim @fitter.wastes_none(old @fitter.shards.size)
+  claim @fitter.moved_only_to_fill_more(old @fitter.assignment)
 
   // The fitter gets each of the plate's shards, and gets it only once.
   claim if result {

@@ -48,6 +48,7 @@ pub fn Wreck.of_toss(before: Game, pile: Int, toss: Toss) -> Wreck? {
       and wreck.after.broken == before.broken + [Breakage { pile, toss }]
       and wreck.after.fitter.filled() >= before.fitter.filled()
       and wreck.after.fitter.wastes_none(before.fitter.shards.size)
+      and wreck.after.fitter.moved_only_to_fill_more(before.fitter.assignment)
       and is_permutation(
         wreck.after.fitter.shards,
         before.fitter.shards + before.piles[pile].plate.shatter(toss.strike()),
