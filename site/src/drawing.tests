@@ -194,3 +194,13 @@ test "no flaw overlaps a gap's number, which is written on its own shard" {
     }
   }
 }
+
+// test/mark.py reads these numbers' pixels.
+test "a commission that opens with the mark on a number has its numbers and the usual aim" {
+  set_time_limit(120s)
+  (number, plate) = each((915, "Ivy"), (783, "Harvest"))
+  tab = open_tab("/#{number}")
+  expect tab.name_of(css("#bench")) == "The {plate} plate"
+  expect tab.texts(css("#bench .tag")) == ["1", "2", "3"]
+  expect player.readings(tab) == ["220 cm, 6 cracks", "50 mm short", "none"]
+}
