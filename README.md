@@ -13,7 +13,8 @@ It's written in Stet, whose pages are experimental. It has only been tried in Ch
 
 The shards that are wanted are chalked on each plate. Work out where one blow would crack it along
 those lines, bring the blue mark there, and toss. Later mosaics have less of their chalk left. No
-flaw overlaps a gap's number.
+flaw overlaps a gap's number. The numbers lie over the blue mark and the last strike's dot, which
+show faintly through them.
 
 | Control | Or drag | What it decides |
 |-|-|-|
@@ -186,7 +187,8 @@ built page that no style turns off the clip of a plate or a set shard, that the 
 labels keep their size on a small screen, that the longest report has room there, that a toss is
 heard, that muting or leaving silences it, and that a commission opens with all 999 saved. Nothing
 checks what the sounds are like. `test/fonts.py` checks the limits for larger fonts, in a sample of
-windows. `test/contrast.py` reads the pixels with forced colors on.
+windows. `test/contrast.py` reads the pixels with forced colors on, and `test/mark.py` those of a
+number that has the blue mark on it.
 
 The tests try each commission's tosses at five slips. `slow/vet.stet`, which the gate doesn't run,
 tries all 35 in whole millimeters and degrees, and finds that each fills its own pile's gaps. Since

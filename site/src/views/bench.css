@@ -23,3 +23,6 @@ path { stroke-linecap: round; stroke-linejoin: round }
 .orbit { fill: none; stroke: var(--aim); stroke-width: 14; stroke-dasharray: 0 44; stroke-linecap: round }
 .halo { stroke: var(--ink); stroke-width: 62 }
 .starts { stroke: var(--aim); stroke-width: 30 }
+
+/* The numbers lie over the marks, whose blue is drawn again faintly so that it shows through them. */
+.glimmer { --ink: transparent; opacity: 0.35; pointer-events: none }

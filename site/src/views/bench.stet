@@ -44,16 +44,23 @@ pub view Bench() {
       }
       if play.phase == :settled { <Shards lying={wreck.leftovers()} apart={1.0}/> }
     } else {
+      chalk = play.game.chalk_on(play.pile)
       <WholePlate plate={play.plate} place={:bench}/>
-      <ChalkMarks marks={play.game.chalk_on(play.pile)}/>
+      <ChalkMarks marks={chalk}/>
       for i, flaw in play.plate.clay.flaws key i { <Flaw at={flaw}/> }
+      if play.wreck is none {
+        <g id="aim">
+          if advice.last_strike(play.game, play.pile) is some(last) {
+            <circle class="last-strike" cx={last.spot.x.round()} cy={last.spot.y.round()} r="44"/>
+          }
+          <StrikeMark strike={play.toss.strike()} clay={play.plate.clay}/>
+        </g>
+      }
+      for mark in chalk { <Tag gap={mark.gap} at={mark.number_at}/> }
       if play.wreck is some(wreck) {
         <Cracks cracks={wreck.cracks} from={play.toss.strike().spot}/>
       } else {
-        if advice.last_strike(play.game, play.pile) is some(last) {
-          <circle class="last-strike" cx={last.spot.x.round()} cy={last.spot.y.round()} r="44"/>
-        }
-        <StrikeMark strike={play.toss.strike()} clay={play.plate.clay}/>
+        <use class="glimmer" href="#aim"/>
       }
     }
   </svg>
@@ -94,7 +101,6 @@ view ChalkMarks(marks: [Chalk]) {
 
   <path class="chalk-shadow" d={@dots}/>
   <path class="chalk" d={@dots}/>
-  for mark in marks { <Tag gap={mark.gap} at={mark.number_at}/> }
 }
 
 // Where the stone will strike, and the way that each crack will set off. The spin moves it round
