@@ -33,6 +33,30 @@ test "a near miss is measured and marked on the next plate, and mending it earns
   expect tab.is_visible("Finished!") and tab.is_visible("3 of 3 gaps filled") and stars(tab) == 2
 }
 
+test "a miss that rounds to nothing is less than 1 mm, also on the next plate and after a reload" {
+  set_time_limit(120s)
+  tab = open_tab("/#387")
+  advice = "That was the right force, but less than 1 mm from the right spot."
+  all_gaps = open_gaps(tab)
+  tab.click("Delft, 2 left")
+  toss(tab, 275, -28, each(-195, 286))
+  expect all_gaps.filter(gap => not open_gaps(tab).has(gap)) == ["4", "6", "7", "9"]
+  expect remark(tab) == "4 of the 19 shards found a gap. {advice}"
+  tab.click("Next plate")
+  expect remark(tab) == advice
+  tab.reload()
+  expect remark(tab) == advice
+}
+
+test "a miss that rounds to 1 mm is given as that" {
+  set_time_limit(120s)
+  tab = open_tab("/#762")
+  tab.click("Poppy, 2 left")
+  toss(tab, 176, 17, 47)
+  expect remark(tab)
+    == "2 of the 11 shards found a gap. That was the right force, but 1 mm from the right spot."
+}
+
 test "the maker warns of a miss before it's thrown" {
   tab = open_tab("/")
   tab.type("Reach", "91")
