@@ -3,7 +3,10 @@ import ./game { Game }
 import ./strike { Strike }
 import ./toss { units_per_mm }
 
-pub type Advice = harder | softer | elsewhere(mm: Int)
+// A miss by no distance would give the player nothing to change.
+pub type Millimeters = Int where it >= 1
+
+pub type Advice = harder | softer | elsewhere(mm: Millimeters)
 
 pub fn last_strike(game: Game, pile: Int) -> Strike? {
   game.broken.last_where(it => it.pile == pile).map(it => it.toss.strike())
