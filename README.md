@@ -34,6 +34,8 @@ show faintly through them.
   shards that found a gap. A shard that loses out to another of its own plate was never set, so it
   counts as neither, unless it replaces one elsewhere. Each shard that's set gets a chime.
 - A plate that misses the stone lands in the straw, and goes back on its pile.
+- After a hit with the right force, the maker says how far it was from the right spot, to the nearest
+  millimeter. If that rounds to 0, it's "less than 1 mm".
 - The same toss always breaks a plate the same way.
 - When the plates run out, half the gaps earn one star. Filling them all earns two, or three if you
   broke no more plates than there are piles.

@@ -37,6 +37,12 @@ function save_all_commissions() {
   other.setItem("shown_how", JSON.stringify(numbers))
   other.setItem("record", JSON.stringify({ stars: each(() => 3) }))
 }
+async function toss_for_long_report() {
+  await open_commission(453)
+  await press("Ivy, 2 left"); await toss(225, -24, -101)
+  await press("Picnic, 2 left"); await toss(225, 51, -71)
+  await press("Marigold, 2 left"); await toss(175, 2, 35)
+}
 async function finish_regatta() { await toss(125, -25, -50); await find(".ending") }
 """
 
@@ -73,9 +79,10 @@ IS_LEGIBLE = """await find('#go')
     return has_text_of('.remark', 15.2) && has_text_of('label span', labels)"""
 
 # A squeezed remark keeps its box clear of the arc, while its last line spills out of that box.
-HOLDS_LONGEST_REPORT = """await toss_for_longest_report()
+HOLDS_REPORT = """await %s()
     const remark = await find('.remark')
-    return remark.textContent.length == 124 && remark.scrollHeight <= remark.clientHeight"""
+    return remark.textContent.length == %d && remark.scrollHeight <= remark.clientHeight"""
+REPORTS = [("toss_for_long_report", 124), ("toss_for_longest_report", 127)]
 
 
 def fails(tab, title, steps):
@@ -93,7 +100,8 @@ def run_checks(tab):
         for width, height in SCREENS:
             screen = tab.resize(width, height, is_touch)
             failures += fails(tab, f"the words are large enough on {screen}", IS_LEGIBLE)
-            failures += fails(tab, f"a long report has room on {screen}", HOLDS_LONGEST_REPORT)
+            for report in REPORTS:
+                failures += fails(tab, f"{report} has room on {screen}", HOLDS_REPORT % report)
     return failures
 
 

@@ -25,10 +25,9 @@ async function aim(height, reach, spin) {
 }
 async function toss(height, reach, spin) { await aim(height, reach, spin); await click("#go") }
 async function toss_for_longest_report() {
-  await open_commission(453)
-  await press("Ivy, 2 left"); await toss(225, -24, -101)
-  await press("Picnic, 2 left"); await toss(225, 51, -71)
-  await press("Marigold, 2 left"); await toss(175, 2, 35)
+  await open_commission(387)
+  await press("Lagoon, 2 left"); await toss(245, 55, 1)
+  await press("Delft, 2 left"); await toss(275, -28, -195)
 }
 
 const all = selector => [...document.querySelectorAll(selector)]

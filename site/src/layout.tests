@@ -160,21 +160,12 @@ test "so it is with the widest tally and a long report" {
 }
 
 // Taking aim clears the report away, so the sliders would otherwise move under a finger.
-test "so it is with the longest report, of a replacement, and nothing shifts when that goes" {
-  set_time_limit(120s)
-  tab = open_on(each(false, true))
-  earlier = [(1, 53, -57), (1, 61, -55), (0, -24, -51), (0, -15, -86)]
-  save_commission(tab, 453, earlier.map(it => saved_toss(it.0, 225, it.1, it.2)))
-  open_commission(tab, 453)
-  toss(tab, 175, -3, 19)
-  expect tab.is_visible("10 of 12 gaps filled")
-  expect player.remark(tab)
-    == "None of the 10 shards found a gap, but 1 replaced a rougher one. That plate landed too softly. Toss higher, for more cracks."
+fn expect_room_for_report(tab: BrowserTab, open_gaps: Int) {
   screens = small_screens[..] + other_screens[..] + [(1366, 650)]
   var places = List<List<BoundingBox>>()
   for screen in screens {
     expect_playable(tab, screen, 3, extras: 5)
-    expect_clear_discs(tab, screen, 2)
+    expect_clear_discs(tab, screen, open_gaps)
     places.push(tab.bounding_boxes(css("#bench, #yard, input")))
   }
 
@@ -186,6 +177,31 @@ test "so it is with the longest report, of a replacement, and nothing shifts whe
       expect (screen, j, shift < 1.0) == (screen, j, true)
     }
   }
+}
+
+test "so it is with a long report of a replacement, and nothing shifts when that goes" {
+  set_time_limit(120s)
+  tab = open_on(each(false, true))
+  earlier = [(1, 53, -57), (1, 61, -55), (0, -24, -51), (0, -15, -86)]
+  save_commission(tab, 453, earlier.map(it => saved_toss(it.0, 225, it.1, it.2)))
+  open_commission(tab, 453)
+  toss(tab, 175, -3, 19)
+  expect tab.is_visible("10 of 12 gaps filled")
+  expect player.remark(tab)
+    == "None of the 10 shards found a gap, but 1 replaced a rougher one. That plate landed too softly. Toss higher, for more cracks."
+  expect_room_for_report(tab, 2)
+}
+
+test "so it is with the longest report, of a replacement by a toss that's less than 1 mm out" {
+  set_time_limit(120s)
+  tab = open_on(each(false, true))
+  save_commission(tab, 387, [saved_toss(2, 245, 55, 1)])
+  open_commission(tab, 387)
+  tab.click("Delft, 2 left")
+  toss(tab, 275, -28, -195)
+  expect player.remark(tab)
+    == "3 of the 19 shards found a gap, and 1 replaced a rougher one. That was the right force, but less than 1 mm from the right spot."
+  expect_room_for_report(tab, 6)
 }
 
 test "so is a commission that's over, and its steps are just where they are on one that isn't" {

@@ -52,6 +52,7 @@ fn advised(given: Advice) -> Text {
   match given {
     :harder => "That plate landed too softly. Toss higher, for more cracks."
     :softer => "That plate landed too hard. Toss lower, for fewer cracks."
+    :nearly => "That was the right force, but less than 1 mm from the right spot."
     :elsewhere(mm) => "That was the right force, but {mm} mm from the right spot."
   }
 }
