@@ -29,6 +29,9 @@ show faintly through them.
   points more closely than the shard that's there, by the same estimate, unrounded. If several could
   take one gap, the closest does, and one that could take several goes where it fits best. Only the
   plate that has just broken is tried, so an earlier leftover never comes back.
+- The fitter fills the most gaps, and needn't find the closest arrangement. "The closest does" covers
+  only replacements, and not a gap that's open or that a shard moves out of. A replaced shard tries
+  no other gap, so even the maker's tosses can leave a rough one.
 - The rougher shard stays in view until the closer one arrives. Then it's lifted out and fades away
   for good, or goes at once with reduced motion. The remark counts these replacements apart from the
   shards that found a gap. A shard that loses out to another of its own plate was never set, so it
@@ -44,8 +47,8 @@ show faintly through them.
   If two tabs play one mosaic, the game that's kept is the last to break a plate. A game that was
   saved before shards replaced each other opens as if they always had.
 - A game that's over stays as it ended. "Try again" starts a new one at once, and "Start over" asks
-  first if a plate has been broken. Both clear the mosaic's saved game, whichever tab saved it, but
-  with no plate broken "Start over" clears nothing that's saved.
+  first if a plate has been broken. Both clear the mosaic's saved game, whichever tab saved it, as does
+  agreeing to "Show me how". With no plate broken, "Start over" clears nothing that's saved.
 - With no number in its address, the page opens on the first mosaic with fewer than two stars, or
   else on the commissions.
 - When a press takes its button or dialog away, another on the same spot within half a second does
@@ -60,7 +63,8 @@ It's the same for everyone, and keeps its own game and best stars.
   plates, and otherwise each has two. Each pile is a different kind, chalked for three or four gaps.
   The chalk is whole with one pile, as worn as the Goldfish's with two, and the Butterfly's with three.
 - Each can be finished with three stars by the maker's tosses, in any order, even if each is up to
-  3 mm out in reach and 2°/s out in spin. Leaving the sliders as they start earns no star.
+  3 mm out in reach and 2°/s out in spin. That allowance is at the maker's height, and another toss
+  that strikes 1 mm out can leave a gap open. Leaving the sliders as they start earns no star.
 - The sixth tab, which a phone calls "More", totals their best stars. It opens the one last shown, or
   else 1, as does "On to the commissions" after the Rooster. Step to the previous or next, or type a
   number and press Enter or "Go". Anything but the digits of a number from 1 to 999 is refused.

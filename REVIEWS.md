@@ -1,5 +1,8 @@
 # Reviews
 
+Nothing below is still open. The ticket "Let every player read the game" had the three bugs, the
+hidden numbers and the weak claim mended. The owner left the rest as it was, and README.md says so.
+
 ## 2027-01-08, after "Set the closer shard"
 
 **No bug was found.** A toss is given as height, reach, spin.
