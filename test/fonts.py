@@ -7,6 +7,7 @@ HELPERS = """
 const overlap = (a, b) => Math.min(a.right, b.right) - Math.max(a.left, b.left) > 0.5
   && Math.min(a.bottom, b.bottom) - Math.max(a.top, b.top) > 0.5
 const pairs = items => items.flatMap((a, i) => items.slice(0, i).map(b => [a, b]))
+const scrolls = () => document.documentElement.scrollHeight > innerHeight
 
 function is_reachable(control) {
   control.scrollIntoView({ block: "center", behavior: "instant" })
@@ -30,7 +31,7 @@ function faults(has_to_fit) {
     const is_out = box.left < 0 || box.right > page.clientWidth || box.bottom > bottom || root == page && box.top < 0
     if (is_out) found.push(`${named(element)} is out of view`)
   }
-  if (has_to_fit && page.scrollHeight > innerHeight) found.push("the page scrolls")
+  if (has_to_fit && scrolls()) found.push("the page scrolls")
   for (const it of [root, ...root.querySelectorAll("[role=tablist], button, .remark")]) {
     if (it.scrollWidth > it.clientWidth) found.push(`${named(it)} is too wide`)
   }
@@ -40,8 +41,9 @@ function faults(has_to_fit) {
   return [...new Set(found)]
 }
 
+const size_of = element => parseFloat(getComputedStyle(element).fontSize)
 const sizes = () => all("h1, h2, p, button, small, span, dd").filter(it => it.textContent)
-  .map(it => [named(it), parseFloat(getComputedStyle(it).fontSize), it.matches(".remark")])
+  .map(it => [named(it), size_of(it), it.matches(".remark")])
 """
 
 OPENINGS = {
@@ -68,6 +70,14 @@ LISTED = [(20, *it, False) for it in [(1366, 650), (1280, 720), (925, 450), (450
     (24, *it, False)
     for it in [(1366, 650), (1110, 540), (540, 960), (800, 900), (900, 700), (360, 640), (740, 360)]
 ]
+
+# On Commission 3 with a mouse, a font and a window give these sizes of its title, its remark and a pile's name.
+WORD_SIZES = {
+    (16, 1366, 650): [21.6, 17.28, 13.12],
+    (17, 1366, 650): [22, 17.5, 14],
+    (16, 383, 680): [17.6, 15.2, 12],
+    (17, 383, 680): [18.7, 16.15, 12.75],
+}
 
 # The tightest windows of each layout, with a font of 16 pixels.
 TIGHTEST = [(360, 640), (521, 860), (740, 360), (740, 440), (860, 860), (861, 640), (861, 701)]
@@ -104,8 +114,20 @@ def fails(tab, state, font, width, height, is_touch):
     return bool(faults)
 
 
+def has_wrong_sizes(tab, font, width, height):
+    screen = tab.resize(width, height)
+    tab.set_font(font)
+    found = tab.ask("return [['.maker-area h2', '.remark', '.pile span'].map(it => size_of(all(it)[0])), scrolls()]")
+    is_wrong = found != [WORD_SIZES[font, width, height], False]
+    if is_wrong:
+        print(f"failed: in {screen}, with a font of {font}, the words' sizes and whether it scrolls are {found}")
+    return is_wrong
+
+
 def run_checks(tab):
-    draw, failures = random.Random(1), 0
+    tab.open_afresh()
+    tab.ask("await open_commission(3)")
+    draw, failures = random.Random(1), sum(has_wrong_sizes(tab, *case) for case in WORD_SIZES)
     for state, steps in (PLAIN | CROWDED).items():
         tab.open_afresh()
         tab.ask(steps)

@@ -37,6 +37,20 @@ test "a finished picture outlasts a reload, and Try again clears it at once and 
   }
 }
 
+test "Try again clears the saved game without asking, even one that another tab has finished" {
+  set_time_limit(120s)
+  (first, second) = (open_tab("/"), open_tab("/"))
+  for _ in 0..3 { toss(first, 290, 0, 0) }
+  toss(second, 125, -25, -50)
+  expect second.is_visible("Finished!")
+  first.click("Try again")
+  expect first.count(css("dialog")) == 0 and first.is_visible("Picnic, 3 left")
+  second.reload()
+  pick(second, "Regatta")
+  expect second.is_visible("0 of 3 gaps filled")
+  expect second.count(css("[role=tab]:nth-of-type(1) .earned")) == 3
+}
+
 test "the page opens on a game that ran out of plates, as it ended" {
   set_time_limit(120s)
   tab = open_tab("/")

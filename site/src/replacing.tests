@@ -39,6 +39,11 @@ fn held_from(tab: BrowserTab, puzzle: Puzzle, pile: Int, made: Toss) -> List<(In
   held
 }
 
+// The outline of the shard in each of these gaps, by the numbers that a player sees.
+fn edges_in(tab: BrowserTab, gaps: [Int]) -> List<Text> {
+  gaps.map(gap => attribute(tab, "#gap-{gap - 1} .broken-edge", "d"))
+}
+
 const all_perfect: List<(Int, Int)> = [(4, 100), (5, 100), (6, 100), (7, 100)]
 
 test "a perfect toss replaces rough shards, which don't go to the bench" {
@@ -138,6 +143,54 @@ test "a set shard doesn't move over for a closer one that can take the open gap 
   expect held.map(it => it.0) == [1, 3] and held[1] == (3, 86)
   expect remark(tab)
     == "2 of the 13 shards found a gap. That's all I need from the Marmalade plates."
+}
+
+test "two perfect shards move over to fill more gaps, and rougher ones take their places" {
+  set_time_limit(120s)
+  tab = open_tab("/")
+  (sunflower, lemonade) = (Puzzle.mosaic(:sunflower), 1)
+  (first, second) =
+    (Toss { height: 275, reach: -35, spin: -25 }, Toss { height: 275, reach: -29, spin: -30 })
+  pick(tab, "Sunflower")
+  tab.click("Lemonade, 2 left")
+  make(tab, first)
+  expect held_from(tab, sunflower, lemonade, first)
+    == [(9, 100), (10, 100), (11, 100), (12, 100), (13, 100)]
+  before = edges_in(tab, [9, 10, 11, 12, 13])
+  tab.click("Lemonade, 1 left")
+  make(tab, second)
+  expect edges_in(tab, [6, 5, 11, 12, 13]) == before
+  fresh = held_from(tab, sunflower, lemonade, second)
+  expect fresh.map(it => it.0) == [2, 3, 9, 10] and fresh[2..] == [(9, 80), (10, 80)]
+  expect tab.is_visible("9 of 13 gaps filled") and tab.count(css(".leftover")) == 16
+  expect remark(tab)
+    == "4 of the 20 shards found a gap. That's all I need from the Lemonade plates."
+}
+
+test "a replaced shard tries no other gap, so the maker's own tosses can leave a rough one" {
+  set_time_limit(120s)
+  tab = open_tab("/#3")
+  puzzle = Puzzle.commission(3)
+  tosses = [
+    Toss { height: 275, reach: 34, spin: 15 },
+    Toss { height: 275, reach: 18, spin: 70 },
+    Toss { height: 225, reach: 21, spin: -90 },
+  ]
+
+  tab.click("Marigold, 2 left")
+  make(tab, tosses[0])
+  expect held_from(tab, puzzle, 0, tosses[0]).map(it => it.0) == [1, 2, 3, 6]
+  tab.click("Ivy, 2 left")
+  make(tab, tosses[1])
+  expect remark(tab)
+    == "3 of the 18 shards found a gap, and 1 replaced a rougher one. That's all I need from the Ivy plates."
+  expect held_from(tab, puzzle, 0, tosses[0]).map(it => it.0) == [1, 2, 3]
+  expect held_from(tab, puzzle, 1, tosses[1]).has((6, 100))
+  tab.click("Lagoon, 2 left")
+  make(tab, tosses[2])
+  held = [0, 1, 2].flat_map(pile => held_from(tab, puzzle, pile, tosses[pile]))
+  expect held.size == 11 and held.filter(it => it.1 != 100) == [(3, 85)]
+  expect tab.is_visible("Finished!") and stars(tab) == 3
 }
 
 test "the last plate of a game that's lost replaces a shard too, and a reload keeps it" {

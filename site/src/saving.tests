@@ -1,4 +1,4 @@
-import test_tabs { BrowserTab, becomes_true, css, open_tab, wait }
+import test_tabs { BrowserTab, becomes_true, css, open_blank_tab, open_tab, wait }
 import ./player { aim, open_gaps, pick, toss }
 
 with test_tabs
@@ -54,6 +54,25 @@ test "one star is kept, but play resumes at that mosaic, as it ended" {
   expect stars_of_tabs(tab) == [1, 0, 0, 0, 0]
   expect tab.texts(css("h2")) == ["Out of plates", "Regatta"]
   expect tab.is_visible("2 of 3 gaps filled") and player.stars(tab) == 1
+}
+
+test "one star for getting halfway outlasts a reload, and a new game that earns none" {
+  set_time_limit(120s)
+  tab = open_tab("/")
+  for _ in 0..2 { toss(tab, 290, 0, 0) }
+  toss(tab, 125, -22, -17)
+  for is_reloaded in [false, true] {
+    if is_reloaded { tab.reload() }
+    expect tab.is_visible("2 of 3 gaps filled") and player.stars(tab) == 1
+    expect player.remark(tab)
+      == "That was the last plate, and we got at least halfway. I'll find you another stack."
+  }
+
+  tab.click("Try again")
+  for _ in 0..3 { toss(tab, 290, 0, 0) }
+  expect tab.is_visible("0 of 3 gaps filled") and player.stars(tab) == 0
+  expect player.remark(tab) == "That was the last plate. Never mind, the attic is full of them."
+  expect stars_of_tabs(tab) == [1, 0, 0, 0, 0]
 }
 
 test "two stars are enough for play to resume at a later mosaic" {
@@ -120,4 +139,34 @@ test "a look at the next mosaic doesn't empty the one that's half done" {
   tab.press_in(css("[role=tab][aria-selected=true]"), "right")
   tab.press("left")
   expect open_gaps(tab) == ["1"] and tab.is_visible("Picnic, 2 left")
+}
+
+// Players' browsers hold these keys in this form, so don't change them to suit the code.
+test "all five of the browser's entries open as they were saved" {
+  set_time_limit(120s)
+  tab = open_blank_tab()
+  for (key, text) in [
+    ("record", `{"stars":{"regatta":3,"commission 2":1}}`),
+    (
+      "under_way",
+      `{"broken":{"commission 2":[{"pile":1,"toss":{"height":225,"reach":-12,"spin":-40}}]}}`,
+    ),
+    ("shown_how", "[2]"),
+    ("last_commission", "2"),
+    ("is_muted", "true"),
+  ] {
+    tab.store(:local, key, text)
+  }
+
+  tab.visit("/")
+  expect player.title(tab) == "Goldfish" and tab.is_visible("Turn sound on")
+  expect stars_of_tabs(tab) == [3, 0, 0, 0, 0] and player.best_and_total(tab).1 == "1"
+  pick(tab, "Commissions")
+  expect player.title(tab) == "Commission 2" and tab.is_visible("3 of 6 gaps filled")
+  expect tab.attribute("Lagoon, 2 left", "aria-pressed") == "true"
+  expect ["Height", "Reach", "Spin"].map(name => tab.value(name)) == ["225", "-12", "-40"]
+  expect player.remark(tab) == "Try 125 cm, 36 mm long, and 80°/s clockwise."
+  toss(tab, 125, 36, 80)
+  expect player.stars(tab) == 2
+  expect player.remark(tab) == "Every gap filled from 2 plates, with a little help."
 }

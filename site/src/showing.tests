@@ -98,6 +98,23 @@ test "the toss is for the pile in hand, while that has chalk, even if the aim wo
   expect remark(tab).starts_with("I have all that I chalked")
 }
 
+test "a pile with no chalk left gets no toss to try, even if the aim would miss" {
+  set_time_limit(120s)
+  tab = open_tab("/#2")
+  toss_unaimed(tab, 4)
+  be_shown(tab)
+  tab.click("Picnic, 2 left")
+  toss(tab, 225, -12, -40)
+  tab.click("Picnic, 1 left")
+  expect remark(tab)
+    == "I have all that I chalked on this plate, though a lucky shard might fit elsewhere."
+  tab.type("Reach", "110")
+  expect remark(tab)
+    == "That misses the stone, and lands whole in the straw. Bring the reach nearer to dead center."
+  tab.click("Lagoon, 2 left")
+  expect remark(tab) == "That misses the stone. Try 125 cm, 36 mm long, and 80°/s clockwise."
+}
+
 test "a game that's under way in another tab loses its third star, even with its plate in the air" {
   set_time_limit(120s)
   other = open_tab("/#1")
