@@ -213,9 +213,7 @@ the fitter fills the most gaps, they then finish the commission in any order and
 - `site/src/play.stet` has the page's state, `site/src/record.stet` saves it, and `site/src/views/`
   draws it. A game is saved as its tosses, so a change to the cracks or the fitter also changes
   saved games.
-- `site/src/app.css` has three layouts: a laptop's, an upright one and a sideways one. A fourth is
-  only for a large font in a narrow window. The views' own style sheets repeat its media queries, so
-  change them together, and keep them in ems, which follow the browser's font.
+- `site/layouts.css` has every rule that depends on the window's size, in one block for each layout.
 
 It uses Stet's look, icons, tabs and dialog. It leaves out toasts, since the maker's advice has to
 stay in view while you aim; shortcuts, since the sliders and buttons already take keys; and tooltips,

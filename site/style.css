@@ -1,4 +1,5 @@
 @import "stet/look";
+@import "./layouts.css";
 
 @palette { color: #f0b43c; gray: warm }
 
@@ -13,3 +14,5 @@
 }
 
 h1, h2 { font-family: var(--font-heading); letter-spacing: 0 }
+
+.workshop { background: radial-gradient(110% 90% at 70% 15%, #46342a, var(--ink) 80%) }

@@ -3,13 +3,6 @@
 h2 { margin: 0 0 0.4rem; font-size: 1.7rem }
 button { min-height: 2.7rem }
 
-/* A commission's finder takes the room of the second button, which goes beside the first. */
-@media (width >= 46.25em) and (height < 27.5em) {
-  :global(.commission) .ending { display: flex; flex-wrap: wrap }
-  .award, h2 { flex-basis: 100% }
-  button { flex: auto }
-}
-
 @media (prefers-reduced-motion: no-preference) {
   .award { animation: award 0.6s cubic-bezier(0.3, 1.7, 0.5, 1) }
 }

@@ -3,8 +3,3 @@
 dl { display: grid; grid-template-columns: auto 1fr; gap: 0.55rem 1rem; margin-block: 1rem }
 dt { color: var(--gold); font-weight: 600 }
 dd { margin: 0; color: var(--soft) }
-
-@media (360px <= width < 22.5em) {
-  dl { display: block }
-  dd { margin-bottom: 0.55rem }
-}

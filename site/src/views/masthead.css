@@ -10,30 +10,3 @@ h1 em { color: var(--gold); font-weight: 400 }
 .choice small { font-size: 0.7rem }
 .short { display: none }
 .tools { display: flex; flex: none }
-
-@media (width <= 53.75em), (height < 40em) {
-  header { --control-height: 2rem; column-gap: 0 }
-  .tools { --control-height: 2.25rem }
-}
-
-@media (width <= 53.75em) and (orientation: landscape), (height < 27.5em), (53.75em < width < 60em) and (pointer: coarse) {
-  .wide-only { display: none }
-}
-
-@media (width < 46.25em), (width <= 53.75em) and (orientation: portrait) {
-  header { flex-wrap: wrap }
-  .choices { order: 1; flex-basis: 100% }
-  .choice-title { font-size: min(1em, 3.9vw) }
-}
-
-/* A phone has no room for the sixth tab's whole name, though a screen reader still gives it. */
-@media (width < 30em), (46.25em <= width < 50em) and (orientation: landscape) and (pointer: coarse) {
-  .full { position: absolute; width: 1px; height: 1px; overflow: hidden; clip-path: inset(50%) }
-  .short { display: block }
-}
-
-@media (360px <= width < 22.5em) {
-  header { justify-content: center }
-  .choices { display: grid; grid-template-columns: repeat(3, 1fr) }
-  .choice-title { font-size: 1em }
-}

@@ -26,7 +26,7 @@ pub view Masthead() {
   var shows_help = false
   live total = play.commission_stars()
 
-  <header>
+  <header class="masthead">
     <h1>"Break It " <em>"for the Mosaic"</em></h1>
     <tabs.Tabs
       id="mosaics"

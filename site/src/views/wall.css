@@ -7,10 +7,6 @@
   box-shadow: 0 14px 36px rgb(0 0 0 / 0.5);
 }
 
-@media (width <= 53.75em), (height < 40em) {
-  .frame { border-width: clamp(3px, 2.5cqmin, 12px) }
-}
-
 #mosaic { position: absolute; inset: 0; width: 100%; height: 100%; overflow: visible; pointer-events: none }
 
 .mortar { fill: #4a423c; stroke: var(--grout); stroke-width: 44; stroke-linejoin: round }
@@ -18,6 +14,7 @@
 .gap:has(.set) .wash, .vacated .wash { display: none }
 
 /* A smaller mosaic has larger discs, so that they stay 12 pixels wide, or more with a larger font.
+   That's their width on a mosaic of 310, and each later step comes at 310 over the scale before it.
    At the largest they still clear each other, even on the Rooster's comb. */
 @container (width < max(310px, 19.375rem)) { #mosaic { --tag-scale: 1.25 } }
 @container (width < max(248px, 15.5rem)) { #mosaic { --tag-scale: 1.55 } }
