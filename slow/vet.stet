@@ -5,9 +5,9 @@
 import parallel
 import ../site/src/content/commissions/draft { Draft }
 import ../site/src/content/commissions/order { Order, last_number }
-import ../site/src/rules/commission { Commission, Pile }
 import ../site/src/rules/fitter { Fitter, Gap }
 import ../site/src/rules/game { Game }
+import ../site/src/rules/kit { Kit, Pile }
 import ../site/src/rules/toss { Toss }
 
 const most_attempts = 100_000
@@ -24,21 +24,21 @@ fn main() {
 }
 
 fn line_for(order: Order) -> Text {
-  var commission = Commission { piles: [], smudge: order.grade.smudge() }
+  var kit = Kit { piles: [], smudge: order.grade.smudge() }
   var attempts = List<Text>()
-  for lot in 0..order.lots.size { attempts.push("{add_fit_pile(edit commission, order, lot)}") }
+  for lot in 0..order.lots.size { attempts.push("{add_fit_pile(edit kit, order, lot)}") }
   attempts.join(" ")
 }
 
 // Returns the attempt that passed.
-fn add_fit_pile(edit commission: Commission, order: Order, lot: Int) -> Int {
+fn add_fit_pile(edit kit: Kit, order: Order, lot: Int) -> Int {
   for attempt in 0..most_attempts {
     draft = Draft.of(order, lot, attempt) else continue
     if not forgives_slips(draft.pile) { continue }
-    commission.piles.push(draft.pile)
-    game = Game(commission)
+    kit.piles.push(draft.pile)
+    game = Game(kit)
     if is_well_spaced(game.fitter.gaps) and unaimed_stars(game) == 0 { return attempt }
-    _ = commission.piles.pop()
+    _ = kit.piles.pop()
   }
 
   panic("no draft of this pile is fit to play")
@@ -47,7 +47,7 @@ fn add_fit_pile(edit commission: Commission, order: Order, lot: Int) -> Int {
 // Each toss that's nearly the maker's fills all of the pile's own gaps. The fitter fills the most
 // that it can, so the piles then finish the mosaic in any order, however each toss is out.
 fn forgives_slips(pile: Pile) -> Bool {
-  gaps = Commission { piles: [pile], smudge: 0.0 }.traced().0
+  gaps = Kit { piles: [pile], smudge: 0.0 }.traced().0
   for spin in [2.0, -2.0, 1.0, -1.0, 0.0] {
     for reach in [3.0, -3.0, 2.0, -2.0, 1.0, -1.0, 0.0] {
       var fitter = Fitter(gaps)

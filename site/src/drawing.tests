@@ -182,7 +182,7 @@ test "no flaw overlaps a gap's number, which is written on its own shard" {
   tab = open_tab("/")
   mosaic = Mosaic.all[each(0..5)]
   player.pick(tab, mosaic.title)
-  game = Game(mosaic.design().commission)
+  game = Game(mosaic.design().kit)
   for index, pile in game.piles {
     tab.click("{pile.plate.name}, {pile.count} left")
     for i, mark in game.chalk_on(index) {

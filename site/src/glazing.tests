@@ -50,7 +50,7 @@ test "each shard keeps its part of the pattern in the yard, on the bench, in the
   tab = open_tab("/")
   tab.set_frame_rate(5)
   player.pick(tab, "Sunflower")
-  var game = Game(Mosaic.sunflower.design().commission)
+  var game = Game(Mosaic.sunflower.design().kit)
   tosses = [Toss { height: 275, reach: -9, spin: 94 }, Toss { height: 275, reach: -27, spin: -35 }]
   for pile, toss in tosses {
     shards = game.piles[pile].plate.shatter(toss.strike())
@@ -79,7 +79,7 @@ test "a shard that moves over keeps its pattern, beside set shards from another 
   set_time_limit(120s)
   tab = open_tab("/")
   player.pick(tab, "Goldfish")
-  var game = Game(Mosaic.goldfish.design().commission)
+  var game = Game(Mosaic.goldfish.design().kit)
   tab.click("Ivy, 2 left")
   player.toss(tab, 225, -52, 35)
   expect game.toss(1, Toss { height: 225, reach: -52, spin: 35 })

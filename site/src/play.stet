@@ -181,7 +181,7 @@ pub action show_me_how(number: Number) {
   Window.focus("go")
 }
 
-fn show_new_game() { take_up(@puzzle, Game(@design.commission)) }
+fn show_new_game() { take_up(@puzzle, Game(@design.kit)) }
 
 fn take_up(next: Puzzle, resumed: Game) {
   let_fly.stop()
@@ -210,7 +210,7 @@ fn phase_to_resume(resumed: Game) -> Phase {
 fn final_wreck(of: Puzzle, resumed: Game) -> Wreck? {
   if not resumed.is_over() { return none }
   last = try resumed.broken.last()
-  before = Game.replayed(of.design().commission, resumed.broken[..resumed.broken.size - 1])
+  before = Game.replayed(of.design().kit, resumed.broken[..resumed.broken.size - 1])
     else panic("these tosses have just been replayed")
   Wreck.of_toss(before, last.pile, last.toss)
 }

@@ -30,7 +30,7 @@ pub fn stars(tab: BrowserTab) -> Int { tab.count(css(".award .earned")) }
 
 // The maker's own tosses, as they're saved. They finish a mosaic with three stars.
 pub fn makers_tosses(mosaic: Mosaic) -> List<Text> {
-  piles = mosaic.design().commission.piles
+  piles = mosaic.design().kit.piles
   List.filled_by(piles.size, pile => {
     it = piles[pile].makers_toss
     saved_toss(pile, it.height, it.reach, it.spin)

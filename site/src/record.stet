@@ -35,9 +35,9 @@ pub fn first_unfinished() -> Puzzle {
 
 // The puzzle's game as it was left, or else a new one.
 pub fn resume(puzzle: Puzzle) -> Game {
-  commission = puzzle.design().commission
+  kit = puzzle.design().kit
   broken = @under_way.value.broken.get(puzzle.saved_name()) else []
-  Game.replayed(commission, broken) else Game(commission)
+  Game.replayed(kit, broken) else Game(kit)
 }
 
 // This replaces the puzzle's saved game, even a longer one from another tab.

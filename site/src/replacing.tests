@@ -24,10 +24,10 @@ fn take_ivy(tab: BrowserTab) {
 // The gaps that show one of this toss's shards, by the numbers that a player sees, and each shard's
 // overlap as a percentage.
 fn held_from(tab: BrowserTab, puzzle: Puzzle, pile: Int, made: Toss) -> List<(Int, Int)> {
-  commission = puzzle.design().commission
-  shards = commission.piles[pile].plate.shatter(made.strike())
+  kit = puzzle.design().kit
+  shards = kit.piles[pile].plate.shatter(made.strike())
   var held = List<(Int, Int)>()
-  for number, gap in commission.traced().0 {
+  for number, gap in kit.traced().0 {
     edge = css("#gap-{number} .set .broken-edge")
     if tab.count(edge) == 0 { continue }
     shown = tab.attribute(edge, "d")
@@ -110,7 +110,7 @@ test "the closer of two shards is set, by the plate that finishes a commission" 
 test "a shard replaces one from another kind of plate" {
   set_time_limit(120s)
   tab = open_tab("/#42")
-  piles = Puzzle.commission(42).design().commission.piles.map(it => it.plate.name)
+  piles = Puzzle.commission(42).design().kit.piles.map(it => it.plate.name)
   [picnic, poppy] = ["Picnic", "Poppy"].map(name => piles.find(name) else panic("42 has both"))
     else panic("there are two")
   (first, second) =

@@ -14,7 +14,7 @@ with test_tabs
 // These tosses are well off the maker's, so no shard has just its gap's shape or center, and some
 // have to be turned by over 90 degrees. It plays them on a Game too, which says what the page owes.
 fn roughly_finish_sunflower(tab: BrowserTab) -> Game {
-  var game = Game(Mosaic.sunflower.design().commission)
+  var game = Game(Mosaic.sunflower.design().kit)
   player.pick(tab, "Sunflower")
   for pile, toss in [
     Toss { height: 275, reach: -7, spin: 103 },
@@ -76,7 +76,7 @@ test "whatever overhangs a gap is nipped off" {
 
 test "a gap's number is in the middle of it, in the mosaic and in the chalk" {
   tab = open_tab("/")
-  for number, gap in Game(Mosaic.regatta.design().commission).fitter.gaps {
+  for number, gap in Game(Mosaic.regatta.design().kit).fitter.gaps {
     tags = ["#gap-{number} .tag", "#bench > :nth-child({number + 1} of .tag)"]
     middles = [centroid(hollow_of(tab, number).map(it => Point.near(it))), centroid(gap.outline)]
     expect coincide(tags.map(tag => position(attribute(tab, tag, "transform"))), middles)

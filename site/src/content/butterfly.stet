@@ -1,12 +1,12 @@
-import ../rules/commission { Commission, Pile }
+import ../rules/kit { Kit, Pile }
 import ../rules/toss { Toss }
 import ./cupboard
-import ./design { Design, Patch, circle, oval, patch, want }
+import ./designing { Design, Patch, circle, oval, patch, want }
 
-pub const mosaic = Design {
+pub const design = Design {
   brief: "These plates have had a hard life. A crack swerves toward any flaw that it passes, so trust the chalk lines that run straightest.",
   picture,
-  commission: Commission { piles: [forewings, hindwings], smudge: 420.0 },
+  kit: Kit { piles: [forewings, hindwings], smudge: 420.0 },
 }
 
 const forewings = Pile {

@@ -1,12 +1,12 @@
-import ../rules/commission { Commission, Pile }
+import ../rules/kit { Kit, Pile }
 import ../rules/toss { Toss }
 import ./cupboard
-import ./design { Design, Patch, circle, patch, want }
+import ./designing { Design, Patch, circle, patch, want }
 
-pub const mosaic = Design {
+pub const design = Design {
   brief: "A tail and fins from one plate, and weed from the other. The chalk has rubbed off where the lines met, so follow them inward.",
   picture,
-  commission: Commission { piles: [fins, weed], smudge: 240.0 },
+  kit: Kit { piles: [fins, weed], smudge: 240.0 },
 }
 
 const fins = Pile {

@@ -1,7 +1,7 @@
 // Anything that there is to play.
 import ./commissions/commissions
 import ./commissions/order { Number }
-import ./design { Design }
+import ./designing { Design }
 import ./series { Mosaic }
 
 pub type Puzzle = mosaic(Mosaic) | commission(Number)

@@ -1,12 +1,12 @@
-import ../rules/commission { Commission, Pile }
+import ../rules/kit { Kit, Pile }
 import ../rules/toss { Toss }
 import ./cupboard
-import ./design { Design, Patch, circle, patch, want }
+import ./designing { Design, Patch, circle, patch, want }
 
-pub const mosaic = Design {
+pub const design = Design {
   brief: "My boats need sails, so I've chalked three on this plate. The blue mark shows where the stone will strike. Line it up with the chalk, and toss!",
   picture,
-  commission: Commission { piles: [sails], smudge: 0.0 },
+  kit: Kit { piles: [sails], smudge: 0.0 },
 }
 
 const sails = Pile {

@@ -1,12 +1,12 @@
-import ../rules/commission { Commission, Pile }
+import ../rules/kit { Kit, Pile }
 import ../rules/toss { Toss }
 import ./cupboard
-import ./design { Design, Patch, circle, patch, want }
+import ./designing { Design, Patch, circle, patch, want }
 
-pub const mosaic = Design {
+pub const design = Design {
   brief: "This is to be my masterpiece, and there's hardly any chalk left. Try each force, and see whose cracks point at what remains.",
   picture,
-  commission: Commission { piles: [tail, comb, wing], smudge: 460.0 },
+  kit: Kit { piles: [tail, comb, wing], smudge: 460.0 },
 }
 
 const tail = Pile {

@@ -1,6 +1,6 @@
-// The mosaics, from easiest to hardest.
+// The five mosaics that were designed by hand, from easiest to hardest.
 import ./butterfly
-import ./design { Design }
+import ./designing { Design }
 import ./goldfish
 import ./regatta
 import ./rooster
@@ -16,11 +16,11 @@ pub table Mosaic | title: Str {
 
 pub fn Mosaic.design(self) -> Design {
   match self {
-    :regatta => regatta.mosaic
-    :goldfish => goldfish.mosaic
-    :sunflower => sunflower.mosaic
-    :butterfly => butterfly.mosaic
-    :rooster => rooster.mosaic
+    :regatta => regatta.design
+    :goldfish => goldfish.design
+    :sunflower => sunflower.design
+    :butterfly => butterfly.design
+    :rooster => rooster.design
   }
 }
 

@@ -14,7 +14,7 @@ fn in_picture(gap: Gap) -> Outline {
 }
 
 test "three stars can be had in any order, and without copying the maker's tosses exactly" {
-  var game = Game(Mosaic.all[each(0..5)].design().commission)
+  var game = Game(Mosaic.all[each(0..5)].design().kit)
   (reach, spin) = each((0.0, 0.0), (3.0, 2.0), (3.0, -2.0), (-3.0, 2.0), (-3.0, -2.0))
   first = each(0, 1)
   for turn in 0..game.piles.size {
@@ -26,13 +26,13 @@ test "three stars can be had in any order, and without copying the maker's tosse
 }
 
 test "no mosaic is finished by tossing every plate without aiming" {
-  var game = Game(Mosaic.all[each(0..5)].design().commission)
+  var game = Game(Mosaic.all[each(0..5)].design().kit)
   while not game.is_over() { expect game.toss(game.next_pile(0) else 0, Toss {}) }
   expect not game.is_complete()
 }
 
 test "the gaps are inside the frame and clear of each other, and each has some chalk left" {
-  game = Game(Mosaic.all[each(0..5)].design().commission)
+  game = Game(Mosaic.all[each(0..5)].design().kit)
   outlines = game.fitter.gaps.map(gap => in_picture(gap))
   for i, edge in outlines {
     expect edge.all(corner => 0 < corner.x < 4000 and 0 < corner.y < 4000)
@@ -47,7 +47,7 @@ test "the gaps are inside the frame and clear of each other, and each has some c
 // that's meant, look at all five, and then put the new areas here. They're in square millimeters.
 test "the gaps are still the ones that the pictures were drawn around" {
   areas = Mosaic.all.map(
-    mosaic => mosaic.design().commission.traced().0.map(gap => (area(gap.outline) / 100.0).round())
+    mosaic => mosaic.design().kit.traced().0.map(gap => (area(gap.outline) / 100.0).round())
   )
 
   expect areas == [
@@ -61,7 +61,7 @@ test "the gaps are still the ones that the pictures were drawn around" {
 
 test "any toss that hits the stone starts as many cracks as the page says" (toss: Toss) {
   strike = toss.strike()
-  for pile in Mosaic.all.flat_map(mosaic => mosaic.design().commission.piles) {
+  for pile in Mosaic.all.flat_map(mosaic => mosaic.design().kit.piles) {
     if not pile.plate.clay.can_be_struck_at(strike.spot) { continue }
     cracks = pile.plate.clay.fracture(strike).cracks
     expect cracks.count(line => line[0] == Point.near(strike.spot)) == 2 + toss.height / 50
@@ -70,7 +70,7 @@ test "any toss that hits the stone starts as many cracks as the page says" (toss
 
 test "for a real shard that comes close to fitting, the estimated overlap is within three points" {
   set_time_limit(120s)
-  game = Game(Mosaic.all[each(0..5)].design().commission)
+  game = Game(Mosaic.all[each(0..5)].design().kit)
   var close_calls = 0
   for pile in game.piles {
     for shard in pile.plate.shatter(pile.makers_toss.adjusted(reach: 8.0, spin: -12.0).strike()) {
@@ -90,7 +90,7 @@ test "for a real shard that comes close to fitting, the estimated overlap is wit
 
 test "a real shard's glaze is within three points of covering the most of it" {
   set_time_limit(120s)
-  for pile in Mosaic.all[each(0..5)].design().commission.piles {
+  for pile in Mosaic.all[each(0..5)].design().kit.piles {
     for shard in pile.plate.shatter(pile.makers_toss.strike()) {
       seen = each_mm(shard.outline).map(spot => pile.plate.pattern.glaze_at(spot.vector()))
       shares = Glaze.all.map(glaze => F64(seen.count(it => it == glaze)) / F64(seen.size))
@@ -100,7 +100,7 @@ test "a real shard's glaze is within three points of covering the most of it" {
 }
 
 test "set shards stay put if any shard of the new plate fits the open gap" {
-  var game = Game(Mosaic.regatta.design().commission)
+  var game = Game(Mosaic.regatta.design().kit)
   expect game.toss(0, Toss { height: 125, reach: -24, spin: -14 })
   expect game.fitter.assignment == [none, 1, 0]
 

@@ -1,14 +1,14 @@
-import ../rules/commission { Commission, Pile, Want }
+import ../rules/kit { Kit, Pile, Want }
 import ../rules/outline { Coordinate }
 import ../rules/toss { Toss }
 import ../rules/vector { polar, xy }
 import ./cupboard
-import ./design { Design, Patch, circle, patch, want }
+import ./designing { Design, Patch, circle, patch, want }
 
-pub const mosaic = Design {
+pub const design = Design {
   brief: "Petals have to be mostly yellow, and leaves mostly green. You'll need a great many shards, so don't be gentle.",
   picture,
-  commission: Commission { piles: [petals_and_leaves, more_petals], smudge: 290.0 },
+  kit: Kit { piles: [petals_and_leaves, more_petals], smudge: 290.0 },
 }
 
 const petals_and_leaves = Pile {

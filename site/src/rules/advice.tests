@@ -2,7 +2,7 @@ import ../content/series { Mosaic }
 import ./toss { Toss }
 
 test "advice compares a pile's own latest toss with its own maker's" {
-  var game = Game(Mosaic.goldfish.design().commission)
+  var game = Game(Mosaic.goldfish.design().kit)
 
   // The maker tossed the first pile at 175 cm, and the second at 225.
   expect game.toss(1, Toss { height: 175, reach: 80 })

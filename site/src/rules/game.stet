@@ -1,7 +1,7 @@
 // One attempt at one mosaic.
 import json { Json }
-import ./commission { Chalk, Commission, Pile }
 import ./fitter { Fitter }
+import ./kit { Chalk, Kit, Pile }
 import ./toss { Toss }
 
 pub type Stars = Int where 0 <= it <= 3
@@ -18,20 +18,20 @@ pub type Game {
   // Nobody breaks more plates than there are.
   claim every index, pile in @piles { @broken.count(it => it.pile == index) <= pile.count }
 
-pub fn Game.new(commission: Commission) -> Game {
-  claim identical(result.piles, commission.piles)
+pub fn Game.new(kit: Kit) -> Game {
+  claim identical(result.piles, kit.piles)
   claim result.broken.is_empty() and result.fitter.shards.is_empty()
 
-  (gaps, chalk) = commission.traced()
-  Game { piles: commission.piles, chalk, fitter: Fitter(gaps), broken: [] }
+  (gaps, chalk) = kit.traced()
+  Game { piles: kit.piles, chalk, fitter: Fitter(gaps), broken: [] }
 }
 
 // The game that these tosses left. They may have been saved by another version of the page, so it's
 // none if one of them can't be made.
-pub fn Game.replayed(commission: Commission, broken: [Breakage]) -> Game? {
+pub fn Game.replayed(kit: Kit, broken: [Breakage]) -> Game? {
   claim if result is some(game) { game.broken == broken }
 
-  var game = Game(commission)
+  var game = Game(kit)
   for next in broken {
     if not (0 <= next.pile < game.piles.size and game.toss(next.pile, next.toss)) { return none }
   }

@@ -1,5 +1,5 @@
-import ./commission { Want }
 import ./fracture { Clay }
+import ./kit { Want }
 import ./outline { Point }
 import ./pattern { Glaze, Pattern }
 import ./plate { Plate }
@@ -19,7 +19,7 @@ fn plain_pile(glaze: Glaze) -> Pile {
 }
 
 fn played(tosses: [(Int, Toss)]) -> Game {
-  var game = Game(Commission { piles: [plain_pile(:red), plain_pile(:blue)], smudge: 300.0 })
+  var game = Game(Kit { piles: [plain_pile(:red), plain_pile(:blue)], smudge: 300.0 })
   for (pile, toss) in tosses { _ = game.toss(pile, toss) }
   game
 }
@@ -66,5 +66,5 @@ test "a game's tosses bring it back just as it was, even once it's over" (
       )
     )
   )
-  expect Game.replayed(Commission { piles: game.piles, smudge: 300.0 }, game.broken) == game
+  expect Game.replayed(Kit { piles: game.piles, smudge: 300.0 }, game.broken) == game
 }

@@ -1,5 +1,5 @@
-import ./commission { Commission, Pile, Want }
 import ./fracture { Clay }
+import ./kit { Kit, Pile, Want }
 import ./outline { area }
 import ./pattern { Pattern }
 import ./plate { Plate }
@@ -16,7 +16,7 @@ fn three_wedges() -> Game {
   })
 
   plate = Plate { name: "Plain", clay, pattern: Pattern { ground: :red } }
-  Game(Commission {
+  Game(Kit {
     piles: [Pile { plate, makers_toss: Toss { height: 60, reach: 8 }, wants }],
     smudge: 0.0,
   })

@@ -1,8 +1,8 @@
 // A close look at the plate in hand, from above and with its pattern upright.
 import ../play
 import ../rules/advice
-import ../rules/commission { Chalk }
 import ../rules/fracture { Clay }
+import ../rules/kit { Chalk }
 import ../rules/outline { Point }
 import ../rules/strike { Strike }
 import ../rules/vector { Vector, polar, xy }

@@ -1,6 +1,6 @@
 // The part of a mosaic that's already tiled. Each patch is a flat color, under translucent tiles
 // that shade it and draw its grout.
-import ../content/design { Lay, Patch }
+import ../content/designing { Lay, Patch }
 import ./tesserae
 
 pub view Picture(patches: [Patch]) {

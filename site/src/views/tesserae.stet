@@ -1,7 +1,7 @@
 // The small tiles that the finished part of a picture is made of.
 import math { tau }
 import random
-import ../content/design { Lay }
+import ../content/designing { Lay }
 import ../rules/vector { Vector, polar, xy }
 import ./paths
 

@@ -1,10 +1,10 @@
 // The numbered commissions. Finding a pile that's fair to play can take hundreds of drafts, which
 // is too slow for the page, so slow/vet.stet has done that, and the ledger says which drafts
 // passed.
-import ../../rules/commission { Commission }
+import ../../rules/kit { Kit }
 import ../../rules/pattern { Glaze }
 import ../../rules/vector { polar }
-import ../design { Design, Patch, patch, plate_units }
+import ../designing { Design, Patch, patch, plate_units }
 import ../motifs/scene { Scene, polygon }
 import ./draft { Draft, Inlay }
 import ./order { Number, Order, tip }
@@ -28,7 +28,7 @@ pub fn design(number: Number) -> Design {
   Design {
     brief: "{order.motif.title}, with {order.motif.parts} still to find. {tip(order.grade)}",
     picture: picture(order, drafts),
-    commission: Commission { piles: drafts.map(it => it.pile), smudge: order.grade.smudge() },
+    kit: Kit { piles: drafts.map(it => it.pile), smudge: order.grade.smudge() },
   }
 }
 

@@ -35,7 +35,7 @@ test "neighbors never share a motif, and each of the seven comes in all eight pa
 test "each commission has the piles, plates and chalk that its number calls for" {
   set_time_limit(120s)
   for number in batch(each(0..9)) {
-    game = Game(design(number).commission)
+    game = Game(design(number).kit)
     (piles, plates, smudge) = [(3, 2, 420.0), (1, 3, 0.0), (2, 2, 240.0)][number % 3]
     expect game.piles.size == piles and Set.of(game.piles.map(it => it.plate.name)).size == piles
     for index, pile in game.piles {
@@ -57,7 +57,7 @@ test "each commission has the piles, plates and chalk that its number calls for"
 test "each commission's gaps are large, inside the frame and clear of each other, as are their discs" {
   set_time_limit(120s)
   for number in batch(each(0..9)) {
-    gaps = design(number).commission.traced().0
+    gaps = design(number).kit.traced().0
     expect are_apart(gaps.map(gap => gap.pose.at), 2.25 * 165.0)
     outlines = gaps.map(gap => in_picture(gap))
     for i, edge in outlines {
@@ -77,7 +77,7 @@ test "each commission earns three stars by the maker's tosses, exact or as far o
   slips = [(0.0, 0.0), (3.0, 2.0), (3.0, -2.0), (-3.0, 2.0), (-3.0, -2.0)]
   (nth, round) = (each(0..9), each(0..5))
   for number in batch(nth) {
-    var game = Game(design(number).commission)
+    var game = Game(design(number).kit)
     for turn in 0..game.piles.size {
       pile = (round + if round < 3 { turn } else { -turn }).floor_mod(game.piles.size)
       (reach, spin) = slips[(round + pile) % 5]
@@ -91,7 +91,7 @@ test "each commission earns three stars by the maker's tosses, exact or as far o
 test "no commission earns a star by tossing every plate without aiming" {
   set_time_limit(120s)
   for number in batch(each(0..9)) {
-    var game = Game(design(number).commission)
+    var game = Game(design(number).kit)
     while not game.is_over() { expect game.toss(game.next_pile(0) else 0, Toss {}) }
     expect (number, game.stars()) == (number, 0)
   }
@@ -103,14 +103,14 @@ test "no two commissions have a gap in common, and all are still the ones that w
   set_time_limit(240s)
   var shapes = Set<Text>(), everything = ""
   for number in 1..=999 {
-    commission = design(number).commission
-    for pile in commission.piles {
+    kit = design(number).kit
+    for pile in kit.piles {
       toss = pile.makers_toss
       everything.add("{pile.plate.name} {toss.height} {toss.reach} {toss.spin}")
       everything.add(spelled(pile.plate.clay.flaws.map(flaw => Point.near(flaw))))
     }
 
-    for gap in commission.traced().0 {
+    for gap in kit.traced().0 {
       expect shapes.add(spelled(gap.outline))
       everything.add(gap.glaze.name + spelled(in_picture(gap)))
     }

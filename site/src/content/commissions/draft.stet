@@ -1,16 +1,16 @@
 // One try at a pile for a commission: a plate with its own flaws and grain, a toss, and the shards
 // of that toss that would make good petals. Most tries are no use.
 import random { Rng }
-import ../../rules/commission { Pile, Want, chalk_left, has_room_for_number }
 import ../../rules/fitter { Pose }
 import ../../rules/fracture { Clay }
+import ../../rules/kit { Pile, Want, chalk_left, has_room_for_number }
 import ../../rules/outline { Point, area, centroid, covers }
 import ../../rules/plate { Plate, Shard }
 import ../../rules/rim { Form }
 import ../../rules/strike { Force }
 import ../../rules/toss { Toss, cm_per_force, lowest }
 import ../../rules/vector { Vector, polar, xy }
-import ../design { plate_units }
+import ../designing { plate_units }
 import ../motifs/scene { Petal, Scale }
 import ./order { Order }
 

@@ -38,8 +38,8 @@ pub table tip(grade: Grade) -> Str {
 pub fn Grade.smudge(self) -> F64 {
   match self {
     :one_pile => 0.0
-    :two_piles => goldfish.mosaic.commission.smudge
-    :three_piles => butterfly.mosaic.commission.smudge
+    :two_piles => goldfish.design.kit.smudge
+    :three_piles => butterfly.design.kit.smudge
   }
 }
 

@@ -1,4 +1,4 @@
-import ../design { Lay, circle, patch }
+import ../designing { Lay, circle, patch }
 import ./palette { Palette }
 import ./scene { Scale, Scene, borders, fan, ink, leaves, mirrored, petal, sky }
 

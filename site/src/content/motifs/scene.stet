@@ -3,7 +3,7 @@
 import ../../rules/outline { Point }
 import ../../rules/pattern { Glaze }
 import ../../rules/vector { Vector, polar, xy }
-import ../design { Lay, Patch, circle, patch }
+import ../designing { Lay, Patch, circle, patch }
 import ./palette { Palette }
 
 // A motif comes with at least 8 large petals, or at least 12 small ones.

@@ -1,5 +1,5 @@
 import ../../rules/vector { xy }
-import ../design { Lay, circle, patch }
+import ../designing { Lay, circle, patch }
 import ./palette { Palette }
 import ./scene {
   Scale, Scene, bark, beads, fan, grass, mirrored, petal, scalloped, sky, stalk, stem,

@@ -1,5 +1,5 @@
 import ../../rules/vector { xy }
-import ../design { Lay, circle, patch }
+import ../designing { Lay, circle, patch }
 import ./palette { Palette }
 import ./scene {
   Petal, Scale, Scene, bark, beads, fan, grass, mirrored, petal, stem, whole_picture,

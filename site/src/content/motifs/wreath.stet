@@ -1,4 +1,4 @@
-import ../design { Lay, circle, patch }
+import ../designing { Lay, circle, patch }
 import ./palette { Palette }
 import ./scene {
   Petal, Scale, Scene, bark, beads, fan, leaves, mirrored, petal, grass, whole_picture,

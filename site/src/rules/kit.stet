@@ -1,4 +1,5 @@
-// A mosaic's gaps are traced from shards that its maker once broke, so it can always be finished.
+// What any puzzle is played with: its piles of plates, and the gaps and chalk that come from them.
+// The gaps are traced from shards that the maker once broke, so a puzzle can always be finished.
 import ./fitter { Gap, Pose }
 import ./outline { Point, covers }
 import ./plate { Plate, Shard }
@@ -14,7 +15,7 @@ pub data Pile { plate: Plate, count: Size = 2, makers_toss: Toss, wants: List<Wa
 
 // The wanted shards are chalked on the plates. The chalk has rubbed off within `smudge` of where
 // the maker struck, so a larger smudge makes that spot harder to find.
-pub data Commission { piles: List<Pile>, smudge: F64 }
+pub data Kit { piles: List<Pile>, smudge: F64 }
 
 // A gap's number is drawn 83 units in radius, and a flaw's rings 139.
 const room_for_number = 225.0
@@ -23,7 +24,7 @@ const room_for_number = 225.0
 pub data Chalk { key gap: Int, pile: Int, number_at: Vector, dots: List<Point> }
 
 // Returns the gaps, and the chalk for each.
-pub fn Commission.traced(self) -> (List<Gap>, List<Chalk>) {
+pub fn Kit.traced(self) -> (List<Gap>, List<Chalk>) {
   var gaps = List<Gap>(), chalk = List<Chalk>()
   for index, pile in @piles {
     strike = pile.makers_toss.strike()

@@ -1,6 +1,6 @@
-// What a mosaic is described with. Its picture is 400 units square, and each of those is ten of a
+// What any puzzle is designed with. Its picture is 400 units square, and each of those is ten of a
 // plate's units.
-import ../rules/commission { Commission, Want }
+import ../rules/kit { Kit, Want }
 import ../rules/outline { Coordinate, Point }
 import ../rules/vector { xy }
 
@@ -13,7 +13,7 @@ pub type Lay = whole | rows(angle: Int) | waves | rings(x: Int, y: Int)
 pub data Patch { color: Literal, lay: Lay, outline: Text }
 
 // The brief is what the maker says before the first toss.
-pub data Design { brief: Text, picture: List<Patch>, commission: Commission }
+pub data Design { brief: Text, picture: List<Patch>, kit: Kit }
 
 pub fn patch(color: Literal, lay: Lay, outline: Str) -> Patch { Patch { color, lay, outline } }
 
