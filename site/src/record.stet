@@ -8,24 +8,25 @@ import ./content/series { Mosaic }
 import ./rules/best { award, stars_of }
 import ./rules/game { Breakage, Game, Stars }
 
-data Record { stars: Map<Text, Stars> = Map() }
-Record is Json
+data BestStars { stars: Map<Text, Stars> = Map() }
+BestStars is Json
 
 // The same toss always breaks a plate the same way, so a game's tosses are enough to bring it back.
-// Games that are over are here too. The name stays, since it's the one that they're saved under.
-data UnderWay { broken: Map<Text, List<Breakage>> = Map() }
-UnderWay is Json
+// Each puzzle's latest game is here, even if it's over.
+data SavedGames { broken: Map<Text, List<Breakage>> = Map() }
+SavedGames is Json
 
-// These are apart, so that a game that can't be read doesn't cost any stars.
-live saved = storage.slot("record", Record {})
-live under_way = storage.slot("under_way", UnderWay {})
+// These are apart, so that a game that can't be read doesn't cost any stars. Players' browsers
+// already hold these keys, so the first two keep older names that no longer describe them.
+live best_stars = storage.slot("record", BestStars {})
+live games = storage.slot("under_way", SavedGames {})
 live commission_slot = storage.slot<Number>("last_commission", 1)
 live shown_how = storage.slot("shown_how", List<Number>())
 
 // The commission that was last on view, in any tab.
 pub live last_commission = @commission_slot.value
 
-pub fn best(puzzle: Puzzle) -> Stars { stars_of(@saved.value.stars, puzzle.saved_name()) }
+pub fn best(puzzle: Puzzle) -> Stars { stars_of(@best_stars.value.stars, puzzle.saved_name()) }
 
 // A finished mosaic has at least two stars.
 pub fn first_unfinished() -> Puzzle {
@@ -36,7 +37,7 @@ pub fn first_unfinished() -> Puzzle {
 // The puzzle's game as it was left, or else a new one.
 pub fn resume(puzzle: Puzzle) -> Game {
   kit = puzzle.design().kit
-  broken = @under_way.value.broken.get(puzzle.saved_name()) else []
+  broken = @games.value.broken.get(puzzle.saved_name()) else []
   Game.replayed(kit, broken) else Game(kit)
 }
 
@@ -47,14 +48,14 @@ pub fn note(puzzle: Puzzle, game: Game) {
   name = puzzle.saved_name()
   if game.is_over() {
     stars = game.stars_earned(was_shown_how(puzzle))
-    @saved.change(it => award(edit it.stars, name, stars))
+    @best_stars.change(it => award(edit it.stars, name, stars))
   }
 
-  @under_way.change(it => it.broken[name] = game.broken)
+  @games.change(it => it.broken[name] = game.broken)
 }
 
 pub fn forget_game(puzzle: Puzzle) {
-  @under_way.change(it => _ = it.broken.swap_remove(puzzle.saved_name()))
+  @games.change(it => _ = it.broken.swap_remove(puzzle.saved_name()))
 }
 
 pub fn was_shown_how(puzzle: Puzzle) -> Bool {
