@@ -1,12 +1,13 @@
 // Tries shards in a mosaic's gaps.
 import ./assignment {
-  are_gaps, assign, filled_count, fills_the_most, is_valid, moves_only_to_fill_more,
-  no_loose_shard_comes_back, no_mover_is_swapped_out, ousts_none,
+  are_gaps, filled_count, fills_the_most, is_valid, moves_only_to_fill_more, ousts_none,
 }
+import ./fitter_proof { no_loose_shard_comes_back, no_mover_is_swapped_out }
 import ./outline { Outline, Point, centroid }
 import ./pattern { Glaze }
 import ./plate { Shard }
 import ./replacement { is_much_closer, only_gains, set_closer }
+import ./search { assign }
 import ./silhouette { Likeness, Silhouette }
 import ./vector { Vector }
 
