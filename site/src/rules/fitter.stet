@@ -2,7 +2,7 @@
 import ./assignment {
   are_gaps, filled_count, fills_the_most, is_valid, moves_only_to_fill_more, ousts_none,
 }
-import ./fitter_proof { no_loose_shard_comes_back, no_mover_is_swapped_out }
+import ./fitter_proof { earlier_shards_settle }
 import ./outline { Outline, Point, centroid }
 import ./pattern { Glaze }
 import ./plate { Shard }
@@ -45,10 +45,12 @@ pub type Fitter {
 }
   claim @matches.size == @shards.size and @assignment.size == @gaps.size
   claim are_gaps(@matches, @gaps.size)
-  claim every s, shard in @shards {
-    every g, gap in @gaps { @matches[s].has(g) == fits(shard, gap) }
-  }
-  claim is_valid(@assignment, @matches) and fills_the_most(@assignment, @matches)
+  // It tries every shard of every plate so far against every gap.
+  claim lists_every_fit(@matches, @shards, @gaps)
+  // Each shard fills at most one gap, and only one that it fits.
+  claim is_valid(@assignment, @matches)
+  // The fitter fills the most gaps.
+  claim fills_the_most(@assignment, @matches)
 
 pub fn Fitter.new(take gaps: List<Gap>) -> Fitter {
   claim identical(result.gaps, gaps) and result.shards.is_empty()
@@ -60,38 +62,29 @@ pub fn Fitter.filled(self) -> Int { filled_count(@assignment) }
 
 pub fn Fitter.is_open(self, gap: Int) -> Bool { @assignment[gap] is none }
 
-fn Fitter.overlap(self, shard: Int, gap: Int) -> F64 {
-  likeness(@shards[shard], @gaps[gap]).overlap
-}
-
-// No shard from this number on is left over, though it fits a gap five points more closely than the
-// shard that's there.
-pub spec fn Fitter.wastes_none(self, first_new: Size) -> Bool {
-  every spare in first_new..@shards.size {
-    @assignment.has(spare) or every gap, filler in @assignment {
-      if filler is some(set) and fits(@shards[spare], @gaps[gap]) {
-        not is_much_closer(@overlap(spare, gap), @overlap(set, gap))
-      }
-    }
-  }
-}
-
-// No shard has changed gaps since `before`, unless that filled more of them.
-pub spec fn Fitter.moved_only_to_fill_more(self, before: [Int?]) -> Bool {
-  moves_only_to_fill_more(before, @assignment, @matches)
-}
-
+// Tries a plate's shards. The `spec fn`s below spell out the claims that have names.
 pub fn Fitter.add(edit self, shards: [Shard]) {
   claim identical(@gaps, old @gaps)
-  claim is_permutation(@shards, old @shards + shards)
 
-  // A shard keeps its number, which is how the page tells that it has moved.
+  // The fitter gets each shard once. A shard keeps its number, by which the page tells that it has
+  // moved.
+  claim is_permutation(@shards, old @shards + shards)
   claim every number, shard in old @shards { identical(@shards[number], shard) }
 
-  // Breaking another plate never sets the picture back.
+  // The count of filled gaps doesn't go down.
   claim @filled() >= old @filled()
 
+  // A set shard moves over only if that fills more gaps.
   claim @moved_only_to_fill_more(old @assignment)
+
+  // None of a plate's shards is left over that fits a gap five points more closely.
+  claim @wastes_none(old @shards.size)
+
+  // A shard leaves the mosaic only for a closer one.
+  claim @replaced_only_by_closer(old @assignment, old @shards.size)
+
+  // A shard that's been replaced or left over never comes back.
+  claim @brought_none_back(old @assignment, old @shards.size)
 
   // Shards move over first, and after that only give way to closer ones.
   claim any moved: List<Int?> {
@@ -101,37 +94,11 @@ pub fn Fitter.add(edit self, shards: [Shard]) {
       and only_gains(moved, @assignment, old @shards.size, (shard, gap) => @overlap(shard, gap))
   }
 
-  claim @wastes_none(old @shards.size)
-
-  // A shard leaves the mosaic only for a new one that takes its own gap and is five points closer,
-  // and no new one that's left over is closer still.
-  claim every gap, filler in old @assignment {
-    if filler is some(rougher) and not @assignment.has(rougher) {
-      @assignment[gap] is some(closer)
-        and closer >= old @shards.size
-        and is_much_closer(@overlap(closer, gap), @overlap(rougher, gap))
-        and every spare in old @shards.size..@shards.size {
-          if fits(@shards[spare], @gaps[gap]) and @overlap(spare, gap) > @overlap(closer, gap) {
-            @assignment.has(spare)
-          }
-        }
-    }
-  }
-
-  // A shard that's been replaced or left over never comes back.
-  claim every shard in 0..old @shards.size {
-    old @assignment.has(shard) or not @assignment.has(shard)
-  }
-
   // Earlier shards win ties for a gap, so the closest fits go first.
   arrivals = shards.sorted_by(shard => -best_overlap(shard, @gaps))
-  @matches.append(arrivals.map(shard => gaps_for(shard, @gaps)))
   first_new = @shards.size
+  @matches.append(arrivals.map(shard => gaps_for(shard, @gaps)))
   @shards.append(arrivals)
-  prove every s, shard in @shards {
-    every g, gap in @gaps { @matches[s].has(g) == fits(shard, gap) }
-  }
-
   fullest = assign(@assignment, @matches)
   @assignment = set_closer(
     fullest,
@@ -140,17 +107,8 @@ pub fn Fitter.add(edit self, shards: [Shard]) {
     (shard, gap) => likeness(@shards[shard], @gaps[gap]).overlap,
   )
 
-  prove every gap, filler in old @assignment {
-    if filler is not none and not @assignment.has(filler) { fullest[gap] == filler }
-  } by {
-    no_mover_is_swapped_out(old @assignment, fullest, @assignment, @matches, first_new, gap)
-  }
-
-  prove every shard in 0..first_new {
-    if fullest.has(shard) { old @assignment.has(shard) }
-  } by {
-    no_loose_shard_comes_back(old @assignment, fullest, old @matches, @matches, shard)
-  }
+  prove lists_every_fit(@matches, @shards, @gaps)
+  proof earlier_shards_settle(old @assignment, fullest, @assignment, old @matches, @matches)
 }
 
 fn best_overlap(shard: Shard, gaps: [Gap]) -> F64 {
@@ -170,7 +128,62 @@ fn gaps_for(shard: Shard, gaps: [Gap]) -> List<Int> {
   found.sorted_by(g => -likeness(shard, gaps[g]).overlap)
 }
 
-// The same rules from the player's side, with no mention of how matches are kept.
+// A shard's matches are just the gaps that it fits.
+spec fn lists_every_fit(matches: [List<Int>], shards: [Shard], gaps: [Gap]) -> Bool {
+  every s, shard in shards {
+    every g, gap in gaps { matches[s].has(g) == fits(shard, gap) }
+  }
+}
+
+// In the next four rules, `before` is the assignment as it was, and the plate's shards are those
+// from `first_new` on.
+
+// No shard has changed gaps, unless that filled more of them.
+pub spec fn Fitter.moved_only_to_fill_more(self, before: [Int?]) -> Bool {
+  moves_only_to_fill_more(before, @assignment, @matches)
+}
+
+// No new shard is left over, though it fits a gap five points more closely than the one that's
+// there.
+pub spec fn Fitter.wastes_none(self, first_new: Size) -> Bool {
+  every spare in first_new..@shards.size {
+    @assignment.has(spare) or every gap, filler in @assignment {
+      if filler is some(set) and fits(@shards[spare], @gaps[gap]) {
+        not is_much_closer(@overlap(spare, gap), @overlap(set, gap))
+      }
+    }
+  }
+}
+
+// A shard has left the mosaic only for a new one that takes its own gap and is five points closer,
+// and no new one that's left over is closer still.
+spec fn Fitter.replaced_only_by_closer(self, before: [Int?], first_new: Size) -> Bool {
+  every gap, filler in before {
+    if filler is some(rougher) and not @assignment.has(rougher) {
+      @assignment[gap] is some(closer)
+        and closer >= first_new
+        and is_much_closer(@overlap(closer, gap), @overlap(rougher, gap))
+        and every spare in first_new..@shards.size {
+          if fits(@shards[spare], @gaps[gap]) and @overlap(spare, gap) > @overlap(closer, gap) {
+            @assignment.has(spare)
+          }
+        }
+    }
+  }
+}
+
+// No earlier shard is in the mosaic that wasn't before.
+spec fn Fitter.brought_none_back(self, before: [Int?], first_new: Size) -> Bool {
+  every shard in 0..first_new { before.has(shard) or not @assignment.has(shard) }
+}
+
+// Only the rules use this. `add` looks an overlap up for itself, so that one slip can't change
+// both.
+fn Fitter.overlap(self, shard: Int, gap: Int) -> F64 {
+  likeness(@shards[shard], @gaps[gap]).overlap
+}
+
+// The type's rules from the player's side, with no mention of how matches are kept.
 pub proof fn no_shard_is_misused(fitter: Fitter, gap: Size, other: Size) {
   require gap < fitter.gaps.size and other < fitter.gaps.size
   claim if fitter.assignment[gap] is some(shard) {

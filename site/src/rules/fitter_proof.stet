@@ -3,6 +3,47 @@ import ./assignment {
   filled_gaps, fills_the_most, is_valid, moves_only_to_fill_more, ousts_none, stays,
 }
 
+// A plate takes the assignment from `before` to `moved`, which fills the most gaps, and then to
+// `after`, where some have closer shards. `earlier` has the matches from before that plate.
+pub proof fn earlier_shards_settle(
+  before: [Int?],
+  moved: [Int?],
+  after: [Int?],
+  earlier: [List<Int>],
+  matches: [List<Int>],
+) {
+  require before.size == moved.size == after.size and earlier.size <= matches.size
+  require every s in 0..earlier.size { matches[s] == earlier[s] }
+  require is_valid(before, earlier) and fills_the_most(before, earlier)
+  require is_valid(moved, matches) and is_valid(after, matches)
+  require moves_only_to_fill_more(before, moved, matches) and ousts_none(before, moved)
+  require every g in 0..after.size {
+    after[g] == moved[g] or (after[g] is some(shard) and shard >= earlier.size)
+  }
+
+  // A shard that's replaced hadn't moved over.
+  claim every gap, filler in before {
+    if filler is not none and not after.has(filler) { moved[gap] == filler }
+  }
+
+  // None that was loose has been set.
+  claim every shard in 0..earlier.size {
+    if moved.has(shard) { before.has(shard) }
+  }
+
+  prove every gap, filler in before {
+    if filler is not none and not after.has(filler) { moved[gap] == filler }
+  } by {
+    no_mover_is_swapped_out(before, moved, after, matches, earlier.size, gap)
+  }
+
+  prove every shard in 0..earlier.size {
+    if moved.has(shard) { before.has(shard) }
+  } by {
+    no_loose_shard_comes_back(before, moved, earlier, matches, shard)
+  }
+}
+
 // The shards that didn't move are back in their gaps, and so is the one from this gap.
 spec fn put_back(gap: Int, before: [Int?], moved: [Int?], after: [Int?]) -> [Int?] {
   require before.size >= after.size
@@ -18,7 +59,7 @@ spec fn put_back(gap: Int, before: [Int?], moved: [Int?], after: [Int?]) -> [Int
 }
 
 // A shard that has moved over can't be swapped for a new one, since it could then have stayed.
-pub proof fn no_mover_is_swapped_out(
+proof fn no_mover_is_swapped_out(
   before: [Int?],
   moved: [Int?],
   after: [Int?],
@@ -44,7 +85,7 @@ pub proof fn no_mover_is_swapped_out(
 }
 
 // If an earlier shard could join those that were set, they hadn't filled the most.
-pub proof fn no_loose_shard_comes_back(
+proof fn no_loose_shard_comes_back(
   before: [Int?],
   after: [Int?],
   earlier: [List<Int>],

@@ -31,7 +31,12 @@ pub spec fn are_held_or_stuck(
 }
 
 // Every loose shard has tried all its gaps, and none of those can be emptied.
-pub spec fn is_dead_end(assignment: [Int?], held: [Bool], tried: [Bool], matches: [List<Int>]) -> Bool {
+pub spec fn is_dead_end(
+  assignment: [Int?],
+  held: [Bool],
+  tried: [Bool],
+  matches: [List<Int>],
+) -> Bool {
   (every shard in 0..matches.size {
     assignment.has(shard) or has_tried_all(shard, tried, matches)
   }) and are_held_or_stuck(assignment, held, tried, matches)
