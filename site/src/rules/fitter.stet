@@ -1,13 +1,10 @@
 // Tries shards in a mosaic's gaps.
-import ./assignment {
-  are_gaps, filled_count, filled_gaps, fills_the_most, is_valid, moves_only_to_fill_more,
-  ousts_none,
-}
+import ./assignment { are_gaps, filled_count, fills_the_most, is_valid, moves_only_to_fill_more }
 import ./fitter_proof { earlier_shards_settle }
 import ./outline { Outline, Point, centroid }
 import ./pattern { Glaze }
 import ./plate { Shard }
-import ./replacement { is_much_closer, only_gains, set_closer }
+import ./replacement { is_much_closer, set_closer }
 import ./search { assign }
 import ./silhouette { Likeness, Silhouette }
 import ./vector { Vector }
@@ -86,14 +83,6 @@ pub fn Fitter.add(edit self, shards: [Shard]) {
 
   // A shard that's been replaced or left over never comes back.
   claim @brought_none_back(old @assignment, old @shards.size)
-
-  // Shards move over first, and after that only give way to closer ones.
-  claim any moved: List<Int?> {
-    is_valid(moved, @matches)
-      and ousts_none(old @assignment, moved)
-      and moves_only_to_fill_more(old @assignment, moved, @matches)
-      and only_gains(moved, @assignment, old @shards.size, (shard, gap) => @overlap(shard, gap))
-  }
 
   // Earlier shards win ties for a gap, so the closest fits go first.
   arrivals = shards.sorted_by(shard => -best_overlap(shard, @gaps))
@@ -200,50 +189,4 @@ pub proof fn no_gap_gets_a_poor_shard(fitter: Fitter, gap: Size) {
     fitter.shards[shard].glaze == fitter.gaps[gap].glaze
       and likeness(fitter.shards[shard], fitter.gaps[gap]).overlap >= 0.8
   }
-}
-
-// The replaced shards are back in their gaps.
-spec fn unreplaced(before: [Int?], whole: [Int?], after: [Int?]) -> [Int?] {
-  require before.size >= after.size
-  claim result.size == after.size
-  claim every g in 0..after.size {
-    result[g]
-      == if before[g] is not none and not whole.has(before[g]) { before[g] } else { after[g] }
-  }
-
-  if after.is_empty() { return [] }
-  last = after.size - 1
-  unreplaced(before, whole, after[..last]) + [
-    if before[last] is not none and not whole.has(before[last]) {
-      before[last]
-    } else {
-      after[last]
-    },
-  ]
-}
-
-// The `any moved` claim of `Fitter.add` follows from two of the others.
-pub proof fn any_moved_adds_nothing(fitter: Fitter, before: [Int?], first_new: Size) {
-  require before.size == fitter.assignment.size and is_valid(before, fitter.matches)
-  require every filler in before { filler is not some(shard) or shard < first_new }
-  require fitter.moved_only_to_fill_more(before)
-  require fitter.replaced_only_by_closer(before, first_new)
-  claim any moved: List<Int?> {
-    is_valid(moved, fitter.matches)
-      and ousts_none(before, moved)
-      and moves_only_to_fill_more(before, moved, fitter.matches)
-      and only_gains(
-        moved,
-        fitter.assignment,
-        first_new,
-        (shard, gap) => fitter.overlap(shard, gap),
-      )
-  }
-
-  moved = unreplaced(before, fitter.assignment, fitter.assignment)
-  prove is_valid(moved, fitter.matches)
-  prove ousts_none(before, moved)
-  pigeonhole(filled_gaps(fitter.assignment), g => g, filled_gaps(moved))
-  prove moves_only_to_fill_more(before, moved, fitter.matches)
-  prove only_gains(moved, fitter.assignment, first_new, (shard, gap) => fitter.overlap(shard, gap))
 }

@@ -20,7 +20,7 @@ proof fn closer_gains_more(closest: F64, closer: F64, rougher: F64) {
 }
 
 // Each gap is as it was, or its shard has given way to a new one that's five points closer.
-pub spec fn only_gains(
+spec fn only_gains(
   before: [Int?],
   after: [Int?],
   first_new: Int,
