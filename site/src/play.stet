@@ -7,39 +7,25 @@ import ./record
 import ./rules/game { Game, Stars }
 import ./rules/toss { Toss }
 import ./rules/wreck { Wreck }
+import ./sitting { Phase, Sitting }
 import ./sound
 
-pub table Phase | is_moving: Bool {
-  aiming        | false
-  flying        | true
-  // The plate has missed the stone, and is falling into the straw.
-  dropping      | true
-  cracking      | true
-  parting       | true
-  fitting       | true
-  // The shards that weren't used are lying on the bench.
-  settled       | false
-}
+// All that starts afresh with each game belongs in this one var.
+var sitting = resumed(address.asked_for() else record.first_unfinished())
 
-pub var puzzle = address.asked_for() else record.first_unfinished()
-pub var game = record.resume(@puzzle)
-pub var pile = pile_to_resume(@game)
-pub var toss = last_toss(@game)
-pub var phase = phase_to_resume(@game)
+// The views read its parts through these, so that each is drawn again only when its own part
+// changes.
+pub live puzzle = @sitting.puzzle
+pub live game = @sitting.game
+pub live pile = @sitting.pile
+pub live toss = @sitting.toss
+pub live phase = @sitting.phase
+pub live wreck = @sitting.wreck
+pub live is_as_resumed = @sitting.is_as_resumed
+pub live is_helped = @sitting.is_helped
 
 // How far a moving phase has got, from 0 to 1.
 pub var progress = 0.0
-
-// The plate that has just broken. `game` only catches up once its shards have settled, so that
-// nothing on the page gives the result away.
-pub var wreck = final_wreck(@puzzle, @game)
-
-// Whether the game is still just as it was taken up, with no plate broken since.
-pub var is_as_resumed = true
-
-// Whether the player had been shown how by the time that the last plate broke. A game that's over
-// stays as it ended, even if another tab is shown how afterward.
-pub var is_helped = record.was_shown_how(@puzzle)
 
 // Stars are saved as the last plate breaks, so the page goes on showing these until it has settled.
 var best_before_toss: Stars = 0
@@ -61,14 +47,14 @@ pub fn commission_stars() -> Int {
 pub fn aim(next: Toss) {
   if not @can_aim { return }
   if @phase == :settled { take_next_plate() }
-  @toss = next
+  @sitting.toss = next
 }
 
 pub fn take_plate(from: Int) {
   if not @can_aim or @game.left_in(from) == 0 { return }
-  @pile = from
-  @wreck = none
-  @phase = :aiming
+  @sitting.pile = from
+  @sitting.wreck = none
+  @sitting.phase = :aiming
 }
 
 fn take_next_plate() { take_plate(@game.next_pile(@pile) else return) }
@@ -85,25 +71,25 @@ action let_fly() {
   await animate(:flying, @toss.seconds())
   if Wreck.of_toss(@game, @pile, @toss) is some(broken) {
     record.note(@puzzle, broken.after)
-    @is_helped = record.was_shown_how(@puzzle)
-    @wreck = broken
-    @is_as_resumed = false
+    @sitting.is_helped = record.was_shown_how(@puzzle)
+    @sitting.wreck = broken
+    @sitting.is_as_resumed = false
     sound.crash(broken.fresh().size)
     await animate(:cracking, 0.8)
     await animate(:parting, 0.45)
     sound.chimes(broken.found_count() + broken.replaced_count(), delay: 0.6)
     await animate(:fitting, 2.3)
-    @game = broken.after
-    @phase = :settled
+    @sitting.game = broken.after
+    @sitting.phase = :settled
   } else {
     sound.thud()
     await animate(:dropping, 0.9)
-    @phase = :aiming
+    @sitting.phase = :aiming
   }
 }
 
 fn animate(next: Phase, seconds: F64) {
-  @phase = next
+  @sitting.phase = next
   @progress = 0.0
   if Window.matches_media("(prefers-reduced-motion: reduce)") { return }
   start = await Window.next_frame()
@@ -122,7 +108,7 @@ pub fn turn_to(next: Puzzle) {
 
   // Another tab may have turned to a commission since this one did.
   record.note_on_view(@puzzle)
-  take_up(next, record.resume(next))
+  take_up(resumed(next))
 }
 
 task note_puzzle {
@@ -181,38 +167,16 @@ pub action show_me_how(number: Number) {
   Window.focus("go")
 }
 
-fn show_new_game() { take_up(@puzzle, Game(@design.kit)) }
+fn show_new_game() {
+  take_up(Sitting(@puzzle, Game(@design.kit), record.was_shown_how(@puzzle)))
+}
 
-fn take_up(next: Puzzle, resumed: Game) {
+fn resumed(puzzle: Puzzle) -> Sitting {
+  Sitting(puzzle, record.resume(puzzle), record.was_shown_how(puzzle))
+}
+
+fn take_up(take next: Sitting) {
   let_fly.stop()
   sound.hush()
-  @puzzle = next
-  @game = resumed
-  @pile = pile_to_resume(resumed)
-  @toss = last_toss(resumed)
-  @wreck = final_wreck(next, resumed)
-  @phase = phase_to_resume(resumed)
-  @is_as_resumed = true
-  @is_helped = record.was_shown_how(next)
+  @sitting = next
 }
-
-fn pile_to_resume(resumed: Game) -> Int {
-  last = resumed.broken.last()?.pile else 0
-  if resumed.is_over() { return last }
-  resumed.next_pile(last) else panic("a game that isn't over has a plate left")
-}
-
-fn phase_to_resume(resumed: Game) -> Phase {
-  if resumed.is_over() { :settled } else { :aiming }
-}
-
-// A game that's over still has its last plate's leftovers on the bench.
-fn final_wreck(of: Puzzle, resumed: Game) -> Wreck? {
-  if not resumed.is_over() { return none }
-  last = try resumed.broken.last()
-  before = Game.replayed(of.design().kit, resumed.broken[..resumed.broken.size - 1])
-    else panic("these tosses have just been replayed")
-  Wreck.of_toss(before, last.pile, last.toss)
-}
-
-fn last_toss(resumed: Game) -> Toss { resumed.broken.last()?.toss else Toss {} }
