@@ -9,6 +9,7 @@ import ./rules/toss { Toss }
 import ./rules/wreck { Wreck }
 import ./sitting { Phase, Sitting }
 import ./sound
+import ./words
 
 // All that starts afresh with each game belongs in this one var.
 var sitting = resumed(address.asked_for() else record.first_unfinished())
@@ -32,8 +33,8 @@ var best_before_toss: Stars = 0
 
 pub live design = @puzzle.design()
 pub live plate = @game.piles[@pile].plate
-pub live will_break = @plate.clay.can_be_struck_at(@toss.strike().spot)
 pub live can_aim = not @phase.is_moving and not @game.is_over()
+pub live remark = words.remark(@sitting, @design.brief, record.was_shown_how(@puzzle))
 
 pub fn best_stars(earned_by: Puzzle) -> Stars {
   if earned_by == @puzzle and @phase.is_moving { @best_before_toss } else { record.best(earned_by) }

@@ -3,6 +3,7 @@ import ./rules/advice { Advice }
 import ./rules/game { Game }
 import ./rules/toss { Toss }
 import ./rules/wreck { Wreck }
+import ./sitting { Sitting }
 
 pub fn height(toss: Toss) -> Text { "{toss.height} cm, {toss.force().cracks} cracks" }
 
@@ -16,20 +17,33 @@ pub fn spin(toss: Toss) -> Text {
   "{toss.spin.abs()}°/s {if toss.spin < 0 { "counterclockwise" } else { "clockwise" }}"
 }
 
-pub fn hint(game: Game, pile: Int) -> Text? {
-  if game.chalk_on(pile).is_empty() {
-    return "I have all that I chalked on this plate, though a lucky shard might fit elsewhere."
-  }
+// Chooses what the maker says. The puzzle's own `brief` is for when there's nothing else.
+pub fn remark(sitting: Sitting, brief: Str, is_shown_how: Bool) -> Text {
+  game = sitting.game
+  pile = sitting.pile
+  if game.is_over() { return verdict(game, sitting.is_helped) }
+  if sitting.phase == :settled and sitting.wreck is some(wreck) { return report(wreck, pile) }
 
-  advice.for_pile(game, pile).map(given => advised(given))
+  has_chalk = not game.chalk_on(pile).is_empty()
+  will_break = game.piles[pile].plate.clay.can_be_struck_at(sitting.toss.strike().spot)
+  if is_shown_how and has_chalk {
+    suggested = suggestion(game.piles[pile].makers_toss)
+    if will_break { suggested } else { "That misses the stone. {suggested}" }
+  } else if not will_break {
+    "That misses the stone, and lands whole in the straw. Bring the reach nearer to dead center."
+  } else if not has_chalk {
+    "I have all that I chalked on this plate, though a lucky shard might fit elsewhere."
+  } else {
+    advice.for_pile(game, pile).map(given => advised(given)) else brief
+  }
 }
 
-pub fn suggestion(toss: Toss) -> Text { "Try {toss.height} cm, {reach(toss)}, and {spin(toss)}." }
+fn suggestion(toss: Toss) -> Text { "Try {toss.height} cm, {reach(toss)}, and {spin(toss)}." }
 
 expect suggestion(Toss { height: 175, reach: 30, spin: -25 })
   == "Try 175 cm, 30 mm long, and 25°/s counterclockwise."
 
-pub fn report(wreck: Wreck, pile: Int) -> Text {
+fn report(wreck: Wreck, pile: Int) -> Text {
   count = tally(wreck.found_count(), wreck.replaced_count(), wreck.fresh().size)
   plates = "the {wreck.after.piles[pile].plate.name} plates"
   match advice.for_pile(wreck.after, pile) {
@@ -57,7 +71,7 @@ fn advised(given: Advice) -> Text {
   }
 }
 
-pub fn verdict(game: Game, is_helped: Bool) -> Text {
+fn verdict(game: Game, is_helped: Bool) -> Text {
   plates = game.broken.size.with_noun("plate", "plates")
   match game.stars_earned(is_helped) {
     3 => "Every gap filled from {plates}, and not one wasted. I couldn't have done better."
