@@ -1,5 +1,7 @@
 import test_tabs { css, open_tab }
-import ./player { aim, open_gaps, pick, readings, remark, stars, toss }
+import ./aims
+import ./player { aim, open_gaps, pick, readings, remark, stars, toss_plate }
+import ./rules/toss { Toss }
 
 with test_tabs
 
@@ -17,7 +19,7 @@ test "the sliders move the mark that shows where the stone will strike" {
   expect tab.attribute(css(".strike"), "transform") == "translate(500 0)"
 
   // This flight takes four thirds of a second, so the plate turns 60 degrees.
-  aim(tab, 218, 40, 45)
+  aim(tab, Toss { height: 218, reach: 40, spin: 45 })
   expect readings(tab) == ["218 cm, 6 cracks", "40 mm long", "45°/s clockwise"]
   expect tab.attribute(css(".strike"), "transform") == "translate(-200 346.4)"
   expect (tab.attribute(css(".starts"), "d") else "").bytes.count(c => c == 'M') == 6
@@ -25,7 +27,7 @@ test "the sliders move the mark that shows where the stone will strike" {
 
 test "the right toss fills the gaps, and leaves the spare shard on the bench" {
   tab = open_tab("/")
-  toss(tab, 125, -25, -50)
+  toss_plate(tab, aims.all_sails)
   expect open_gaps(tab) == []
   expect tab.count(css(".set")) == 3 and tab.count(css(".leftover")) == 1
   expect remark(tab).starts_with("Every gap filled from 1 plate,")
@@ -35,7 +37,7 @@ test "the right toss fills the gaps, and leaves the spare shard on the bench" {
 
 test "taking aim again clears a broken plate away" {
   tab = open_tab("/")
-  toss(tab, 290, 0, 0)
+  toss_plate(tab, aims.smash)
   expect tab.is_visible("Next plate") and tab.count(css(".leftover")) > 7
   tab.type("Spin", "-9")
   expect tab.is_visible("Toss the plate") and tab.count(css(".leftover")) == 0
@@ -49,12 +51,12 @@ test "a mosaic with two piles is played in either order, and leads on to the nex
   expect tab.texts(css("#bench .tag")) == ["1", "2", "3"]
   tab.click("Ivy, 2 left")
   expect tab.texts(css("#bench .tag")) == ["4", "5", "6", "7"]
-  toss(tab, 225, -45, 15)
+  toss_plate(tab, aims.weed)
   expect open_gaps(tab) == ["1", "2", "3"] and tab.is_visible("4 of 7 gaps filled")
   expect remark(tab) == "4 of the 13 shards found a gap. That's all I need from the Ivy plates."
   tab.click("Next plate")
   expect tab.attribute("Marmalade, 2 left", "aria-pressed") == "true"
-  toss(tab, 175, 30, -25)
+  toss_plate(tab, aims.fins)
   expect stars(tab) == 3
   tab.click("On to the Sunflower")
   expect tab.is_visible("0 of 13 gaps filled")
@@ -63,7 +65,7 @@ test "a mosaic with two piles is played in either order, and leads on to the nex
 test "an empty pile can't be chosen" {
   tab = open_tab("/")
   pick(tab, "Goldfish")
-  for spin in [0, 9] { toss(tab, 60, 80, spin) }
+  for spin in [0, 9] { toss_plate(tab, Toss { height: 60, reach: 80, spin }) }
   expect tab.is_disabled("Marmalade, 0 left")
   expect remark(tab).ends_with("That was the last of the Marmalade plates.")
   tab.click("Next plate")

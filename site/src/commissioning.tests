@@ -1,8 +1,10 @@
 // Commissions are played and kept as the five mosaics are.
 import test_tabs { becomes_true, css, open_tab, wait }
+import ./aims
 import ./player {
-  aim, best_and_total, open_gaps, pick, piles, readings, remark, stars, title, toss,
+  aim, best_and_total, open_gaps, pick, piles, readings, remark, stars, title, toss_plate,
 }
+import ./rules/toss { Toss }
 
 with test_tabs
 
@@ -12,7 +14,7 @@ test "the sixth tab opens Commission 1, which earns stars toward the total and l
   pick(tab, "Commissions")
   expect title(tab) == "Commission 1" and best_and_total(tab) == (0, "0")
   expect piles(tab) == ["3 left"] and open_gaps(tab) == ["1", "2", "3"]
-  toss(tab, 225, 26, 70)
+  toss_plate(tab, aims.rosette)
   expect stars(tab) == 3 and best_and_total(tab) == (3, "3")
   expect remark(tab)
     == "Every gap filled from 1 plate, and not one wasted. I couldn't have done better."
@@ -35,7 +37,7 @@ test "neither the title's stars nor the total give a result away before the shar
   tab = open_tab("/")
   tab.set_frame_rate(5)
   pick(tab, "Commissions")
-  aim(tab, 225, 26, 70)
+  aim(tab, aims.rosette)
   tab.click("Toss the plate")
   expect becomes_true(4s, () => tab.count(css(".traveler")) > 0)
   expect best_and_total(tab) == (0, "0")
@@ -47,17 +49,30 @@ test "the Rooster leads on to the commissions, where the page then opens" {
   set_time_limit(240s)
   tab = open_tab("/")
   tab.set_reduced_motion(true)
-  series: List<(Text, List<(Int, Int, Int)>)> = [
-    ("Regatta", [(125, -25, -50)]),
-    ("Goldfish", [(175, 30, -25), (225, -45, 15)]),
-    ("Sunflower", [(275, -10, 70), (275, -35, -25)]),
-    ("Butterfly", [(175, -22, 100), (225, -28, -70)]),
-    ("Rooster", [(225, 42, 15), (275, -18, -40), (175, -45, 60)]),
+  series: List<(Text, List<Toss>)> = [
+    ("Regatta", [aims.all_sails]),
+    ("Goldfish", [aims.fins, aims.weed]),
+    (
+      "Sunflower",
+      [Toss { height: 275, reach: -10, spin: 70 }, Toss { height: 275, reach: -35, spin: -25 }],
+    ),
+    (
+      "Butterfly",
+      [Toss { height: 175, reach: -22, spin: 100 }, Toss { height: 225, reach: -28, spin: -70 }],
+    ),
+    (
+      "Rooster",
+      [
+        Toss { height: 225, reach: 42, spin: 15 },
+        Toss { height: 275, reach: -18, spin: -40 },
+        Toss { height: 175, reach: -45, spin: 60 },
+      ],
+    ),
   ]
 
   for (name, tosses) in series {
     pick(tab, name)
-    for (height, reach, spin) in tosses { toss(tab, height, reach, spin) }
+    for toss in tosses { toss_plate(tab, toss) }
     expect stars(tab) == 3
   }
 
@@ -79,8 +94,12 @@ test "once the five have two stars each, the page opens on the commission that w
 test "nothing follows 999, and a last commission that can't be read is 1" {
   set_time_limit(120s)
   tab = open_tab("/#999")
-  for (height, reach, spin) in [(225, -21, 30), (175, -30, 35), (225, 33, -85)] {
-    toss(tab, height, reach, spin)
+  for toss in [
+    Toss { height: 225, reach: -21, spin: 30 },
+    Toss { height: 175, reach: -30, spin: 35 },
+    Toss { height: 225, reach: 33, spin: -85 },
+  ] {
+    toss_plate(tab, toss)
   }
 
   expect stars(tab) == 3 and tab.texts(css(".ending button")) == ["Try again"]
@@ -94,9 +113,9 @@ test "nothing follows 999, and a last commission that can't be read is 1" {
 test "tabs that play a mosaic and two commissions at the same time each keep their own" {
   set_time_limit(120s)
   (regatta, first, second) = (open_tab("/"), open_tab("/#1"), open_tab("/#2"))
-  aim(regatta, 125, -22, -17)
-  aim(first, 225, 26, 70)
-  aim(second, 125, 36, 80)
+  aim(regatta, aims.two_sails)
+  aim(first, aims.rosette)
+  aim(second, aims.tree_lagoon)
   regatta.set_frame_rate(5)
   for tab in [regatta, first, second] { tab.click("Toss the plate") }
   wait(8s)

@@ -1,8 +1,9 @@
 // Reads the drawings back, to see that they show what the rules worked with.
 import test_tabs { BrowserTab, becomes_true, css, open_tab, wait }
+import ./aims
 import ./content/cupboard
 import ./content/series { Mosaic }
-import ./player { aim }
+import ./player { aim, toss_plate }
 import ./rules/game { Game }
 import ./rules/outline { Point, centroid, covers }
 import ./rules/rim { Form }
@@ -30,8 +31,9 @@ test "each shard shows the plate's own pattern, through its own outline" {
   expect whole[5] == ("#f5bd2a", "M-85 0A85 85 0 0 1 85 0A85 85 0 0 1 -85 0Z")
 
   // This is a little off the maker's toss, so that no shard has just its gap's shape.
-  player.toss(tab, 125, -28, -40)
-  shards = cupboard.picnic.shatter(Toss { height: 125, reach: -28, spin: -40 }.strike())
+  toss = Toss { height: 125, reach: -28, spin: -40 }
+  toss_plate(tab, toss)
+  shards = cupboard.picnic.shatter(toss.strike())
   places = [
     ("#gap-0", Point { x: -500, y: -200 }),
     ("#gap-1", Point { x: 300, y: -500 }),
@@ -48,7 +50,7 @@ test "each shard shows the plate's own pattern, through its own outline" {
 test "a perfect shard lies just over its gap, where the number was" {
   tab = open_tab("/")
   number_at = position(attribute(tab, "#gap-0 .tag", "transform"))
-  player.toss(tab, 125, -25, -50)
+  toss_plate(tab, aims.all_sails)
   for gap in 0..3 {
     expect attribute(tab, "#gap-{gap} .set", "transform")
       == attribute(tab, "#gap-{gap} .hollow", "transform")
@@ -62,7 +64,7 @@ test "a perfect shard lies just over its gap, where the number was" {
 test "a shard sets off from where it lay on the bench" {
   set_time_limit(120s)
   tab = open_tab("/")
-  aim(tab, 125, -25, -50)
+  aim(tab, aims.all_sails)
   tab.click("Toss the plate")
   expect becomes_true(3s, () => tab.count(css(".leftover")) == 4)
   wait(300ms)
@@ -75,8 +77,8 @@ test "a shard sets off from where it lay on the bench" {
 
 test "leftovers lie as they did in the plate, but a little apart" {
   tab = open_tab("/")
-  player.toss(tab, 290, 0, 0)
-  for i, shard in cupboard.picnic.shatter(Toss { height: 290, reach: 0 }.strike()) {
+  toss_plate(tab, aims.smash)
+  for i, shard in cupboard.picnic.shatter(aims.smash.strike()) {
     leftover = ":nth-child({i + 1} of .leftover)"
     parted = shard.outline.map(corner => corner.vector() + centroid(shard.outline) * 0.13)
     expect coincide(corners(tab, "{leftover} > .broken-edge", leftover), parted)
@@ -86,7 +88,7 @@ test "leftovers lie as they did in the plate, but a little apart" {
 test "the blue mark's arms point the way that the cracks then go" {
   set_time_limit(120s)
   tab = open_tab("/")
-  aim(tab, 175, 0, 0)
+  aim(tab, Toss { height: 175, reach: 0, spin: 0 })
   arms = points(attribute(tab, ".starts", "d")).filter(end => end.length() > 0.0)
   tab.click("Toss the plate")
   expect becomes_true(2s, () => tab.count(css(".cracks")) == 1)
@@ -103,7 +105,7 @@ test "a plate has only its own chalk, and its pile shrinks when it's broken" {
   expect tab.count(css(".shelf .lip")) == 4
 
   // The right toss leaves every dot on the edge of a shard that's used.
-  player.toss(tab, 225, -45, 15)
+  toss_plate(tab, aims.weed)
   edges = [3, 4, 5, 6].flat_map(gap => points(clip(tab, "#gap-{gap}")))
   expect dots.size > 100 and dots.all(dot => edges.has(dot))
   expect tab.count(css(".shelf .lip")) == 3
@@ -121,11 +123,12 @@ test "the bench shows all of a plate's flaws, and then all the cracks that they 
     expect position(attribute(tab, ":nth-child({i + 1} of .flaw)", "transform")) == flaw
   }
 
-  aim(tab, 290, -30, 0)
+  toss = Toss { height: 290, reach: -30, spin: 0 }
+  aim(tab, toss)
   tab.click("Toss the plate")
   expect becomes_true(2s, () => tab.count(css(".cracks")) == 1)
   drawn = attribute(tab, ".cracks", "d")[1..].split('M').list().map(line => points("M{line}"))
-  cracks = clay.fracture(Toss { height: 290, reach: -30 }.strike()).cracks
+  cracks = clay.fracture(toss.strike()).cracks
   expect drawn.size > 7 and drawn == cracks.map(line => line.map(bend => bend.vector()))
 
   // They spread from the strike, and are all in view before the shards part.
@@ -138,7 +141,7 @@ test "the bench shows all of a plate's flaws, and then all the cracks that they 
 // Tosses a plate, and waits for the cracks to be uncovered this far from the strike.
 fn cracks_spread_to(tab: BrowserTab, toss: Toss, distance: F64) -> Bool {
   tab.set_frame_rate(20)
-  aim(tab, toss.height, toss.reach, toss.spin)
+  aim(tab, toss)
   tab.click("Toss the plate")
   expect becomes_true(2s, () => tab.count(css(".cracks")) == 1)
   shock = clip_path(tab, ".cracks")

@@ -1,7 +1,9 @@
 // What the page does while a plate is in the air.
 import test_tabs { becomes_true, css, open_tab, wait }
-import ./player { aim, open_gaps }
+import ./aims
+import ./player { aim, open_gaps, toss_plate }
 import ./rules/outline { Point, centroid }
+import ./rules/toss { Toss }
 import ./rules/vector { xy }
 import ./svg { attribute, corners, points, position }
 
@@ -9,7 +11,7 @@ with test_tabs
 
 test "the plate flies along its arc, turning as it goes" {
   tab = open_tab("/")
-  aim(tab, 218, 50, 45)
+  aim(tab, Toss { height: 218, reach: 50, spin: 45 })
   expect tab.attribute(css(".arc"), "d") == "M84 196Q279.5 -56.9 475 196"
   expect tab.texts(css(".reached")) == ["whack · 6 cracks"]
   expect (tab.attribute(css("#yard .landing"), "transform") else "").ends_with("rotate(60)")
@@ -37,7 +39,7 @@ test "pressing Toss again in midair breaks only one plate" {
 test "starting over in the middle of a toss calls it off" {
   set_time_limit(120s)
   tab = open_tab("/")
-  aim(tab, 125, -25, -50)
+  aim(tab, aims.all_sails)
   tab.click("Toss the plate")
   (delay, has_broken) = each((500ms, false), (1500ms, true), (3s, true))
   wait(delay)
@@ -51,8 +53,8 @@ test "a toss that finishes one mosaic leaves no mark on another that's chosen me
   set_time_limit(120s)
   tab = open_tab("/")
   player.pick(tab, "Goldfish")
-  player.toss(tab, 175, 30, -25)
-  aim(tab, 225, -45, 15)
+  toss_plate(tab, aims.fins)
+  aim(tab, aims.weed)
   tab.click("Toss the plate")
   expect becomes_true(4s, () => tab.count(css(".traveler")) > 0)
   player.pick(tab, "Regatta")
@@ -64,14 +66,14 @@ test "a toss that finishes one mosaic leaves no mark on another that's chosen me
 
 test "a plate that misses the stone comes back whole" {
   tab = open_tab("/")
-  player.toss(tab, 125, 105, 0)
+  toss_plate(tab, Toss { height: 125, reach: 105, spin: 0 })
   expect tab.is_visible("Picnic, 3 left") and tab.is_enabled("Toss the plate")
 }
 
 test "the plate cracks, and then its shards all travel before any gap is filled" {
   set_time_limit(120s)
   tab = open_tab("/")
-  aim(tab, 125, -25, -50)
+  aim(tab, aims.all_sails)
   tab.click("Toss the plate")
   expect becomes_true(2s, () => tab.count(css(".cracks")) == 1)
 
@@ -98,7 +100,7 @@ test "a plate can't be swapped in midair, and choosing the same mosaic again cha
 test "someone who asks for less motion gets the result at once" {
   tab = open_tab("/")
   tab.set_reduced_motion(true)
-  aim(tab, 125, -25, -50)
+  aim(tab, aims.all_sails)
   tab.click("Toss the plate")
   expect tab.is_visible("3 of 3 gaps filled")
 }
@@ -106,7 +108,7 @@ test "someone who asks for less motion gets the result at once" {
 test "a double click or a held key on Next plate doesn't toss that plate too" {
   set_time_limit(120s)
   tab = open_tab("/")
-  player.toss(tab, 290, 0, 0)
+  toss_plate(tab, aims.smash)
   if each(true, false) {
     tab.double_click("Next plate")
   } else {
@@ -123,7 +125,7 @@ test "the debris hops away from the spot that was struck" {
   set_time_limit(120s)
   tab = open_tab("/")
   tab.set_frame_rate(5)
-  aim(tab, 125, -60, 0)
+  aim(tab, Toss { height: 125, reach: -60, spin: 0 })
   tab.click("Toss the plate")
   expect becomes_true(4s, () => tab.count(css(".leftover")) > 0)
   count = tab.count(css("#yard .broken-edge"))
@@ -140,7 +142,7 @@ test "the shards start together as the plate, and part without a jump" {
   set_time_limit(120s)
   tab = open_tab("/")
   tab.set_frame_rate(30)
-  aim(tab, 60, 0, 0)
+  aim(tab, Toss { height: 60, reach: 0, spin: 0 })
   tab.click("Toss the plate")
   expect becomes_true(3s, () => tab.count(css(".leftover")) > 0)
   shard = ":nth-child(1 of .leftover)"

@@ -2,7 +2,7 @@
 import test_tabs { BrowserTab, becomes_true, css, open_tab }
 import ./content/cupboard
 import ./content/series { Mosaic }
-import ./player
+import ./player { aim, toss_plate }
 import ./rules/game { Game }
 import ./rules/outline { Point }
 import ./rules/pattern { Pattern }
@@ -55,7 +55,7 @@ test "each shard keeps its part of the pattern in the yard, on the bench, in the
   for pile, toss in tosses {
     shards = game.piles[pile].plate.shatter(toss.strike())
     expect shards.size == 20
-    player.aim(tab, toss.height, toss.reach, toss.spin)
+    aim(tab, toss)
     tab.click("Toss the plate")
     expect becomes_true(4s, () => tab.count(css(".leftover")) > 0)
     expect_shards(tab, "#yard g", shards)
@@ -80,13 +80,16 @@ test "a shard that moves over keeps its pattern, beside set shards from another 
   tab = open_tab("/")
   player.pick(tab, "Goldfish")
   var game = Game(Mosaic.goldfish.design().kit)
-  tab.click("Ivy, 2 left")
-  player.toss(tab, 225, -52, 35)
-  expect game.toss(1, Toss { height: 225, reach: -52, spin: 35 })
-  tab.click("Marmalade, 2 left")
-  player.toss(tab, 175, 31, -39)
-  expect game.toss(0, Toss { height: 175, reach: 31, spin: -39 })
-  player.aim(tab, 225, -36, 17)
+  for (name, pile, toss) in [
+    ("Ivy", 1, Toss { height: 225, reach: -52, spin: 35 }),
+    ("Marmalade", 0, Toss { height: 175, reach: 31, spin: -39 }),
+  ] {
+    tab.click("{name}, 2 left")
+    toss_plate(tab, toss)
+    expect game.toss(pile, toss)
+  }
+
+  aim(tab, Toss { height: 225, reach: -36, spin: 17 })
   tab.click("Toss the plate")
   expect becomes_true(5s, () => tab.count(css(".traveler")) > 0)
 

@@ -1,7 +1,8 @@
 // A game that's over stays as it ended, until the player starts it again.
 import test_tabs { BrowserTab, becomes_true, css, open_tab }
+import ./aims
 import ./content/series { Mosaic }
-import ./player { aim, makers_tosses, pick, remark, save_games, stars, toss }
+import ./player { aim, makers_tosses, pick, remark, save_games, stars, toss_plate }
 import ./svg { attribute }
 
 with test_tabs
@@ -16,7 +17,7 @@ fn sails(tab: BrowserTab) -> List<Text> {
 test "a finished picture outlasts a reload, and Try again clears it at once and for good" {
   set_time_limit(120s)
   tab = open_tab("/")
-  toss(tab, 125, -25, -50)
+  toss_plate(tab, aims.all_sails)
   as_it_ended = sails(tab)
   tab.reload()
   expect tab.texts(css("h2")) == ["Goldfish"]
@@ -40,8 +41,8 @@ test "a finished picture outlasts a reload, and Try again clears it at once and 
 test "Try again clears the saved game without asking, even one that another tab has finished" {
   set_time_limit(120s)
   (first, second) = (open_tab("/"), open_tab("/"))
-  for _ in 0..3 { toss(first, 290, 0, 0) }
-  toss(second, 125, -25, -50)
+  for _ in 0..3 { toss_plate(first, aims.smash) }
+  toss_plate(second, aims.all_sails)
   expect second.is_visible("Finished!")
   first.click("Try again")
   expect first.count(css("dialog")) == 0 and first.is_visible("Picnic, 3 left")
@@ -54,7 +55,7 @@ test "Try again clears the saved game without asking, even one that another tab 
 test "the page opens on a game that ran out of plates, as it ended" {
   set_time_limit(120s)
   tab = open_tab("/")
-  for _ in 0..3 { toss(tab, 290, 0, 0) }
+  for _ in 0..3 { toss_plate(tab, aims.smash) }
   (as_it_ended, leftovers) = (tab.screen(), tab.count(css(".leftover")))
   tab.reload()
   expect tab.texts(css("h2")) == ["Out of plates", "Regatta"]
@@ -66,7 +67,7 @@ test "a game is kept from the moment that its last plate breaks" {
   set_time_limit(120s)
   tab = open_tab("/")
   tab.set_frame_rate(5)
-  aim(tab, 125, -25, -50)
+  aim(tab, aims.all_sails)
   tab.click("Toss the plate")
   stage = each(".cracks", ".traveler")
   expect becomes_true(4s, () => tab.count(css(stage)) > 0)
@@ -93,7 +94,7 @@ test "the arrow keys pass over finished mosaics, and leave each one whole" {
   tab = open_tab("/")
   save_games(tab, Mosaic.all[1..].map(mosaic => (mosaic, makers_tosses(mosaic))))
   chosen = css("[role=tab][aria-selected=true]")
-  toss(tab, 125, -25, -50)
+  toss_plate(tab, aims.all_sails)
   expect tab.is_focused("On to the Goldfish")
   tab.focus(chosen)
 

@@ -1,8 +1,11 @@
 import test_tabs { BoundingBox, BrowserTab, css, open_blank_tab, open_tab, wait }
+import ./aims
 import ./content/series { Mosaic }
 import ./player {
-  enter_number, makers_tosses, open_commission, pick, save_commission, save_games, saved_toss, toss,
+  enter_number, makers_tosses, open_commission, pick, save_commission, save_games, saved_toss,
+  toss_plate,
 }
+import ./rules/toss { Toss }
 
 with test_tabs
 
@@ -101,7 +104,7 @@ test "on a small screen, all of every mosaic's game is in view, and large enough
     }
   }
 
-  toss(tab, 290, 0, 0)
+  toss_plate(tab, aims.smash)
   expect player.remark(tab).contains("shards found a gap.")
   for screen in small_screens { expect_playable(tab, screen, 3) }
 }
@@ -123,7 +126,7 @@ test "so it is in a window of any other shape, with the longest remark and the l
 test "so are the mosaic, the stars, the verdict and the buttons of a game that's over" {
   set_time_limit(120s)
   tab = open_on(each(false, true))
-  halfway = List.filled(2, saved_toss(0, 290, 0, 0)) + [saved_toss(0, 125, -22, -17)]
+  halfway = List.filled(2, saved_toss(0, aims.smash)) + [saved_toss(0, aims.two_sails)]
   (tosses, buttons) = each((makers_tosses(:regatta), 2), (halfway, 1))
   save_games(tab, [(:regatta, tosses)])
   tab.reload()
@@ -149,9 +152,12 @@ test "so is a commission, with the ways to choose a number and a refusal" {
 test "so it is with the widest tally and a long report" {
   set_time_limit(120s)
   tab = open_on(each(false, true))
-  save_commission(tab, 453, [saved_toss(0, 225, -23, -75), saved_toss(1, 225, 53, -70)])
+  save_commission(tab, 453, [
+    saved_toss(0, Toss { height: 225, reach: -23, spin: -75 }),
+    saved_toss(1, Toss { height: 225, reach: 53, spin: -70 }),
+  ])
   open_commission(tab, 453)
-  toss(tab, 225, 20, 20)
+  toss_plate(tab, Toss { height: 225, reach: 20, spin: 20 })
   expect tab.is_visible("10 of 12 gaps filled") and player.remark(tab).ends_with("the right spot.")
   for screen in small_screens[..] + other_screens[..] {
     expect_playable(tab, screen, 3, extras: 5)
@@ -182,10 +188,14 @@ fn expect_room_for_report(tab: BrowserTab, open_gaps: Int) {
 test "so it is with a long report of a replacement, and nothing shifts when that goes" {
   set_time_limit(120s)
   tab = open_on(each(false, true))
-  earlier = [(1, 53, -57), (1, 61, -55), (0, -24, -51), (0, -15, -86)]
-  save_commission(tab, 453, earlier.map(it => saved_toss(it.0, 225, it.1, it.2)))
+  save_commission(tab, 453, [
+    saved_toss(1, Toss { height: 225, reach: 53, spin: -57 }),
+    saved_toss(1, Toss { height: 225, reach: 61, spin: -55 }),
+    saved_toss(0, Toss { height: 225, reach: -24, spin: -51 }),
+    saved_toss(0, Toss { height: 225, reach: -15, spin: -86 }),
+  ])
   open_commission(tab, 453)
-  toss(tab, 175, -3, 19)
+  toss_plate(tab, Toss { height: 175, reach: -3, spin: 19 })
   expect tab.is_visible("10 of 12 gaps filled")
   expect player.remark(tab)
     == "None of the 10 shards found a gap, but 1 replaced a rougher one. That plate landed too softly. Toss higher, for more cracks."
@@ -195,10 +205,10 @@ test "so it is with a long report of a replacement, and nothing shifts when that
 test "so it is with the longest report, of a replacement by a toss that's less than 1 mm out" {
   set_time_limit(120s)
   tab = open_on(each(false, true))
-  save_commission(tab, 387, [saved_toss(2, 245, 55, 1)])
+  save_commission(tab, 387, [saved_toss(2, Toss { height: 245, reach: 55, spin: 1 })])
   open_commission(tab, 387)
   tab.click("Delft, 2 left")
-  toss(tab, 275, -28, -195)
+  toss_plate(tab, Toss { height: 275, reach: -28, spin: -195 })
   expect player.remark(tab)
     == "3 of the 19 shards found a gap, and 1 replaced a rougher one. That was the right force, but less than 1 mm from the right spot."
   expect_room_for_report(tab, 6)
@@ -208,8 +218,8 @@ test "so is a commission that's over, and its steps are just where they are on o
   set_time_limit(120s)
   tab = open_on(each(false, true))
   (number, tosses) = each(
-    (999, [0, 0, 1, 1, 2, 2].map(pile => saved_toss(pile, 220, -50, 0))),
-    (2, [(0, 125, 36, 80), (1, 225, -12, -40)].map(it => saved_toss(it.0, it.1, it.2, it.3))),
+    (999, [0, 0, 1, 1, 2, 2].map(pile => saved_toss(pile, aims.unaimed))),
+    (2, [0, 1].map(pile => saved_toss(pile, [aims.tree_lagoon, aims.tree_picnic][pile]))),
   )
   save_commission(tab, number, tosses)
   screens = small_screens[..] + other_screens[..] + [(1366, 650)]

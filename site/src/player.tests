@@ -1,17 +1,20 @@
 // Steps and questions that the page's tests share.
 import test_tabs { BrowserTab, css, wait }
+import ./aims
 import ./content/series { Mosaic }
+import ./rules/toss { Toss }
 
 pub fn pick(tab: BrowserTab, title: Str) { tab.click(css(".choice-title", text: title)) }
 
-pub fn aim(tab: BrowserTab, height: Int, reach: Int, spin: Int) {
-  tab.type("Height", "{height}")
-  tab.type("Reach", "{reach}")
-  tab.type("Spin", "{spin}")
+pub fn aim(tab: BrowserTab, toss: Toss) {
+  tab.type("Height", "{toss.height}")
+  tab.type("Reach", "{toss.reach}")
+  tab.type("Spin", "{toss.spin}")
 }
 
-pub fn toss(tab: BrowserTab, height: Int, reach: Int, spin: Int) {
-  aim(tab, height, reach, spin)
+// Aims and tosses the plate in hand, and waits for its shards to settle.
+pub fn toss_plate(tab: BrowserTab, toss: Toss) {
+  aim(tab, toss)
 
   // The same aim again moves no slider, and so hasn't cleared the last plate away.
   if tab.is_visible("Next plate") { tab.click("Next plate") }
@@ -31,14 +34,12 @@ pub fn stars(tab: BrowserTab) -> Int { tab.count(css(".award .earned")) }
 // The maker's own tosses, as they're saved. They finish a mosaic with three stars.
 pub fn makers_tosses(mosaic: Mosaic) -> List<Text> {
   piles = mosaic.design().kit.piles
-  List.filled_by(piles.size, pile => {
-    it = piles[pile].makers_toss
-    saved_toss(pile, it.height, it.reach, it.spin)
-  })
+  List.filled_by(piles.size, pile => saved_toss(pile, piles[pile].makers_toss))
 }
 
-pub fn saved_toss(pile: Int, height: Int, reach: Int, spin: Int) -> Text {
-  "\{\"pile\":{pile},\"toss\":\{\"height\":{height},\"reach\":{reach},\"spin\":{spin}}}"
+pub fn saved_toss(pile: Int, toss: Toss) -> Text {
+  settings = "\"height\":{toss.height},\"reach\":{toss.reach},\"spin\":{toss.spin}"
+  "\{\"pile\":{pile},\"toss\":\{{settings}}}"
 }
 
 // Replaces the saved games, as another tab might.
@@ -72,7 +73,7 @@ pub fn best_and_total(tab: BrowserTab) -> (Int, Text) {
 }
 
 pub fn toss_unaimed(tab: BrowserTab, times: Int) {
-  for _ in 0..times { toss(tab, 220, -50, 0) }
+  for _ in 0..times { toss_plate(tab, aims.unaimed) }
 }
 
 pub fn enter_number(tab: BrowserTab, text: Str) {

@@ -1,6 +1,7 @@
 // The second half of a double click doesn't act on whatever the first half put under the pointer.
 import test_tabs { BrowserTab, css, open_blank_tab, open_tab, wait }
-import ./player { makers_tosses, readings, save_commission, save_games, saved_toss, toss }
+import ./aims
+import ./player { makers_tosses, readings, save_commission, save_games, saved_toss, toss_plate }
 import ./rules/vector { Vector, xy }
 
 with test_tabs
@@ -10,7 +11,7 @@ test "a double click on the way to the next mosaic leaves its toss as it starts"
   (width, height) = each((390, 844), (844, 390), (768, 1024), (1920, 1000))
   tab = open_tab("/")
   tab.resize(width, height)
-  toss(tab, 125, -25, -50)
+  toss_plate(tab, aims.all_sails)
   tab.double_click("On to the Goldfish")
   expect tab.is_visible("0 of 7 gaps filled")
   expect readings(tab) == ["220 cm, 6 cracks", "50 mm short", "none"]
@@ -23,10 +24,10 @@ type Exit = onward | try_again | help_button | outside_help | agree | decline | 
 fn bring_up(tab: BrowserTab, exit: Exit) -> List<Vector> {
   match exit {
     :onward | :try_again => save_games(tab, [(:regatta, makers_tosses(:regatta))])
-    :agree | :decline => save_games(tab, [(:regatta, [saved_toss(0, 125, -22, -17)])])
+    :agree | :decline => save_games(tab, [(:regatta, [saved_toss(0, aims.two_sails)])])
     :help_button | :outside_help => save_games(tab, [])
     :be_shown => {
-      save_commission(tab, 1, List.filled(3, saved_toss(0, 220, -50, 0)))
+      save_commission(tab, 1, List.filled(3, saved_toss(0, aims.unaimed)))
       tab.store(:local, "shown_how", none)
       tab.visit("/#1")
     }
@@ -136,7 +137,7 @@ test "a press that's later or elsewhere counts, and so do quick ones on a button
 test "a double click that opens a dialog doesn't answer it or close it" {
   set_time_limit(120s)
   tab = open_tab("/")
-  save_games(tab, [(:regatta, [saved_toss(0, 125, -22, -17)])])
+  save_games(tab, [(:regatta, [saved_toss(0, aims.two_sails)])])
   tab.reload()
   tab.double_click(each("Start over", "How to play"))
   expect tab.count(css("dialog")) == 1

@@ -1,7 +1,8 @@
 // A closer shard takes the place of a rougher one.
 import test_tabs { BrowserTab, becomes_true, css, open_tab, wait }
+import ./aims
 import ./content/puzzle { Puzzle }
-import ./player { aim, open_gaps, pick, remark, saved_toss, stars }
+import ./player { aim, open_gaps, pick, remark, saved_toss, stars, toss_plate }
 import ./rules/fitter { likeness }
 import ./rules/toss { Toss }
 import ./svg { attribute }
@@ -12,9 +13,7 @@ with test_tabs
 const goldfish = Puzzle.mosaic(:goldfish)
 const ivy = 1
 const rough = Toss { height: 225, reach: -40, spin: -5 }
-const perfect = Toss { height: 225, reach: -45, spin: 15 }
-
-fn make(tab: BrowserTab, it: Toss) { player.toss(tab, it.height, it.reach, it.spin) }
+const perfect = aims.weed
 
 fn take_ivy(tab: BrowserTab) {
   pick(tab, "Goldfish")
@@ -50,9 +49,9 @@ test "a perfect toss replaces rough shards, which don't go to the bench" {
   set_time_limit(120s)
   tab = open_tab("/")
   take_ivy(tab)
-  make(tab, rough)
+  toss_plate(tab, rough)
   expect held_from(tab, goldfish, ivy, rough) == [(4, 86), (6, 86)]
-  make(tab, perfect)
+  toss_plate(tab, perfect)
   expect held_from(tab, goldfish, ivy, perfect) == all_perfect
   expect tab.count(css(".leftover")) == 9 and tab.count(css("#mosaic .broken-edge")) == 4
   expect remark(tab)
@@ -64,10 +63,10 @@ test "a gain of four points replaces nothing, and one of eight does" {
   tab = open_tab("/")
   take_ivy(tab)
   near = Toss { height: 225, reach: -48, spin: 15 }
-  make(tab, near)
+  toss_plate(tab, near)
   expect held_from(tab, goldfish, ivy, near) == [(4, 96), (5, 96), (6, 92), (7, 92)]
   tab.click("Ivy, 1 left")
-  make(tab, perfect)
+  toss_plate(tab, perfect)
   expect held_from(tab, goldfish, ivy, near) == [(4, 96), (5, 96)]
   expect held_from(tab, goldfish, ivy, perfect) == [(6, 100), (7, 100)]
   expect tab.count(css(".leftover")) == 11
@@ -79,14 +78,14 @@ test "neither a rougher shard nor one that's just the same replaces any" {
   set_time_limit(120s)
   tab = open_tab("/")
   take_ivy(tab)
-  make(tab, perfect)
+  toss_plate(tab, perfect)
   tab.click("Ivy, 1 left")
-  make(tab, rough)
+  toss_plate(tab, rough)
   expect held_from(tab, goldfish, ivy, perfect) == all_perfect
   expect remark(tab) == "None of the 14 shards found a gap. That's all I need from the Ivy plates."
   player.start_over(tab)
   tab.click("Ivy, 2 left")
-  for _ in 0..2 { make(tab, rough) }
+  for _ in 0..2 { toss_plate(tab, rough) }
 
   // The two plates' shards look alike, so it's the bench that shows the second's were all left.
   expect held_from(tab, goldfish, ivy, rough) == [(4, 86), (6, 86)]
@@ -99,9 +98,9 @@ test "the closer of two shards is set, by the plate that finishes a commission" 
   tab = open_tab("/#1")
   (first, second) =
     (Toss { height: 225, reach: 35, spin: 60 }, Toss { height: 225, reach: 26, spin: 65 })
-  make(tab, first)
+  toss_plate(tab, first)
   expect held_from(tab, :commission(1), 0, first) == [(2, 81)]
-  make(tab, second)
+  toss_plate(tab, second)
   held = held_from(tab, :commission(1), 0, second)
   expect held.size == 3 and held[1] == (2, 97) and stars(tab) == 2
   expect remark(tab) == "Every gap filled from 2 plates. Lovely! It can be done with 1."
@@ -116,11 +115,11 @@ test "a shard replaces one from another kind of plate" {
   (first, second) =
     (Toss { height: 275, reach: -17, spin: -15 }, Toss { height: 275, reach: 17, spin: 60 })
   tab.click("Picnic, 2 left")
-  make(tab, first)
+  toss_plate(tab, first)
   before = held_from(tab, :commission(42), picnic, first)
   expect before.map(it => it.0) == [5, 6, 8] and before[2] == (8, 82)
   tab.click("Poppy, 2 left")
-  make(tab, second)
+  toss_plate(tab, second)
   after = held_from(tab, :commission(42), poppy, second)
   expect after.map(it => it.0) == [8, 9, 10] and after[0] == (8, 98)
   expect held_from(tab, :commission(42), picnic, first) == before[..2]
@@ -135,9 +134,9 @@ test "a set shard doesn't move over for a closer one that can take the open gap 
   (first, second) =
     (Toss { height: 175, reach: -32, spin: 33 }, Toss { height: 175, reach: -39, spin: 9 })
   tab.click("Marmalade, 2 left")
-  make(tab, first)
+  toss_plate(tab, first)
   expect held_from(tab, puzzle, 0, first) == [(2, 87)]
-  make(tab, second)
+  toss_plate(tab, second)
   expect held_from(tab, puzzle, 0, first) == [(2, 87)]
   held = held_from(tab, puzzle, 0, second)
   expect held.map(it => it.0) == [1, 3] and held[1] == (3, 86)
@@ -153,12 +152,12 @@ test "two perfect shards move over to fill more gaps, and rougher ones take thei
     (Toss { height: 275, reach: -35, spin: -25 }, Toss { height: 275, reach: -29, spin: -30 })
   pick(tab, "Sunflower")
   tab.click("Lemonade, 2 left")
-  make(tab, first)
+  toss_plate(tab, first)
   expect held_from(tab, sunflower, lemonade, first)
     == [(9, 100), (10, 100), (11, 100), (12, 100), (13, 100)]
   before = edges_in(tab, [9, 10, 11, 12, 13])
   tab.click("Lemonade, 1 left")
-  make(tab, second)
+  toss_plate(tab, second)
   expect edges_in(tab, [6, 5, 11, 12, 13]) == before
   fresh = held_from(tab, sunflower, lemonade, second)
   expect fresh.map(it => it.0) == [2, 3, 9, 10] and fresh[2..] == [(9, 80), (10, 80)]
@@ -178,16 +177,16 @@ test "a replaced shard tries no other gap, so the maker's own tosses can leave a
   ]
 
   tab.click("Marigold, 2 left")
-  make(tab, tosses[0])
+  toss_plate(tab, tosses[0])
   expect held_from(tab, puzzle, 0, tosses[0]).map(it => it.0) == [1, 2, 3, 6]
   tab.click("Ivy, 2 left")
-  make(tab, tosses[1])
+  toss_plate(tab, tosses[1])
   expect remark(tab)
     == "3 of the 18 shards found a gap, and 1 replaced a rougher one. That's all I need from the Ivy plates."
   expect held_from(tab, puzzle, 0, tosses[0]).map(it => it.0) == [1, 2, 3]
   expect held_from(tab, puzzle, 1, tosses[1]).has((6, 100))
   tab.click("Lagoon, 2 left")
-  make(tab, tosses[2])
+  toss_plate(tab, tosses[2])
   held = [0, 1, 2].flat_map(pile => held_from(tab, puzzle, pile, tosses[pile]))
   expect held.size == 11 and held.filter(it => it.1 != 100) == [(3, 85)]
   expect tab.is_visible("Finished!") and stars(tab) == 3
@@ -199,9 +198,9 @@ test "the last plate of a game that's lost replaces a shard too, and a reload ke
   (second, last) =
     (Toss { height: 225, reach: 33, spin: 60 }, Toss { height: 225, reach: 26, spin: 50 })
   player.toss_unaimed(tab, 1)
-  make(tab, second)
+  toss_plate(tab, second)
   expect held_from(tab, :commission(1), 0, second) == [(2, 84)]
-  make(tab, last)
+  toss_plate(tab, last)
   (held, leftovers) = (held_from(tab, :commission(1), 0, last), tab.count(css(".leftover")))
   expect held.map(it => it.0) == [1, 2] and held[1] == (2, 93)
   expect tab.is_visible("Out of plates") and stars(tab) == 1
@@ -212,7 +211,7 @@ test "the last plate of a game that's lost replaces a shard too, and a reload ke
 
 test "a game that was saved before shards replaced each other opens as if they had" {
   tab = open_tab("/")
-  tosses = [saved_toss(ivy, 225, -40, -5), saved_toss(ivy, 225, -45, 15)]
+  tosses = [saved_toss(ivy, rough), saved_toss(ivy, perfect)]
   player.save_games(tab, [(:goldfish, tosses)])
   pick(tab, "Goldfish")
   expect held_from(tab, goldfish, ivy, perfect) == all_perfect
@@ -222,9 +221,9 @@ test "a game that was saved before shards replaced each other opens as if they h
 // rough shards, which are in gaps 4 and 6.
 fn toss_to_replace_two(tab: BrowserTab) -> List<Text> {
   take_ivy(tab)
-  make(tab, rough)
+  toss_plate(tab, rough)
   edges = [3, 5].map(gap => ".broken-edge[d='{attribute(tab, "#gap-{gap} .broken-edge", "d")}']")
-  aim(tab, perfect.height, perfect.reach, perfect.spin)
+  aim(tab, perfect)
   tab.set_frame_rate(20)
   tab.click("Toss the plate")
   edges
@@ -279,9 +278,9 @@ test "one shard moves over while another is replaced, and a reload leaves each w
   (first, second) =
     (Toss { height: 275, reach: 5, spin: 72 }, Toss { height: 275, reach: 4, spin: 69 })
   pick(tab, "Sunflower")
-  make(tab, first)
+  toss_plate(tab, first)
   before = held_from(tab, sunflower, 0, first)
-  aim(tab, second.height, second.reach, second.spin)
+  aim(tab, second)
   tab.click("Toss the plate")
   expect becomes_true(6s, () => tab.count(css(".lifted")) > 0)
   expect tab.count(css(".lifted")) == 1 and tab.count(css(".traveler")) == 20 + 1

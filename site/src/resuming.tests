@@ -1,6 +1,8 @@
 // A game that's under way is still there when the player comes back to it.
 import test_tabs { BrowserTab, becomes_true, css, open_tab, wait }
-import ./player { aim, pick, readings, remark, toss }
+import ./aims
+import ./player { aim, pick, readings, remark, toss_plate }
+import ./rules/toss { Toss }
 import ./svg { attribute }
 
 with test_tabs
@@ -17,7 +19,7 @@ fn leave_and_return(tab: BrowserTab, way: Int) {
     1 => pick(tab, "Regatta")
     else => {
       pick(tab, "Sunflower")
-      toss(tab, 275, -10, 70)
+      toss_plate(tab, Toss { height: 275, reach: -10, spin: 70 })
     }
   }
 
@@ -29,7 +31,7 @@ fn begin_goldfish(tab: BrowserTab) {
   tab.set_frame_rate(5)
   pick(tab, "Goldfish")
   tab.click("Ivy, 2 left")
-  aim(tab, 235, 49, 148)
+  aim(tab, Toss { height: 235, reach: 49, spin: 148 })
   tab.click("Toss the plate")
 }
 
@@ -51,17 +53,17 @@ test "a game is as it was left, however the player left it and however soon" {
 test "the page opens on its game, whose plates all count toward the stars" {
   set_time_limit(120s)
   tab = open_tab("/")
-  for spin in [0, 9] { toss(tab, 290, 0, spin) }
+  for spin in [0, 9] { toss_plate(tab, Toss { height: 290, reach: 0, spin }) }
   tab.reload()
   expect tab.is_visible("Picnic, 1 left") and readings(tab)[2] == "9°/s clockwise"
-  toss(tab, 125, -25, -50)
+  toss_plate(tab, aims.all_sails)
   expect player.stars(tab) == 2
 }
 
 test "starting over is for good, and leaves the other mosaics' games alone" {
   set_time_limit(120s)
   tab = open_tab("/")
-  toss(tab, 125, -22, -17)
+  toss_plate(tab, aims.two_sails)
   begin_goldfish(tab)
   wait(8s)
   player.start_over(tab)
@@ -75,7 +77,7 @@ test "two tabs that break plates at the same time both keep their games" {
   set_time_limit(120s)
   (one, other) = (open_tab("/"), open_tab("/"))
   begin_goldfish(other)
-  toss(one, 125, -22, -17)
+  toss_plate(one, aims.two_sails)
   other.reload()
   pick(one, "Goldfish")
   expect one.is_visible("3 of 7 gaps filled") and other.is_visible("2 of 3 gaps filled")
@@ -84,8 +86,8 @@ test "two tabs that break plates at the same time both keep their games" {
 test "of two tabs that play one mosaic, the last to break a plate is kept, though it broke fewer" {
   set_time_limit(120s)
   (first, second) = (open_tab("/"), open_tab("/"))
-  for _ in 0..2 { toss(first, 290, 0, 0) }
-  toss(second, 125, -22, -17)
+  for _ in 0..2 { toss_plate(first, aims.smash) }
+  toss_plate(second, aims.two_sails)
   first.reload()
   expect first.is_visible("2 of 3 gaps filled") and first.is_visible("Picnic, 2 left")
 }
@@ -98,7 +100,10 @@ test "whichever order two tabs break plates in, a third opens on the game of the
   tabs = [open_tab("/"), open_tab("/")]
   for tab in tabs { tab.set_reduced_motion(true) }
   order = turns[each(0..turns.size)]
-  for turn, who in order { toss(tabs[who], 290, 0, turn + 1) }
+  for turn, who in order {
+    toss_plate(tabs[who], Toss { height: 290, reach: 0, spin: turn + 1 })
+  }
+
   last = order[order.size - 1]
   third = open_tab("/")
   expect third.is_visible("Picnic, {3 - order.count(who => who == last)} left")
@@ -132,7 +137,7 @@ test "a game lasts through a look at another mosaic even if nothing can be saved
   set_time_limit(120s)
   tab = open_tab("/")
   tab.set_storage_full(true)
-  toss(tab, 125, -22, -17)
+  toss_plate(tab, aims.two_sails)
   for title in ["Goldfish", "Regatta"] { pick(tab, title) }
   expect tab.is_visible("2 of 3 gaps filled")
   player.start_over(tab)
@@ -144,9 +149,9 @@ test "a game resumes with a plate from the next pile, once the last has given al
   tab = open_tab("/")
   pick(tab, "Goldfish")
   if each(true, false) {
-    toss(tab, 175, 30, -25)
+    toss_plate(tab, aims.fins)
   } else {
-    for spin in [0, 9] { toss(tab, 60, 80, spin) }
+    for spin in [0, 9] { toss_plate(tab, Toss { height: 60, reach: 80, spin }) }
   }
 
   leave_and_return(tab, 0)

@@ -1,5 +1,7 @@
 import test_tabs { BrowserTab, becomes_true, css, open_blank_tab, open_tab, wait }
-import ./player { aim, open_gaps, pick, toss }
+import ./aims
+import ./player { aim, open_gaps, pick, toss_plate }
+import ./rules/toss { Toss }
 
 with test_tabs
 
@@ -10,20 +12,20 @@ fn stars_of_tabs(tab: BrowserTab) -> List<Int> {
 test "the best stars outlast a reload and a worse game, and play resumes at the next mosaic" {
   set_time_limit(120s)
   tab = open_tab("/")
-  toss(tab, 125, -25, -50)
+  toss_plate(tab, aims.all_sails)
   tab.reload()
   expect stars_of_tabs(tab) == [3, 0, 0, 0, 0] and tab.texts(css("h2")) == ["Goldfish"]
   pick(tab, "Regatta")
   tab.click("Try again")
-  toss(tab, 290, 0, 0)
-  toss(tab, 125, -25, -50)
+  toss_plate(tab, aims.smash)
+  toss_plate(tab, aims.all_sails)
   expect player.stars(tab) == 2 and stars_of_tabs(tab) == [3, 0, 0, 0, 0]
 }
 
 test "a game that's left halfway earns nothing" {
   tab = open_tab("/")
   pick(tab, "Sunflower")
-  toss(tab, 275, -10, 70)
+  toss_plate(tab, Toss { height: 275, reach: -10, spin: 70 })
   expect stars_of_tabs(tab) == [0, 0, 0, 0, 0]
 }
 
@@ -47,8 +49,8 @@ test "the sound stays off after a reload" {
 test "one star is kept, but play resumes at that mosaic, as it ended" {
   set_time_limit(120s)
   tab = open_tab("/")
-  for spin in [0, 9] { toss(tab, 290, 0, spin) }
-  toss(tab, 125, -22, -17)
+  for spin in [0, 9] { toss_plate(tab, Toss { height: 290, reach: 0, spin }) }
+  toss_plate(tab, aims.two_sails)
   expect tab.is_visible("2 of 3 gaps filled") and player.stars(tab) == 1
   tab.reload()
   expect stars_of_tabs(tab) == [1, 0, 0, 0, 0]
@@ -59,8 +61,8 @@ test "one star is kept, but play resumes at that mosaic, as it ended" {
 test "one star for getting halfway outlasts a reload, and a new game that earns none" {
   set_time_limit(120s)
   tab = open_tab("/")
-  for _ in 0..2 { toss(tab, 290, 0, 0) }
-  toss(tab, 125, -22, -17)
+  for _ in 0..2 { toss_plate(tab, aims.smash) }
+  toss_plate(tab, aims.two_sails)
   for is_reloaded in [false, true] {
     if is_reloaded { tab.reload() }
     expect tab.is_visible("2 of 3 gaps filled") and player.stars(tab) == 1
@@ -69,7 +71,7 @@ test "one star for getting halfway outlasts a reload, and a new game that earns 
   }
 
   tab.click("Try again")
-  for _ in 0..3 { toss(tab, 290, 0, 0) }
+  for _ in 0..3 { toss_plate(tab, aims.smash) }
   expect tab.is_visible("0 of 3 gaps filled") and player.stars(tab) == 0
   expect player.remark(tab) == "That was the last plate. Never mind, the attic is full of them."
   expect stars_of_tabs(tab) == [1, 0, 0, 0, 0]
@@ -86,10 +88,10 @@ test "two tabs that finish mosaics at the same time both keep their stars" {
   set_time_limit(120s)
   (one, other) = (open_tab("/"), open_tab("/"))
   one.set_frame_rate(5)
-  aim(one, 125, -25, -50)
+  aim(one, aims.all_sails)
   pick(other, "Goldfish")
-  toss(other, 175, 30, -25)
-  aim(other, 225, -45, 15)
+  toss_plate(other, aims.fins)
+  aim(other, aims.weed)
   for tab in [one, other] { tab.click("Toss the plate") }
   wait(8s)
   for tab in [one, other] { expect stars_of_tabs(tab) == [3, 3, 0, 0, 0] }
@@ -99,7 +101,7 @@ test "stars are kept by someone who moves on as soon as the picture looks whole"
   set_time_limit(120s)
   tab = open_tab("/")
   tab.set_frame_rate(5)
-  aim(tab, 125, -25, -50)
+  aim(tab, aims.all_sails)
   tab.click("Toss the plate")
 
   // The sails have landed, and the spare shard is still trying a gap.
@@ -116,7 +118,7 @@ test "the last plate earns its stars as it breaks, however soon the player leave
   set_time_limit(120s)
   tab = open_tab("/")
   tab.set_frame_rate(5)
-  aim(tab, 125, -25, -50)
+  aim(tab, aims.all_sails)
   tab.click("Toss the plate")
   stage = stages[each(0..3)]
   expect becomes_true(4s, () => tab.count(css(stage)) > 0)
@@ -135,7 +137,7 @@ test "the last plate earns its stars as it breaks, however soon the player leave
 test "a look at the next mosaic doesn't empty the one that's half done" {
   set_time_limit(120s)
   tab = open_tab("/")
-  toss(tab, 125, -22, -17)
+  toss_plate(tab, aims.two_sails)
   tab.press_in(css("[role=tab][aria-selected=true]"), "right")
   tab.press("left")
   expect open_gaps(tab) == ["1"] and tab.is_visible("Picnic, 2 left")
@@ -166,7 +168,7 @@ test "all five of the browser's entries open as they were saved" {
   expect tab.attribute("Lagoon, 2 left", "aria-pressed") == "true"
   expect ["Height", "Reach", "Spin"].map(name => tab.value(name)) == ["225", "-12", "-40"]
   expect player.remark(tab) == "Try 125 cm, 36 mm long, and 80°/s clockwise."
-  toss(tab, 125, 36, 80)
+  toss_plate(tab, aims.tree_lagoon)
   expect player.stars(tab) == 2
   expect player.remark(tab) == "Every gap filled from 2 plates, with a little help."
 }

@@ -1,7 +1,8 @@
 // How shards lie in the mosaic, and how they get there.
 import test_tabs { BrowserTab, becomes_true, css, open_tab, wait }
+import ./aims
 import ./content/series { Mosaic }
-import ./player { open_gaps }
+import ./player { aim, open_gaps, toss_plate }
 import ./rules/game { Game }
 import ./rules/outline { Point, centroid }
 import ./rules/shapes { overlap }
@@ -20,7 +21,7 @@ fn roughly_finish_sunflower(tab: BrowserTab) -> Game {
     Toss { height: 275, reach: -7, spin: 103 },
     Toss { height: 275, reach: -22, spin: -24 },
   ] {
-    player.toss(tab, toss.height, toss.reach, toss.spin)
+    toss_plate(tab, toss)
     expect game.toss(pile, toss)
   }
 
@@ -86,10 +87,10 @@ test "a gap's number is in the middle of it, in the mosaic and in the chalk" {
 // Starts a toss whose shards fit only the second sail, so the shard that's there has to move to the
 // first. It returns a selector for the edge of that one, and of the one that stays in the third.
 fn toss_to_move_one_over(tab: BrowserTab) -> (Text, Text) {
-  player.toss(tab, 125, -22, -17)
+  toss_plate(tab, aims.two_sails)
   expect open_gaps(tab) == ["1"]
   edges = [1, 2].map(gap => ".broken-edge[d='{attribute(tab, "#gap-{gap} .broken-edge", "d")}']")
-  player.aim(tab, 125, -8, -49)
+  aim(tab, Toss { height: 125, reach: -8, spin: -49 })
   tab.click("Toss the plate")
   (edges[0], edges[1])
 }

@@ -1,8 +1,9 @@
 // "Show me how" gives the maker's tosses, and costs the third star.
 import test_tabs { BrowserTab, becomes_true, css, open_tab, wait }
+import ./aims
 import ./player {
   aim, best_and_total, pick, piles, remark, save_commission, save_games, saved_toss, stars, title,
-  toss, toss_unaimed,
+  toss_plate, toss_unaimed,
 }
 
 with test_tabs
@@ -14,7 +15,7 @@ const unhelped = "Every gap filled from 1 plate, and not one wasted. I couldn't 
 // Opens a commission whose plates have all been tossed unaimed.
 fn open_stuck(number: Int, piles_tossed: [Int]) -> BrowserTab {
   tab = open_tab("/#{number}")
-  save_commission(tab, number, piles_tossed.map(pile => saved_toss(pile, 220, -50, 0)))
+  save_commission(tab, number, piles_tossed.map(pile => saved_toss(pile, aims.unaimed)))
   tab.reload()
   tab
 }
@@ -40,25 +41,25 @@ test "it asks first, and then gives a toss that finishes with two stars, for tha
   expect tab.is_focused("Toss the plate")
   tab.reload()
   expect piles(tab) == ["3 left"] and remark(tab) == first_toss
-  toss(tab, 225, 26, 70)
+  toss_plate(tab, aims.rosette)
   expect tab.is_visible("Finished!") and stars(tab) == 2 and remark(tab) == helped
   expect best_and_total(tab) == (2, "2")
   tab.click("On to Commission 2")
   expect remark(tab).starts_with("A tree, with leaves still to find.")
-  toss(tab, 125, 36, 80)
-  toss(tab, 225, -12, -40)
+  toss_plate(tab, aims.tree_lagoon)
+  toss_plate(tab, aims.tree_picnic)
   expect stars(tab) == 3 and best_and_total(tab) == (3, "5")
 }
 
 test "three stars that were earned before stay" {
   set_time_limit(120s)
   tab = open_tab("/#1")
-  toss(tab, 225, 26, 70)
+  toss_plate(tab, aims.rosette)
   expect stars(tab) == 3 and remark(tab) == unhelped and not tab.is_visible("Show me how")
   tab.click("Try again")
   toss_unaimed(tab, 3)
   be_shown(tab)
-  toss(tab, 225, 26, 70)
+  toss_plate(tab, aims.rosette)
   for _ in 0..2 {
     expect stars(tab) == 2 and remark(tab) == helped and best_and_total(tab) == (3, "3")
     tab.reload()
@@ -75,9 +76,9 @@ test "it isn't offered twice, or on the five, and its toss outlasts new games" {
   toss_unaimed(tab, 1)
   tab.click("Next plate")
   expect remark(tab) == first_toss
-  toss(tab, 225, 26, 70)
+  toss_plate(tab, aims.rosette)
   expect remark(tab) == "Every gap filled from 2 plates, with a little help."
-  save_games(tab, [(:regatta, List.filled(3, saved_toss(0, 220, -50, 0)))])
+  save_games(tab, [(:regatta, List.filled(3, saved_toss(0, aims.unaimed)))])
   pick(tab, "Regatta")
   expect tab.is_visible("Out of plates") and tab.texts(css(".ending button")) == ["Try again"]
 }
@@ -92,7 +93,7 @@ test "the toss is for the pile in hand, while that has chalk, even if the aim wo
   tab.type("Reach", "110")
   expect remark(tab)
     == "That misses the stone. Try 225 cm, 12 mm short, and 40°/s counterclockwise."
-  toss(tab, 225, -12, -40)
+  toss_plate(tab, aims.tree_picnic)
   expect remark(tab).ends_with("That's all I need from the Picnic plates.")
   tab.click("Picnic, 1 left")
   expect remark(tab).starts_with("I have all that I chalked")
@@ -104,7 +105,7 @@ test "a pile with no chalk left gets no toss to try, even if the aim would miss"
   toss_unaimed(tab, 4)
   be_shown(tab)
   tab.click("Picnic, 2 left")
-  toss(tab, 225, -12, -40)
+  toss_plate(tab, aims.tree_picnic)
   tab.click("Picnic, 1 left")
   expect remark(tab)
     == "I have all that I chalked on this plate, though a lucky shard might fit elsewhere."
@@ -120,7 +121,7 @@ test "a game that's under way in another tab loses its third star, even with its
   other = open_tab("/#1")
   stuck = open_stuck(1, [0, 0, 0])
   other.set_frame_rate(5)
-  aim(other, 225, 26, 70)
+  aim(other, aims.rosette)
   stuck.click("Show me how")
   other.click("Toss the plate")
   stuck.click("Yes, show me")
@@ -133,7 +134,7 @@ test "so does one in a tab that hasn't heard yet" {
   set_time_limit(120s)
   tab = open_tab("/#1")
   tab.store(:local, "shown_how", "[1]", is_heard: false)
-  toss(tab, 225, 26, 70)
+  toss_plate(tab, aims.rosette)
   expect stars(tab) == 2 and remark(tab) == helped and best_and_total(tab) == (2, "2")
 }
 
@@ -142,7 +143,7 @@ test "a game in another tab whose last plate has already broken keeps its three 
   other = open_tab("/#1")
   stuck = open_stuck(1, [0, 0, 0])
   other.set_frame_rate(5)
-  aim(other, 225, 26, 70)
+  aim(other, aims.rosette)
   other.click("Toss the plate")
   stage = each(".cracks", ".award")
   expect becomes_true(8s, () => other.count(css(stage)) > 0)

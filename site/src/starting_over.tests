@@ -1,6 +1,8 @@
 // "Start over" asks before it throws a broken plate's shards away.
 import test_tabs { BrowserTab, becomes_true, css, open_tab, wait }
-import ./player { aim, makers_tosses, readings, save_games, stars, start_over, toss }
+import ./aims
+import ./player { aim, makers_tosses, readings, save_games, stars, start_over, toss_plate }
+import ./rules/toss { Toss }
 
 with test_tabs
 
@@ -15,7 +17,7 @@ fn shows(tab: BrowserTab, filled: Int, left: Int) -> Bool {
 test "it asks once a plate is broken, and only agreeing loses the game" {
   set_time_limit(120s)
   tab = open_tab("/")
-  toss(tab, 125, -22, -17)
+  toss_plate(tab, aims.two_sails)
   tab.click("Start over")
   expect is_asking(tab) and tab.is_visible("Start the Regatta over?")
   tab.press("escape")
@@ -32,7 +34,7 @@ test "it asks while the first plate's shards are moving, and they settle if that
   set_time_limit(120s)
   tab = open_tab("/")
   tab.set_frame_rate(5)
-  aim(tab, 125, -22, -17)
+  aim(tab, aims.two_sails)
   tab.click("Toss the plate")
   stage = each(".cracks", ".leftover", ".traveler")
   expect becomes_true(4s, () => tab.count(css(stage)) > 0)
@@ -46,7 +48,7 @@ test "a game that ends behind the question is kept or cleared by the answer, and
   set_time_limit(120s)
   tab = open_tab("/")
   tab.set_frame_rate(5)
-  aim(tab, 125, -25, -50)
+  aim(tab, aims.all_sails)
   tab.click("Toss the plate")
   expect becomes_true(4s, () => tab.count(css(".cracks")) > 0)
   tab.click("Start over")
@@ -74,10 +76,10 @@ test "it asks about a game that's over, and Enter alone doesn't agree" {
 test "with no plate broken it doesn't ask, and so leaves another tab's game alone" {
   set_time_limit(120s)
   (playing, idle) = (open_tab("/"), open_tab("/"))
-  toss(playing, 125, -22, -17)
+  toss_plate(playing, aims.two_sails)
 
   // A plate that misses the stone isn't broken.
-  toss(idle, 125, 105, 0)
+  toss_plate(idle, Toss { height: 125, reach: 105, spin: 0 })
   idle.click("Start over")
   expect shows(idle, 0, 3) and readings(idle) == ["220 cm, 6 cracks", "50 mm short", "none"]
   playing.reload()
