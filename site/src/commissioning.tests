@@ -1,8 +1,9 @@
 // Commissions are played and kept as the five mosaics are.
-import test_tabs { becomes_true, css, open_tab, wait }
+import test_tabs { css, open_tab, wait }
 import ./aims
 import ./player {
-  aim, best_and_total, open_gaps, pick, piles, readings, remark, stars, title, toss_plate,
+  aim, best_and_total, let_fly, open_gaps, pick, piles, readings, remark, stars, title, toss_plate,
+  toss_until,
 }
 import ./rules/toss { Toss }
 
@@ -37,9 +38,7 @@ test "neither the title's stars nor the total give a result away before the shar
   tab = open_tab("/")
   tab.set_frame_rate(5)
   pick(tab, "Commissions")
-  aim(tab, aims.rosette)
-  tab.click("Toss the plate")
-  expect becomes_true(4s, () => tab.count(css(".traveler")) > 0)
+  toss_until(tab, aims.rosette, :fitting)
   expect best_and_total(tab) == (0, "0")
   pick(tab, "Regatta")
   expect best_and_total(tab).1 == "3"
@@ -117,7 +116,7 @@ test "tabs that play a mosaic and two commissions at the same time each keep the
   aim(first, aims.rosette)
   aim(second, aims.tree_lagoon)
   regatta.set_frame_rate(5)
-  for tab in [regatta, first, second] { tab.click("Toss the plate") }
+  for tab in [regatta, first, second] { let_fly(tab) }
   wait(8s)
   for tab in [regatta, first, second] {
     was_on = if title(tab) == "Regatta" { "Regatta" } else { "Commissions" }

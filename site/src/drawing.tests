@@ -3,7 +3,7 @@ import test_tabs { BrowserTab, becomes_true, css, open_tab, wait }
 import ./aims
 import ./content/cupboard
 import ./content/series { Mosaic }
-import ./player { aim, toss_plate }
+import ./player { aim, let_fly, toss_plate, toss_until, wait_for }
 import ./rules/game { Game }
 import ./rules/outline { Point, centroid, covers }
 import ./rules/rim { Form }
@@ -64,12 +64,12 @@ test "a perfect shard lies just over its gap, where the number was" {
 test "a shard sets off from where it lay on the bench" {
   set_time_limit(120s)
   tab = open_tab("/")
-  aim(tab, aims.all_sails)
-  tab.click("Toss the plate")
-  expect becomes_true(3s, () => tab.count(css(".leftover")) == 4)
+  toss_until(tab, aims.all_sails, :parting, within: 3s)
+  expect tab.count(css(".leftover")) == 4
   wait(300ms)
   lying = tab.bounding_boxes(css(".leftover .broken-edge"))[3]
-  expect becomes_true(1s, () => tab.count(css(".traveler")) == 4)
+  wait_for(tab, :fitting, within: 1s)
+  expect tab.count(css(".traveler")) == 4
   leaving = tab.bounding_boxes(css(".traveler .broken-edge"))[3]
   expect leaving.x.is_near(lying.x, 1.0) and leaving.y.is_near(lying.y, 1.0)
   expect leaving.width.is_near(lying.width, 1.0)
@@ -90,8 +90,9 @@ test "the blue mark's arms point the way that the cracks then go" {
   tab = open_tab("/")
   aim(tab, Toss { height: 175, reach: 0, spin: 0 })
   arms = points(attribute(tab, ".starts", "d")).filter(end => end.length() > 0.0)
-  tab.click("Toss the plate")
-  expect becomes_true(2s, () => tab.count(css(".cracks")) == 1)
+  let_fly(tab)
+  wait_for(tab, :cracking, within: 2s)
+  expect tab.count(css(".cracks")) == 1
   bends = points(attribute(tab, ".cracks", "d"))
   expect arms.size == 5 and arms.all(end => bends.any(bend => (bend - end).length() < 35.0))
 }
@@ -124,9 +125,8 @@ test "the bench shows all of a plate's flaws, and then all the cracks that they 
   }
 
   toss = Toss { height: 290, reach: -30, spin: 0 }
-  aim(tab, toss)
-  tab.click("Toss the plate")
-  expect becomes_true(2s, () => tab.count(css(".cracks")) == 1)
+  toss_until(tab, toss, :cracking, within: 2s)
+  expect tab.count(css(".cracks")) == 1
   drawn = attribute(tab, ".cracks", "d")[1..].split('M').list().map(line => points("M{line}"))
   cracks = clay.fracture(toss.strike()).cracks
   expect drawn.size > 7 and drawn == cracks.map(line => line.map(bend => bend.vector()))
@@ -141,9 +141,8 @@ test "the bench shows all of a plate's flaws, and then all the cracks that they 
 // Tosses a plate, and waits for the cracks to be uncovered this far from the strike.
 fn cracks_spread_to(tab: BrowserTab, toss: Toss, distance: F64) -> Bool {
   tab.set_frame_rate(20)
-  aim(tab, toss)
-  tab.click("Toss the plate")
-  expect becomes_true(2s, () => tab.count(css(".cracks")) == 1)
+  toss_until(tab, toss, :cracking, within: 2s)
+  expect tab.count(css(".cracks")) == 1
   shock = clip_path(tab, ".cracks")
   becomes_true(
     1s,

@@ -1,6 +1,8 @@
 // Stepping from one commission to the next, and typing a number.
-import test_tabs { BrowserTab, becomes_true, css, open_tab }
-import ./player { enter_number, open_commission, open_gaps, pick, piles, readings, remark, title }
+import test_tabs { BrowserTab, css, open_tab }
+import ./player {
+  enter_number, let_fly, open_commission, open_gaps, pick, piles, readings, remark, title, wait_for,
+}
 
 with test_tabs
 
@@ -49,8 +51,8 @@ test "a commission that's left as its plate cracks keeps that plate, and the nex
   tab = open_tab("/")
   tab.set_frame_rate(5)
   open_commission(tab, 2)
-  tab.click("Toss the plate")
-  expect becomes_true(4s, () => tab.count(css(".cracks")) > 0)
+  let_fly(tab)
+  wait_for(tab, :cracking)
   tab.click("Next commission")
   pick(tab, "Regatta")
   expect tab.address() == "/"

@@ -1,7 +1,7 @@
 // What the page does while a plate is in the air.
-import test_tabs { becomes_true, css, open_tab, wait }
+import test_tabs { css, open_tab, wait }
 import ./aims
-import ./player { aim, open_gaps, toss_plate }
+import ./player { aim, let_fly, open_gaps, start_toss, toss_plate, toss_until, wait_for }
 import ./rules/outline { Point, centroid }
 import ./rules/toss { Toss }
 import ./rules/vector { xy }
@@ -15,7 +15,7 @@ test "the plate flies along its arc, turning as it goes" {
   expect tab.attribute(css(".arc"), "d") == "M84 196Q279.5 -56.9 475 196"
   expect tab.texts(css(".reached")) == ["whack · 6 cracks"]
   expect (tab.attribute(css("#yard .landing"), "transform") else "").ends_with("rotate(60)")
-  tab.click("Toss the plate")
+  let_fly(tab)
   wait(680ms)
   turn = (tab.attribute(css(".flyer"), "transform") else "").cut_text("rotate(").1 else ""
   expect (turn.replace(")", "").to_float() else 0.0).is_near(30.0, 2.0)
@@ -39,8 +39,7 @@ test "pressing Toss again in midair breaks only one plate" {
 test "starting over in the middle of a toss calls it off" {
   set_time_limit(120s)
   tab = open_tab("/")
-  aim(tab, aims.all_sails)
-  tab.click("Toss the plate")
+  start_toss(tab, aims.all_sails)
   (delay, has_broken) = each((500ms, false), (1500ms, true), (3s, true))
   wait(delay)
   if has_broken { player.start_over(tab) } else { tab.click("Start over") }
@@ -54,9 +53,7 @@ test "a toss that finishes one mosaic leaves no mark on another that's chosen me
   tab = open_tab("/")
   player.pick(tab, "Goldfish")
   toss_plate(tab, aims.fins)
-  aim(tab, aims.weed)
-  tab.click("Toss the plate")
-  expect becomes_true(4s, () => tab.count(css(".traveler")) > 0)
+  toss_until(tab, aims.weed, :fitting)
   player.pick(tab, "Regatta")
   wait(8s)
   expect open_gaps(tab) == ["1", "2", "3"] and tab.texts(css("#bench .tag")) == ["1", "2", "3"]
@@ -73,13 +70,13 @@ test "a plate that misses the stone comes back whole" {
 test "the plate cracks, and then its shards all travel before any gap is filled" {
   set_time_limit(120s)
   tab = open_tab("/")
-  aim(tab, aims.all_sails)
-  tab.click("Toss the plate")
-  expect becomes_true(2s, () => tab.count(css(".cracks")) == 1)
+  toss_until(tab, aims.all_sails, :cracking, within: 2s)
+  expect tab.count(css(".cracks")) == 1
 
   // The strike is 250 units from the middle, and 50.5 degrees round.
   expect (tab.attribute(css(".cracks"), "d") else "").split_text("M159 193L").list().size == 1 + 4
-  expect becomes_true(2s, () => tab.count(css(".traveler")) == 4)
+  wait_for(tab, :fitting, within: 2s)
+  expect tab.count(css(".traveler")) == 4
   expect open_gaps(tab) == ["1", "2", "3"] and tab.count(css(".leftover")) == 0
   wait(3s)
   expect open_gaps(tab) == [] and tab.count(css(".traveler")) == 0
@@ -89,7 +86,7 @@ test "a plate can't be swapped in midair, and choosing the same mosaic again cha
   tab = open_tab("/")
   tab.set_frame_rate(5)
   player.pick(tab, "Goldfish")
-  tab.click("Toss the plate")
+  let_fly(tab)
   wait(400ms)
   tab.click("Ivy, 2 left")
   player.pick(tab, "Goldfish")
@@ -100,8 +97,7 @@ test "a plate can't be swapped in midair, and choosing the same mosaic again cha
 test "someone who asks for less motion gets the result at once" {
   tab = open_tab("/")
   tab.set_reduced_motion(true)
-  aim(tab, aims.all_sails)
-  tab.click("Toss the plate")
+  start_toss(tab, aims.all_sails)
   expect tab.is_visible("3 of 3 gaps filled")
 }
 
@@ -125,9 +121,7 @@ test "the debris hops away from the spot that was struck" {
   set_time_limit(120s)
   tab = open_tab("/")
   tab.set_frame_rate(5)
-  aim(tab, Toss { height: 125, reach: -60, spin: 0 })
-  tab.click("Toss the plate")
-  expect becomes_true(4s, () => tab.count(css(".leftover")) > 0)
+  toss_until(tab, Toss { height: 125, reach: -60, spin: 0 }, :parting)
   count = tab.count(css("#yard .broken-edge"))
   expect count >= 4
   for nth in 1..=count {
@@ -142,9 +136,7 @@ test "the shards start together as the plate, and part without a jump" {
   set_time_limit(120s)
   tab = open_tab("/")
   tab.set_frame_rate(30)
-  aim(tab, Toss { height: 60, reach: 0, spin: 0 })
-  tab.click("Toss the plate")
-  expect becomes_true(3s, () => tab.count(css(".leftover")) > 0)
+  toss_until(tab, Toss { height: 60, reach: 0, spin: 0 }, :parting, within: 3s)
   shard = ":nth-child(1 of .leftover)"
   first_corner = points(attribute(tab, "{shard} > .broken-edge", "d"))[0]
   var drifts = List<F64>()

@@ -2,7 +2,7 @@
 import test_tabs { BrowserTab, becomes_true, css, open_tab }
 import ./content/cupboard
 import ./content/series { Mosaic }
-import ./player { aim, toss_plate }
+import ./player { toss_plate, toss_until, wait_for }
 import ./rules/game { Game }
 import ./rules/outline { Point }
 import ./rules/pattern { Pattern }
@@ -55,13 +55,11 @@ test "each shard keeps its part of the pattern in the yard, on the bench, in the
   for pile, toss in tosses {
     shards = game.piles[pile].plate.shatter(toss.strike())
     expect shards.size == 20
-    aim(tab, toss)
-    tab.click("Toss the plate")
-    expect becomes_true(4s, () => tab.count(css(".leftover")) > 0)
+    toss_until(tab, toss, :parting)
     expect_shards(tab, "#yard g", shards)
     expect_shards(tab, ".leftover", shards)
 
-    expect becomes_true(2s, () => tab.count(css(".traveler")) > 0)
+    wait_for(tab, :fitting, within: 2s)
     expect_shards(tab, ".traveler", shards)
     expect_shards(tab, ".set", set_shards(game))
 
@@ -89,9 +87,7 @@ test "a shard that moves over keeps its pattern, beside set shards from another 
     expect game.toss(pile, toss)
   }
 
-  aim(tab, Toss { height: 225, reach: -36, spin: 17 })
-  tab.click("Toss the plate")
-  expect becomes_true(5s, () => tab.count(css(".traveler")) > 0)
+  toss_until(tab, Toss { height: 225, reach: -36, spin: 17 }, :fitting, within: 5s)
 
   // Shard 1 moves while gap 1 is filled, so only their places keep their clips apart.
   mover = game.fitter.shards[1]

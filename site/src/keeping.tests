@@ -1,8 +1,8 @@
 // A game that's over stays as it ended, until the player starts it again.
-import test_tabs { BrowserTab, becomes_true, css, open_tab }
+import test_tabs { BrowserTab, css, open_tab }
 import ./aims
 import ./content/series { Mosaic }
-import ./player { aim, makers_tosses, pick, remark, save_games, stars, toss_plate }
+import ./player { Stage, makers_tosses, pick, remark, save_games, stars, toss_plate, toss_until }
 import ./svg { attribute }
 
 with test_tabs
@@ -67,10 +67,7 @@ test "a game is kept from the moment that its last plate breaks" {
   set_time_limit(120s)
   tab = open_tab("/")
   tab.set_frame_rate(5)
-  aim(tab, aims.all_sails)
-  tab.click("Toss the plate")
-  stage = each(".cracks", ".traveler")
-  expect becomes_true(4s, () => tab.count(css(stage)) > 0)
+  toss_until(tab, aims.all_sails, each(Stage.cracking, Stage.fitting))
   if each(true, false) { pick(tab, "Sunflower") } else { tab.reload() }
   pick(tab, "Regatta")
   expect tab.is_visible("Finished!") and stars(tab) == 3 and tab.count(css(".set")) == 3

@@ -1,5 +1,5 @@
 // Steps and questions that the page's tests share.
-import test_tabs { BrowserTab, css, wait }
+import test_tabs { BrowserTab, becomes_true, css, wait }
 import ./aims
 import ./content/series { Mosaic }
 import ./rules/toss { Toss }
@@ -12,6 +12,39 @@ pub fn aim(tab: BrowserTab, toss: Toss) {
   tab.type("Spin", "{toss.spin}")
 }
 
+// Tosses the plate in hand, however it's aimed, and leaves it in the air.
+pub fn let_fly(tab: BrowserTab) { tab.click("Toss the plate") }
+
+pub fn start_toss(tab: BrowserTab, toss: Toss) {
+  aim(tab, toss)
+  let_fly(tab)
+}
+
+// The stages of a plate that hits the stone, in order, each with something that's first drawn then.
+pub table Stage | selector: Str {
+  // The cracks spread over the whole plate.
+  cracking      | ".cracks"
+  // Its shards drift apart on the bench, where they're all drawn as leftovers for now.
+  parting       | ".leftover"
+  // They travel to the mosaic.
+  fitting       | ".traveler"
+  // One has reached a rougher shard, which rises out of its gap.
+  lifting       | ".lifted"
+  // Those that fit are set. This only tells on a mosaic that was empty.
+  settled       | ".set"
+  // If that has ended the game, its stars are shown.
+  ended         | ".award"
+}
+
+pub fn wait_for(tab: BrowserTab, stage: Stage, within: Duration = 4s) {
+  expect becomes_true(within, () => tab.count(css(stage.selector)) > 0)
+}
+
+pub fn toss_until(tab: BrowserTab, toss: Toss, stage: Stage, within: Duration = 4s) {
+  start_toss(tab, toss)
+  wait_for(tab, stage, within: within)
+}
+
 // Aims and tosses the plate in hand, and waits for its shards to settle.
 pub fn toss_plate(tab: BrowserTab, toss: Toss) {
   aim(tab, toss)
@@ -19,7 +52,7 @@ pub fn toss_plate(tab: BrowserTab, toss: Toss) {
   // The same aim again moves no slider, and so hasn't cleared the last plate away.
   if tab.is_visible("Next plate") { tab.click("Next plate") }
   tab.set_frame_rate(5)
-  tab.click("Toss the plate")
+  let_fly(tab)
   wait(8s)
 }
 

@@ -2,7 +2,9 @@
 import test_tabs { BrowserTab, becomes_true, css, open_tab, wait }
 import ./aims
 import ./content/puzzle { Puzzle }
-import ./player { aim, open_gaps, pick, remark, saved_toss, stars, toss_plate }
+import ./player {
+  Stage, open_gaps, pick, remark, saved_toss, stars, start_toss, toss_plate, toss_until, wait_for,
+}
 import ./rules/fitter { likeness }
 import ./rules/toss { Toss }
 import ./svg { attribute }
@@ -223,9 +225,8 @@ fn toss_to_replace_two(tab: BrowserTab) -> List<Text> {
   take_ivy(tab)
   toss_plate(tab, rough)
   edges = [3, 5].map(gap => ".broken-edge[d='{attribute(tab, "#gap-{gap} .broken-edge", "d")}']")
-  aim(tab, perfect)
   tab.set_frame_rate(20)
-  tab.click("Toss the plate")
+  start_toss(tab, perfect)
   edges
 }
 
@@ -280,9 +281,7 @@ test "one shard moves over while another is replaced, and a reload leaves each w
   pick(tab, "Sunflower")
   toss_plate(tab, first)
   before = held_from(tab, sunflower, 0, first)
-  aim(tab, second)
-  tab.click("Toss the plate")
-  expect becomes_true(6s, () => tab.count(css(".lifted")) > 0)
+  toss_until(tab, second, :lifting, within: 6s)
   expect tab.count(css(".lifted")) == 1 and tab.count(css(".traveler")) == 20 + 1
   wait(4s)
   expect remark(tab).starts_with("2 of the 20 shards found a gap, and 1 replaced a rougher one.")
@@ -308,8 +307,7 @@ test "leaving while the shards travel keeps the closer ones, and nothing of the 
   set_time_limit(120s)
   tab = open_tab("/")
   edges = toss_to_replace_two(tab)
-  stage = each(".traveler", ".lifted")
-  expect becomes_true(6s, () => tab.count(css(stage)) > 0)
+  wait_for(tab, each(Stage.fitting, Stage.lifting), within: 6s)
   if each(true, false) { pick(tab, "Regatta") } else { tab.reload() }
   expect tab.count(css("#mosaic .broken-edge")) == 0
   pick(tab, "Goldfish")

@@ -1,7 +1,7 @@
 // A game that's under way is still there when the player comes back to it.
-import test_tabs { BrowserTab, becomes_true, css, open_tab, wait }
+import test_tabs { BrowserTab, css, open_tab, wait }
 import ./aims
-import ./player { aim, pick, readings, remark, toss_plate }
+import ./player { Stage, pick, readings, remark, start_toss, toss_plate, wait_for }
 import ./rules/toss { Toss }
 import ./svg { attribute }
 
@@ -31,8 +31,7 @@ fn begin_goldfish(tab: BrowserTab) {
   tab.set_frame_rate(5)
   pick(tab, "Goldfish")
   tab.click("Ivy, 2 left")
-  aim(tab, Toss { height: 235, reach: 49, spin: 148 })
-  tab.click("Toss the plate")
+  start_toss(tab, Toss { height: 235, reach: 49, spin: 148 })
 }
 
 test "a game is as it was left, however the player left it and however soon" {
@@ -44,8 +43,7 @@ test "a game is as it was left, however the player left it and however soon" {
   expect stayer.is_visible("3 of 7 gaps filled")
 
   begin_goldfish(leaver)
-  stage = each(".cracks", ".traveler", ".set")
-  expect becomes_true(8s, () => leaver.count(css(stage)) > 0)
+  wait_for(leaver, each(Stage.cracking, Stage.fitting, Stage.settled), within: 8s)
   leave_and_return(leaver, each(0..3))
   expect standing(leaver) == standing(stayer)
 }

@@ -1,6 +1,6 @@
-import test_tabs { BrowserTab, becomes_true, css, open_blank_tab, open_tab, wait }
+import test_tabs { BrowserTab, css, open_blank_tab, open_tab, wait }
 import ./aims
-import ./player { aim, open_gaps, pick, toss_plate }
+import ./player { Stage, aim, let_fly, open_gaps, pick, toss_plate, toss_until }
 import ./rules/toss { Toss }
 
 with test_tabs
@@ -92,7 +92,7 @@ test "two tabs that finish mosaics at the same time both keep their stars" {
   pick(other, "Goldfish")
   toss_plate(other, aims.fins)
   aim(other, aims.weed)
-  for tab in [one, other] { tab.click("Toss the plate") }
+  for tab in [one, other] { let_fly(tab) }
   wait(8s)
   for tab in [one, other] { expect stars_of_tabs(tab) == [3, 3, 0, 0, 0] }
 }
@@ -101,27 +101,19 @@ test "stars are kept by someone who moves on as soon as the picture looks whole"
   set_time_limit(120s)
   tab = open_tab("/")
   tab.set_frame_rate(5)
-  aim(tab, aims.all_sails)
-  tab.click("Toss the plate")
+  toss_until(tab, aims.all_sails, :fitting)
 
-  // The sails have landed, and the spare shard is still trying a gap.
-  expect becomes_true(4s, () => tab.count(css(".traveler")) > 0)
+  // By then the sails have landed, and the spare shard is still trying a gap.
   wait(1600ms)
   pick(tab, "Goldfish")
   expect stars_of_tabs(tab) == [3, 0, 0, 0, 0]
 }
 
-// Something that's drawn only while a broken plate cracks, parts and is fitted, in that order.
-const stages = [".cracks", ".leftover", ".traveler"]
-
 test "the last plate earns its stars as it breaks, however soon the player leaves" {
   set_time_limit(120s)
   tab = open_tab("/")
   tab.set_frame_rate(5)
-  aim(tab, aims.all_sails)
-  tab.click("Toss the plate")
-  stage = stages[each(0..3)]
-  expect becomes_true(4s, () => tab.count(css(stage)) > 0)
+  toss_until(tab, aims.all_sails, each(Stage.cracking, Stage.parting, Stage.fitting))
 
   // They don't show until the shards have settled, since that would give the result away.
   expect stars_of_tabs(tab) == [0, 0, 0, 0, 0]

@@ -2,7 +2,7 @@
 import test_tabs { BrowserTab, becomes_true, css, open_tab, wait }
 import ./aims
 import ./content/series { Mosaic }
-import ./player { aim, open_gaps, toss_plate }
+import ./player { open_gaps, start_toss, toss_plate }
 import ./rules/game { Game }
 import ./rules/outline { Point, centroid }
 import ./rules/shapes { overlap }
@@ -90,8 +90,7 @@ fn toss_to_move_one_over(tab: BrowserTab) -> (Text, Text) {
   toss_plate(tab, aims.two_sails)
   expect open_gaps(tab) == ["1"]
   edges = [1, 2].map(gap => ".broken-edge[d='{attribute(tab, "#gap-{gap} .broken-edge", "d")}']")
-  aim(tab, Toss { height: 125, reach: -8, spin: -49 })
-  tab.click("Toss the plate")
+  start_toss(tab, Toss { height: 125, reach: -8, spin: -49 })
   (edges[0], edges[1])
 }
 

@@ -1,9 +1,9 @@
 // "Show me how" gives the maker's tosses, and costs the third star.
-import test_tabs { BrowserTab, becomes_true, css, open_tab, wait }
+import test_tabs { BrowserTab, css, open_tab, wait }
 import ./aims
 import ./player {
-  aim, best_and_total, pick, piles, remark, save_commission, save_games, saved_toss, stars, title,
-  toss_plate, toss_unaimed,
+  Stage, aim, best_and_total, let_fly, pick, piles, remark, save_commission, save_games, saved_toss,
+  stars, title, toss_plate, toss_unaimed, toss_until,
 }
 
 with test_tabs
@@ -123,7 +123,7 @@ test "a game that's under way in another tab loses its third star, even with its
   other.set_frame_rate(5)
   aim(other, aims.rosette)
   stuck.click("Show me how")
-  other.click("Toss the plate")
+  let_fly(other)
   stuck.click("Yes, show me")
   expect other.count(css(".flyer")) == 1 and remark(other) == first_toss
   wait(8s)
@@ -143,10 +143,7 @@ test "a game in another tab whose last plate has already broken keeps its three 
   other = open_tab("/#1")
   stuck = open_stuck(1, [0, 0, 0])
   other.set_frame_rate(5)
-  aim(other, aims.rosette)
-  other.click("Toss the plate")
-  stage = each(".cracks", ".award")
-  expect becomes_true(8s, () => other.count(css(stage)) > 0)
+  toss_until(other, aims.rosette, each(Stage.cracking, Stage.ended), within: 8s)
   be_shown(stuck)
   wait(5s)
   expect stars(other) == 3 and remark(other) == unhelped and best_and_total(other) == (3, "3")

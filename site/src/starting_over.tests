@@ -1,7 +1,9 @@
 // "Start over" asks before it throws a broken plate's shards away.
-import test_tabs { BrowserTab, becomes_true, css, open_tab, wait }
+import test_tabs { BrowserTab, css, open_tab, wait }
 import ./aims
-import ./player { aim, makers_tosses, readings, save_games, stars, start_over, toss_plate }
+import ./player {
+  Stage, makers_tosses, readings, save_games, stars, start_over, toss_plate, toss_until,
+}
 import ./rules/toss { Toss }
 
 with test_tabs
@@ -34,10 +36,7 @@ test "it asks while the first plate's shards are moving, and they settle if that
   set_time_limit(120s)
   tab = open_tab("/")
   tab.set_frame_rate(5)
-  aim(tab, aims.two_sails)
-  tab.click("Toss the plate")
-  stage = each(".cracks", ".leftover", ".traveler")
-  expect becomes_true(4s, () => tab.count(css(stage)) > 0)
+  toss_until(tab, aims.two_sails, each(Stage.cracking, Stage.parting, Stage.fitting))
   tab.click("Start over")
   tab.click("Keep this game")
   wait(5s)
@@ -48,9 +47,7 @@ test "a game that ends behind the question is kept or cleared by the answer, and
   set_time_limit(120s)
   tab = open_tab("/")
   tab.set_frame_rate(5)
-  aim(tab, aims.all_sails)
-  tab.click("Toss the plate")
-  expect becomes_true(4s, () => tab.count(css(".cracks")) > 0)
+  toss_until(tab, aims.all_sails, :cracking)
   tab.click("Start over")
   wait(5s)
   (answer, tally) =
