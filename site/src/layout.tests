@@ -9,10 +9,14 @@ import ./rules/toss { Toss }
 
 with test_tabs
 
-const small_screens = [(360, 640), (390, 664), (740, 360), (844, 390), (768, 1024)]
+// Phones, upright and sideways, and a tablet.
+const small_screens: List<(Int, Int)> = [
+  (360, 640), (390, 664), (740, 360), (844, 390), (768, 1024),
+]
 
-// The tightest window on each side of every change of layout, and some that are far from any.
-const other_screens = [
+// Those, the tightest window on each side of every change of layout, and some that are far from
+// any.
+const all_screens: List<(Int, Int)> = small_screens + [
   (360, 740),
   (360, 2000),
   (390, 844),
@@ -30,6 +34,7 @@ const other_screens = [
   (861, 701),
   (1024, 768),
   (1366, 640),
+  (1366, 650),
   (1366, 660),
   (1366, 701),
   (1920, 1000),
@@ -37,7 +42,49 @@ const other_screens = [
   (2560, 639),
 ]
 
-const always_shown = "h1, [role=tab], .tools button, .frame, h2, .tally, .remark"
+// How many boxes of one kind have to show.
+data Part { selector: Text, count: Int = 1 }
+
+const always_shown: List<Part> = [
+  Part { selector: "h1" },
+  Part { selector: "[role=tab]", count: 6 },
+  Part { selector: ".tools button", count: 3 },
+  Part { selector: ".frame" },
+  Part { selector: "h2" },
+  Part { selector: ".tally" },
+  Part { selector: ".remark" },
+]
+
+fn parts_in_play(piles: Int) -> List<Part> {
+  [
+    Part { selector: "#bench" },
+    Part { selector: "#yard" },
+    Part { selector: ".pile", count: piles },
+    Part { selector: "label", count: 3 },
+    Part { selector: "#go" },
+  ]
+}
+
+fn parts_of_ending(buttons: Int) -> List<Part> {
+  [
+    Part { selector: ".award" },
+    Part { selector: ".ending h2" },
+    Part { selector: ".ending button", count: buttons },
+  ]
+}
+
+// Only a commission has a finder, and it also has its best stars.
+type Finder = absent | shown | refusing
+
+fn parts_with(finder: Finder) -> List<Part> {
+  finders = if finder == :absent { 0 } else { 1 }
+  [
+    Part { selector: ".best", count: finders },
+    Part { selector: ".finder button", count: 3 * finders },
+    Part { selector: ".finder input", count: finders },
+    Part { selector: ".refusal:not(:empty)", count: if finder == :refusing { 1 } else { 0 } },
+  ]
+}
 
 // A touch screen has larger text and controls.
 fn open_on(is_touch: Bool) -> BrowserTab {
@@ -52,11 +99,12 @@ fn are_apart(boxes: [BoundingBox]) -> Bool {
   boxes.all(box => boxes.count(other => other.overlaps(box)) == 1)
 }
 
-fn expect_in_view(tab: BrowserTab, screen: (Int, Int), parts: Str, count: Int) {
+fn expect_in_view(tab: BrowserTab, screen: (Int, Int), own_parts: [Part], finder: Finder) {
   tab.resize(screen.0, screen.1)
   (width, height) = (F64(screen.0), F64(screen.1))
-  boxes = tab.bounding_boxes(css("{always_shown}, {parts}"))
-  expect (screen, boxes.size) == (screen, 14 + count)
+  parts = always_shown + own_parts + parts_with(finder)
+  boxes = tab.bounding_boxes(css(parts.map(it => it.selector).join(", ")))
+  expect (screen, Int(boxes.size)) == (screen, parts.sum(it => it.count))
   outside = boxes.filter(
     it => it.x < 0.0 or it.y < 0.0 or it.x + it.width > width or it.y + it.height > height
   )
@@ -66,12 +114,8 @@ fn expect_in_view(tab: BrowserTab, screen: (Int, Int), parts: Str, count: Int) {
   expect not tab.overflows_horizontally(css("html, [role=tablist], .remark"))
 }
 
-// A commission also has its best stars, and the four controls that choose a number.
-const commission_parts = ".best, .finder button, .finder input"
-
-fn expect_playable(tab: BrowserTab, screen: (Int, Int), piles: Int, extras: Int = 0) {
-  parts = "#bench, #yard, .pile, label, #go, {commission_parts}, .refusal:not(:empty)"
-  expect_in_view(tab, screen, parts, piles + 6 + extras)
+fn expect_playable(tab: BrowserTab, screen: (Int, Int), piles: Int, finder: Finder = :absent) {
+  expect_in_view(tab, screen, parts_in_play(piles), finder)
 
   // The narrowest plate is an oval, which takes up 1,720 of the bench's 2,400 units.
   across = tab.bounding_box(css("#bench")).width * 1720.0 / 2400.0
@@ -111,45 +155,45 @@ test "on a small screen, all of every mosaic's game is in view, and large enough
 
 // The Regatta has the longest remark and the tallest pile, and the Rooster has the most piles and
 // the closest gaps.
-test "so it is in a window of any other shape, with the longest remark and the longest reading" {
+test "a mosaic's game is in view in any window, with the longest remark and the longest reading" {
   set_time_limit(120s)
   tab = open_on(each(false, true))
   (title, piles, gaps) = each(("Regatta", 1, 3), ("Rooster", 3, 8))
   pick(tab, title)
   tab.type("Spin", "-360")
-  for screen in small_screens[..] + other_screens[..] {
+  for screen in all_screens {
     expect_playable(tab, screen, piles)
     expect_clear_discs(tab, screen, gaps)
   }
 }
 
-test "so are the mosaic, the stars, the verdict and the buttons of a game that's over" {
+test "the mosaic, stars, verdict and buttons of a game that's over are in view in any window" {
   set_time_limit(120s)
   tab = open_on(each(false, true))
   halfway = List.filled(2, saved_toss(0, aims.smash)) + [saved_toss(0, aims.two_sails)]
   (tosses, buttons) = each((makers_tosses(:regatta), 2), (halfway, 1))
   save_games(tab, [(:regatta, tosses)])
   tab.reload()
-  for screen in small_screens[..] + other_screens[..] {
-    expect_in_view(tab, screen, ".award, .ending button", 2 + buttons)
+  for screen in all_screens {
+    expect_in_view(tab, screen, parts_of_ending(buttons), :absent)
   }
 }
 
 // 1 has the tallest pile, and 453 has as many gaps as any.
-test "so is a commission, with the ways to choose a number and a refusal" {
+test "a commission is in view in any window, with the ways to choose a number and a refusal" {
   set_time_limit(120s)
   tab = open_on(each(false, true))
   (number, piles, gaps) = each((1, 1, 3), (453, 3, 12), (999, 3, 10))
   open_commission(tab, number)
   enter_number(tab, "abc")
   tab.type("Spin", "-360")
-  for screen in small_screens[..] + other_screens[..] + [(1366, 650)] {
-    expect_playable(tab, screen, piles, extras: 6)
+  for screen in all_screens {
+    expect_playable(tab, screen, piles, finder: :refusing)
     expect_clear_discs(tab, screen, gaps)
   }
 }
 
-test "so it is with the widest tally and a long report" {
+test "a commission is in view in any window, with the widest tally and a long report" {
   set_time_limit(120s)
   tab = open_on(each(false, true))
   save_commission(tab, 453, [
@@ -159,24 +203,23 @@ test "so it is with the widest tally and a long report" {
   open_commission(tab, 453)
   toss_plate(tab, Toss { height: 225, reach: 20, spin: 20 })
   expect tab.is_visible("10 of 12 gaps filled") and player.remark(tab).ends_with("the right spot.")
-  for screen in small_screens[..] + other_screens[..] {
-    expect_playable(tab, screen, 3, extras: 5)
+  for screen in all_screens {
+    expect_playable(tab, screen, 3, finder: :shown)
     expect_clear_discs(tab, screen, 2)
   }
 }
 
 // Taking aim clears the report away, so the sliders would otherwise move under a finger.
 fn expect_room_for_report(tab: BrowserTab, open_gaps: Int) {
-  screens = small_screens[..] + other_screens[..] + [(1366, 650)]
   var places = List<List<BoundingBox>>()
-  for screen in screens {
-    expect_playable(tab, screen, 3, extras: 5)
+  for screen in all_screens {
+    expect_playable(tab, screen, 3, finder: :shown)
     expect_clear_discs(tab, screen, open_gaps)
     places.push(tab.bounding_boxes(css("#bench, #yard, input")))
   }
 
   tab.click("Next plate")
-  for i, screen in screens {
+  for i, screen in all_screens {
     tab.resize(screen.0, screen.1)
     for j, now in tab.bounding_boxes(css("#bench, #yard, input")) {
       shift = (now.x - places[i][j].x).abs() + (now.y - places[i][j].y).abs()
@@ -185,7 +228,7 @@ fn expect_room_for_report(tab: BrowserTab, open_gaps: Int) {
   }
 }
 
-test "so it is with a long report of a replacement, and nothing shifts when that goes" {
+test "a long report of a replacement has room in any window, and nothing shifts when it goes" {
   set_time_limit(120s)
   tab = open_on(each(false, true))
   save_commission(tab, 453, [
@@ -202,7 +245,7 @@ test "so it is with a long report of a replacement, and nothing shifts when that
   expect_room_for_report(tab, 2)
 }
 
-test "so it is with the longest report, of a replacement by a toss that's less than 1 mm out" {
+test "the longest report, of a replacement less than 1 mm out, has room in any window" {
   set_time_limit(120s)
   tab = open_on(each(false, true))
   save_commission(tab, 387, [saved_toss(2, Toss { height: 245, reach: 55, spin: 1 })])
@@ -214,7 +257,7 @@ test "so it is with the longest report, of a replacement by a toss that's less t
   expect_room_for_report(tab, 6)
 }
 
-test "so is a commission that's over, and its steps are just where they are on one that isn't" {
+test "a commission that's over is in view, with its steps just where they are on one that isn't" {
   set_time_limit(120s)
   tab = open_on(each(false, true))
   (number, tosses) = each(
@@ -222,16 +265,15 @@ test "so is a commission that's over, and its steps are just where they are on o
     (2, [0, 1].map(pile => saved_toss(pile, [aims.tree_lagoon, aims.tree_picnic][pile]))),
   )
   save_commission(tab, number, tosses)
-  screens = small_screens[..] + other_screens[..] + [(1366, 650)]
   open_commission(tab, number - 1)
-  steps = screens.map(screen => {
+  steps = all_screens.map(screen => {
     tab.resize(screen.0, screen.1)
     tab.bounding_box("Previous commission")
   })
 
   tab.click("Next commission")
-  for i, screen in screens {
-    expect_in_view(tab, screen, ".award, .ending button, {commission_parts}", 9)
+  for i, screen in all_screens {
+    expect_in_view(tab, screen, parts_of_ending(2), :shown)
     now = tab.bounding_box("Previous commission")
     expect (screen, (now.x - steps[i].x).abs() + (now.y - steps[i].y).abs() < 2.0) == (screen, true)
   }

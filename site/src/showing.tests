@@ -130,7 +130,7 @@ test "a game that's under way in another tab loses its third star, even with its
   expect stars(other) == 2 and remark(other) == helped and best_and_total(other) == (2, "2")
 }
 
-test "so does one in a tab that hasn't heard yet" {
+test "a game loses its third star even in a tab that hasn't yet heard of the showing" {
   set_time_limit(120s)
   tab = open_tab("/#1")
   tab.store(:local, "shown_how", "[1]", is_heard: false)

@@ -42,6 +42,6 @@ test "a new shard that loses its gap to another may replace one elsewhere" {
   expect settled([0, 1], 1, [[0.81, 0.0], [0.95, 0.82], [0.0, 0.9]]) == [1, 2]
 }
 
-test "it does so even where a less close one has just got in ahead of it" {
+test "a shard that loses its gap takes another even from a less close one that has just got in" {
   expect settled([0, 1], 1, [[0.81, 0.0], [0.95, 0.82], [0.93, 0.0], [0.0, 0.9]]) == [1, 3]
 }

@@ -22,7 +22,7 @@ test "a shard that fits goes from the bench to its gap" {
   expect place_at(:fills(1), 1.0) == (2000.0, 50.0, 40.0)
 }
 
-test "so does one that replaces another" {
+test "a shard that replaces another travels as one that fills a gap does" {
   for progress in [0.0, 0.2, 0.5, 1.0] {
     expect place_at(:replaces(1), progress) == place_at(:fills(1), progress)
   }
