@@ -1,17 +1,9 @@
-import ../rules/fitter { Gap, likeness }
+import ../rules/fitter { likeness }
 import ../rules/game { Game }
-import ../rules/outline { Outline, Point, area, covers }
+import ../rules/outline { Point, area, covers }
 import ../rules/pattern { Glaze }
-import ../rules/shapes { each_mm, overlap }
+import ../rules/shapes { each_mm, in_picture, overlap }
 import ../rules/toss { Toss }
-
-fn in_picture(gap: Gap) -> Outline {
-  gap.outline.map(
-    corner => Point.near(
-      (corner.vector() - gap.silhouette.center).turned(gap.pose.turn) + gap.pose.at
-    )
-  )
-}
 
 test "three stars can be had in any order, and without copying the maker's tosses exactly" {
   var game = Game(Mosaic.all[each(0..5)].design().kit)

@@ -1,4 +1,5 @@
 // Shapes that several files' tests use.
+import ./fitter { Gap }
 import ./outline { Coordinate, Outline, Point, area, covers }
 import ./vector { Vector }
 
@@ -8,6 +9,16 @@ pub fn points(pairs: [(Coordinate, Coordinate)]) -> List<Point> {
 
 pub fn rectangle(width: Coordinate, height: Coordinate) -> Outline {
   points([(0, 0), (width, 0), (width, height), (0, height)])
+}
+
+// A gap's outline where it lies in the mosaic. This doesn't use `Pose.placed`, so it can't share a
+// mistake with the code that vetted the commissions.
+pub fn in_picture(gap: Gap) -> Outline {
+  gap.outline.map(
+    corner => Point.near(
+      (corner.vector() - gap.silhouette.center).turned(gap.pose.turn) + gap.pose.at
+    )
+  )
 }
 
 // The area that two shapes share, out of the area that either covers. It counts square millimeters,

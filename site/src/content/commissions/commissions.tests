@@ -1,21 +1,13 @@
 // These try all 999 commissions through the game itself, and share no checks with slow/vet.stet.
 import fnv
-import ../../rules/fitter { Gap }
 import ../../rules/game { Game }
-import ../../rules/outline { Outline, Point, area, covers }
+import ../../rules/outline { Point, area, covers }
+import ../../rules/shapes { in_picture }
 import ../../rules/toss { Toss }
 import ../../rules/vector { Vector }
 
 // A ninth of the commissions, so that no run of a test is long.
 fn batch(nth: Int) -> List<Number> { List.filled_by(111, i => 111 * nth + i + 1) }
-
-fn in_picture(gap: Gap) -> Outline {
-  gap.outline.map(
-    corner => Point.near(
-      (corner.vector() - gap.silhouette.center).turned(gap.pose.turn) + gap.pose.at
-    )
-  )
-}
 
 // Whether square boxes this wide would be clear of each other.
 fn are_apart(centers: [Vector], width: F64) -> Bool {
