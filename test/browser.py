@@ -1,6 +1,5 @@
 #!/usr/bin/env python3
 """Checks the built page in Chromium, for what a page test can't hear or see."""
-import sys
 import chromium
 
 # The page gets an audio context whose clock stands still, so every note is still to come when a
@@ -51,11 +50,11 @@ CHECKS = {
     "a toss is heard": "await finish_regatta(); return await is_heard()",
     "muting silences the toss that's under way":
         "await finish_regatta(); await press('Turn sound off'); return !await is_heard()",
-    "so does muting in another tab":
+    "muting in another tab silences a toss":
         "await finish_regatta(); await mute_in_another_tab(); return !await is_heard()",
-    "so does starting over":
+    "starting over silences a toss":
         "await finish_regatta(); await start_over(); return !await is_heard()",
-    "so does going on to another mosaic":
+    "going on to another mosaic silences a toss":
         "await finish_regatta(); await click('.ending .primary'); return !await is_heard()",
     "a toss that starts muted is silent":
         "await press('Turn sound off'); await finish_regatta(); return !await is_heard()",
@@ -85,24 +84,21 @@ HOLDS_REPORT = """await %s()
 REPORTS = [("toss_for_long_report", 124), ("toss_for_longest_report", 127)]
 
 
-def fails(tab, title, steps):
+def faults_in(tab, steps):
     tab.open_afresh()
     result = tab.run(steps)
-    has_failed = result.get("value") is not True
-    if has_failed:
-        print("failed:", title, result.get("description", ""))
-    return has_failed
+    return [] if result.get("value") is True else [result.get("description", "it isn't so")]
 
 
-def run_checks(tab):
-    failures = sum(fails(tab, title, steps) for title, steps in CHECKS.items())
+def checks(tab):
+    for title, steps in CHECKS.items():
+        yield title, faults_in(tab, steps)
     for is_touch in [False, True]:
         for width, height in SCREENS:
             screen = tab.resize(width, height, is_touch)
-            failures += fails(tab, f"the words are large enough on {screen}", IS_LEGIBLE)
+            yield f"the words are large enough on {screen}", faults_in(tab, IS_LEGIBLE)
             for report in REPORTS:
-                failures += fails(tab, f"{report} has room on {screen}", HOLDS_REPORT % report)
-    return failures
+                yield f"{report} has room on {screen}", faults_in(tab, HOLDS_REPORT % report)
 
 
-sys.exit(chromium.with_tab(run_checks, HELPERS))
+chromium.main(checks, HELPERS)

@@ -1,4 +1,4 @@
-"""Opens the built page in Chromium, for the scripts in this folder."""
+"""Opens the built page in Chromium for the scripts in this folder, and reports what they find."""
 import functools, http.server, json, os, shutil, signal, subprocess, sys, tempfile, threading
 
 STEPS = """
@@ -135,8 +135,23 @@ class Tab:
         return json.loads(answer.get("value") or sys.exit(answer["description"]))
 
 
-def with_tab(run_checks, helpers):
-    """Returns what `run_checks` does, given a tab whose pages all have these helpers."""
+def report(results):
+    """Prints each check that has faults, and returns whether any did."""
+    checked = failed = 0
+    for title, faults in results:
+        checked += 1
+        if faults:
+            failed += 1
+            print(f"failed: {title}: {'; '.join(faults)}")
+    print(f"{failed} of {checked} checks failed")
+    return failed > 0
+
+
+def main(checks, helpers):
+    """Gives `checks` a tab whose pages all have these helpers, and exits with 1 if any fails.
+
+    `checks` yields a title and a list of faults for each one.
+    """
     signal.signal(signal.SIGALRM, lambda *_: sys.exit("the checks didn't end"))
     signal.alarm(180)
     files = functools.partial(Files, directory=os.environ["SITE"])
@@ -151,4 +166,5 @@ def with_tab(run_checks, helpers):
         # Chromium reads commands from descriptor 3, answers on 4, and quits once 3 is closed.
         command = ["sh", "-c", 'exec "$@" 3<&0 4>&1 </dev/null >/dev/null 2>&1', "sh", chromium, *flags]
         with subprocess.Popen(command, 0, stdin=subprocess.PIPE, stdout=subprocess.PIPE) as browser:
-            return run_checks(Tab(browser, f"http://127.0.0.1:{server.server_port}", helpers))
+            has_failed = report(checks(Tab(browser, f"http://127.0.0.1:{server.server_port}", helpers)))
+    sys.exit(int(has_failed))

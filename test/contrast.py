@@ -1,6 +1,5 @@
 #!/usr/bin/env python3
 """Checks the page's pixels with forced colors, which a page test can't turn on."""
-import sys
 import chromium
 
 HELPERS = """
@@ -68,15 +67,15 @@ def force(tab, pseudo_classes):
         tab.call("CSS.forcePseudoState", nodeId=node, forcedPseudoClasses=pseudo_classes)
 
 
-def faults_in_text(tab):
+def checks_of_text(tab, theme):
     tab.open_afresh()
     for state, steps in STATES.items():
         tab.ask(steps)
         for pseudo_classes in [[], ["hover", "focus-visible"]]:
             force(tab, pseudo_classes)
             tab.take_picture()
-            if faults := tab.ask("return [...faint_text(), ...unclear_choices()]"):
-                yield f"{', '.join([state, *pseudo_classes])}: {'; '.join(faults)}"
+            title = ", ".join([f"in a {theme} theme", state, *pseudo_classes])
+            yield title, tab.ask("return [...faint_text(), ...unclear_choices()]")
         force(tab, [])
 
 
@@ -87,21 +86,17 @@ def colors_of_pictures(tab):
     return [it for color in tab.ask("return patches().map(mean_color)") for it in color]
 
 
-def run_checks(tab):
-    failures = 0
+def checks(tab):
     tab.call("DOM.enable")
     tab.call("CSS.enable")
     tab.resize(1100, 650, scale=2)
     usual_colors = colors_of_pictures(tab)
     for theme in ["light", "dark"]:
         tab.set_media({"forced-colors": "active", "prefers-color-scheme": theme})
-        faults = list(faults_in_text(tab))
-        if any(abs(old - new) > 2 for old, new in zip(usual_colors, colors_of_pictures(tab))):
-            faults.append("a picture has changed its colors")
-        for fault in faults:
-            print(f"failed: in a {theme} theme, {fault}")
-        failures += len(faults)
-    return failures
+        yield from checks_of_text(tab, theme)
+        colors = zip(usual_colors, colors_of_pictures(tab))
+        changes = [f"{old:.0f} has become {new:.0f}" for old, new in colors if abs(old - new) > 2]
+        yield f"in a {theme} theme, the pictures keep their colors", changes
 
 
-sys.exit(chromium.with_tab(run_checks, HELPERS))
+chromium.main(checks, HELPERS)

@@ -1,6 +1,6 @@
 #!/usr/bin/env python3
 """Checks the layout with a larger font in the browser's settings, which a page test can't set."""
-import math, random, sys
+import math, random
 import chromium
 
 HELPERS = """
@@ -98,8 +98,7 @@ def has_to_fit(font, width, height):
     return any(16 * width >= font * w and 16 * height >= font * h for w, h in [(360, 640), (740, 360)])
 
 
-def fails(tab, state, font, width, height, is_touch):
-    screen = tab.resize(width, height, is_touch)
+def faults_with(tab, font, must_fit):
     tab.set_font(16)
     usual = tab.ask("return sizes()")
     tab.set_font(font)
@@ -108,32 +107,31 @@ def fails(tab, state, font, width, height, is_touch):
         for (name, old, _), (_, new, is_remark) in zip(usual, tab.ask("return sizes()"))
         if new < old or (is_remark and new == old)
     ]
-    faults += tab.ask(f"return faults({int(has_to_fit(font, width, height))})")
-    if faults:
-        print(f"failed: {state}, in {screen}, with a font of {font}:", "; ".join(faults))
-    return bool(faults)
+    return faults + tab.ask(f"return faults({int(must_fit)})")
 
 
-def has_wrong_sizes(tab, font, width, height):
-    screen = tab.resize(width, height)
+def faults_in_word_sizes(tab, font, expected):
     tab.set_font(font)
-    found = tab.ask("return [['.maker-area h2', '.remark', '.pile span'].map(it => size_of(all(it)[0])), scrolls()]")
-    is_wrong = found != [WORD_SIZES[font, width, height], False]
-    if is_wrong:
-        print(f"failed: in {screen}, with a font of {font}, the words' sizes and whether it scrolls are {found}")
-    return is_wrong
+    found = tab.ask("return ['.maker-area h2', '.remark', '.pile span'].map(it => size_of(all(it)[0]))")
+    faults = [f"{new} pixels should be {right}" for new, right in zip(found, expected) if new != right]
+    return faults + tab.ask("return scrolls() ? ['the page scrolls'] : []")
 
 
-def run_checks(tab):
+def checks(tab):
     tab.open_afresh()
     tab.ask("await open_commission(3)")
-    draw, failures = random.Random(1), sum(has_wrong_sizes(tab, *case) for case in WORD_SIZES)
+    for (font, width, height), expected in WORD_SIZES.items():
+        screen = tab.resize(width, height)
+        yield f"the words' sizes, in {screen}, with a font of {font}", faults_in_word_sizes(tab, font, expected)
+
+    draw = random.Random(1)
     for state, steps in (PLAIN | CROWDED).items():
         tab.open_afresh()
         tab.ask(steps)
-        cases = LISTED if state in PLAIN else drawn_cases(draw)
-        failures += sum(fails(tab, state, *case) for case in cases)
-    return failures > 0
+        for font, width, height, is_touch in LISTED if state in PLAIN else drawn_cases(draw):
+            screen = tab.resize(width, height, is_touch)
+            faults = faults_with(tab, font, has_to_fit(font, width, height))
+            yield f"{state}, in {screen}, with a font of {font}", faults
 
 
-sys.exit(chromium.with_tab(run_checks, HELPERS))
+chromium.main(checks, HELPERS)

@@ -1,6 +1,6 @@
 #!/usr/bin/env python3
 """Checks in pixels that the blue mark and the gaps' numbers on a plate can be seen together."""
-import random, sys
+import random
 import chromium
 
 HELPERS = """
@@ -51,32 +51,27 @@ def study_numbers(tab, number):
     tab.ask("window.bare = numbers()")
 
 
-def fails(tab, title):
+def faults_in_picture(tab):
     tab.take_picture()
-    faults = tab.ask("return [...illegible(), ...unseen()]")
-    if faults:
-        print(f"failed: {title}:", "; ".join(faults))
-    return bool(faults)
+    return tab.ask("return [...illegible(), ...unseen()]")
 
 
-def run_checks(tab):
-    failures = 0
+def checks(tab):
     tab.resize(1100, 650, scale=2)
     draw = random.Random(1)
     for number in [915, 783, *draw.sample(range(1, 1000), 3)]:
         study_numbers(tab, number)
         tab.ask("await aim(220, -50, 0)")
-        failures += fails(tab, f"Commission {number}, as it opens")
+        yield f"Commission {number}, as it opens", faults_in_picture(tab)
         for nth in range(3):
             for right, down in [(0, 0), (draw.randint(-200, 200), draw.randint(-200, 200))]:
                 steps = f"await aim_near({nth}, {draw.randint(50, 299)}, {right}, {down})"
                 tab.ask(steps)
-                failures += fails(tab, f"Commission {number}, after {steps}")
+                yield f"Commission {number}, after {steps}", faults_in_picture(tab)
 
         # The lowest toss is too soft to fill the gap, and leaves its dot on the number.
         tab.ask("await aim_near(0, 50, 0, 0); await click('#go'); await click('#go'); await aim(220, 110, 0)")
-        failures += fails(tab, f"Commission {number}, with the last strike on a number")
-    return failures
+        yield f"Commission {number}, with the last strike on a number", faults_in_picture(tab)
 
 
-sys.exit(chromium.with_tab(run_checks, HELPERS))
+chromium.main(checks, HELPERS)
