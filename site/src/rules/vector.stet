@@ -12,6 +12,9 @@ pub fn polar(length: F64, angle: F64) -> Vector {
 // The same angle, as one from -180 to 180.
 pub fn wrapped(angle: F64) -> F64 { (angle + 180.0).floor_mod(360.0) - 180.0 }
 
+// A spot as SVG's paths and transforms write it.
+pub fn pair(spot: Vector) -> Text { "{spot.x.round_to(1)} {spot.y.round_to(1)}" }
+
 pub fn Vector.length(self) -> F64 { (@x * @x + @y * @y).sqrt() }
 pub fn Vector.angle(self) -> F64 { @y.atan2(@x).to_degrees() }
 pub fn Vector.dot(self, other: Vector) -> F64 { @x * other.x + @y * other.y }

@@ -5,7 +5,7 @@ import ../rules/fracture { Clay }
 import ../rules/kit { Chalk }
 import ../rules/outline { Point }
 import ../rules/strike { Strike }
-import ../rules/vector { Vector, polar, xy }
+import ../rules/vector { Vector, pair, polar, xy }
 import ../rules/wreck { Traveler }
 import ./china { ShardFace, WholePlate }
 import ./journey
@@ -88,7 +88,7 @@ view Shards(lying: [Traveler], apart: F64) {
 }
 
 view Flaw(at: Vector) {
-  <g class="flaw" transform="translate({paths.pair(at)})">
+  <g class="flaw" transform="translate({pair(at)})">
     <circle class="stress" r="135"/>
     <circle class="stress" r="95"/>
     <path class="chip" d="M-58-14L-30-26L-18-56L34-44L38-14L60 8L18 54L-8 36L-40 40Z"/>
@@ -107,10 +107,10 @@ view ChalkMarks(marks: [Chalk]) {
 // the dotted ring.
 view StrikeMark(strike: Strike, clay: Clay) {
   live starts =
-    clay.headings(strike.force).map(heading => "M0 0L{paths.pair(polar(230.0, heading))}")
+    clay.headings(strike.force).map(heading => "M0 0L{pair(polar(230.0, heading))}")
 
   <circle class="orbit" r={strike.spot.length().round()}/>
-  <g class="strike" transform="translate({paths.pair(strike.spot)})">
+  <g class="strike" transform="translate({pair(strike.spot)})">
     lines = if clay.can_be_struck_at(strike.spot) {
       @starts.join("")
     } else {

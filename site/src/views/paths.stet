@@ -2,9 +2,7 @@
 import ../rules/fitter { Pose }
 import ../rules/outline { Point }
 import ../rules/pattern { Coat, Daub }
-import ../rules/vector { Vector }
-
-pub fn pair(spot: Vector) -> Text { "{spot.x.round_to(1)} {spot.y.round_to(1)}" }
+import ../rules/vector { Vector, pair }
 
 pub fn line(points: [Point]) -> Text { "M" + points.map(point => "{point.x} {point.y}").join("L") }
 

@@ -2,8 +2,7 @@
 import math { tau }
 import random
 import ../content/designing { Lay }
-import ../rules/vector { Vector, polar, xy }
-import ./paths
+import ../rules/vector { Vector, pair, polar, xy }
 
 const picture_size = 400.0
 const tile_size = 14.0
@@ -18,7 +17,7 @@ pub fn shaded_paths(lay: Lay) -> List<Text> {
   var hand = random.new(1)
   var shades = List<Text>.filled(shade_count, "")
   for tile in tiles(lay).filter(tile => tile.any(corner => is_in_picture(corner))) {
-    corners = tile.map(corner => paths.pair(corner + (xy(hand.float(), hand.float()) - 0.5) * 1.3))
+    corners = tile.map(corner => pair(corner + (xy(hand.float(), hand.float()) - 0.5) * 1.3))
     shades[hand.below(shade_count)].add("M{corners.join("L")}Z")
   }
 

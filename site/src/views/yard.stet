@@ -3,10 +3,9 @@ import math { pi }
 import ../play
 import ../rules/strike { Force }
 import ../rules/toss { Toss, cm_per_force, lowest, units_per_mm }
-import ../rules/vector { Vector, xy }
+import ../rules/vector { Vector, pair, xy }
 import ../rules/wreck { Traveler }
 import ./china { ShardFace, WholePlate }
-import ./paths
 import ./scenery { Courtyard, Hand, Stone }
 
 const width = 640.0
@@ -27,7 +26,7 @@ fn along_arc(toss: Toss, progress: F64) -> Vector {
 }
 
 fn lying_flat(at: Vector, turn: F64) -> Text {
-  "translate({paths.pair(at)}) scale({plate_scale}) scale(1 {flatness}) rotate({turn.round_to(1)})"
+  "translate({pair(at)}) scale({plate_scale}) scale(1 {flatness}) rotate({turn.round_to(1)})"
 }
 
 // A drag that's under way, with where it began and the toss that it began from.
@@ -63,8 +62,8 @@ pub view Yard() {
   >
     <Courtyard/>
     <HeightMarks/>
-    <g transform="translate({paths.pair(stone)})"><Stone/></g>
-    <g transform="translate({paths.pair(palm - xy(0.0, flick()))})"><Hand/></g>
+    <g transform="translate({pair(stone)})"><Stone/></g>
+    <g transform="translate({pair(palm - xy(0.0, flick()))})"><Hand/></g>
     match play.phase {
       :aiming => {
         <Arc toss={play.toss}/>
@@ -114,9 +113,9 @@ view Arc(toss: Toss) {
   <g class="landing" transform={lying_flat(@landing, toss.turn())}>
     <WholePlate plate={play.plate} place={:yard} number={1}/>
   </g>
-  <path class="arc" d="M{paths.pair(palm)}Q{paths.pair(@control)} {paths.pair(@landing)}"/>
+  <path class="arc" d="M{pair(palm)}Q{pair(@control)} {pair(@landing)}"/>
   <circle class="point" cx={stone.x} cy={stone.y} r="3.5"/>
-  <g class="handle" transform="translate({paths.pair(@apex)})">
+  <g class="handle" transform="translate({pair(@apex)})">
     <circle r="14"/>
     <path d="M-9 0H9M0-9V9M-6-3L-9 0L-6 3M6-3L9 0L6 3M-3-6L0-9L3-6M-3 6L0 9L3 6"/>
   </g>
@@ -130,7 +129,7 @@ view Debris(shards: [Traveler], progress: F64) {
   <g transform={lying_flat(along_arc(play.toss, 1.0) + xy(0.0, @drop), play.toss.turn())}>
     for traveler in shards {
       away = traveler.shard.silhouette.center - play.toss.strike().spot
-      <g transform="translate({paths.pair(away * @burst)})">
+      <g transform="translate({pair(away * @burst)})">
         <ShardFace shard={traveler.shard} place={:yard} number={traveler.number}/>
       </g>
     }

@@ -2,7 +2,7 @@
 // become a commission's gaps, and the maker has already tiled the rest.
 import ../../rules/outline { Point }
 import ../../rules/pattern { Glaze }
-import ../../rules/vector { Vector, polar, xy }
+import ../../rules/vector { Vector, pair, polar, xy }
 import ../designing { Lay, Patch, circle, patch }
 import ./palette { Palette }
 
@@ -115,5 +115,3 @@ pub fn sky(palette: Palette, x: Int, y: Int, haze: Int, glow: Int) -> List<Patch
     patch(palette.glow, :rings(x, y), circle(x, y, glow)),
   ]
 }
-
-fn pair(spot: Vector) -> Text { "{spot.x.round_to(1)} {spot.y.round_to(1)}" }
