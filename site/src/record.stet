@@ -1,5 +1,5 @@
-// What the browser keeps: the most stars that each puzzle has earned, its latest game, and whether
-// the player has been shown how.
+// What the browser keeps of each puzzle: the most stars that it has earned, its latest game, and
+// whether the player has been shown how. It also keeps which commission was last on view.
 import json { Json }
 import storage
 import ./content/commissions/order { Number }

@@ -25,7 +25,7 @@ fn be_shown(tab: BrowserTab) {
   tab.click("Yes, show me")
 }
 
-test "it asks first, and then gives a toss that finishes with two stars, for that commission alone" {
+test "Show me how asks first, and gives a toss that earns two stars, for that commission alone" {
   set_time_limit(120s)
   tab = open_tab("/#1")
   toss_unaimed(tab, 3)
@@ -66,7 +66,7 @@ test "three stars that were earned before stay" {
   }
 }
 
-test "it isn't offered twice, or on the five, and its toss outlasts new games" {
+test "Show me how isn't offered twice, or on the five, and its toss outlasts new games" {
   set_time_limit(120s)
   tab = open_stuck(1, [0, 0, 0])
   be_shown(tab)

@@ -16,7 +16,7 @@ fn shows(tab: BrowserTab, filled: Int, left: Int) -> Bool {
     and tab.is_visible("Picnic, {left} left")
 }
 
-test "it asks once a plate is broken, and only agreeing loses the game" {
+test "Start over asks once a plate is broken, and only agreeing loses the game" {
   set_time_limit(120s)
   tab = open_tab("/")
   toss_plate(tab, aims.two_sails)
@@ -32,7 +32,7 @@ test "it asks once a plate is broken, and only agreeing loses the game" {
   expect shows(tab, 0, 3)
 }
 
-test "it asks while the first plate's shards are moving, and they settle if that's declined" {
+test "Start over asks while the first plate's shards move, and they settle if that's declined" {
   set_time_limit(120s)
   tab = open_tab("/")
   tab.set_frame_rate(5)
@@ -59,7 +59,7 @@ test "a game that ends behind the question is kept or cleared by the answer, and
   expect tab.is_visible(tally) and tab.count(css("[role=tab] .earned")) == 3
 }
 
-test "it asks about a game that's over, and Enter alone doesn't agree" {
+test "Start over asks about a game that's over, and Enter alone doesn't agree" {
   set_time_limit(120s)
   tab = open_tab("/")
   save_games(tab, [(:regatta, makers_tosses(:regatta))])
@@ -70,7 +70,7 @@ test "it asks about a game that's over, and Enter alone doesn't agree" {
   expect not is_asking(tab) and stars(tab) == 3
 }
 
-test "with no plate broken it doesn't ask, and so leaves another tab's game alone" {
+test "with no plate broken Start over doesn't ask, and so leaves another tab's game alone" {
   set_time_limit(120s)
   (playing, idle) = (open_tab("/"), open_tab("/"))
   toss_plate(playing, aims.two_sails)

@@ -77,7 +77,7 @@ test "cracks run outward, and stop at the rim or an earlier crack" (
   cracks = clay.fracture(strike).cracks
   edge = form.rim()
   for i, line in cracks {
-    // The last step is left out, since it goes sideways to the nearest corner.
+    // The last step is left out, since it may go sideways or back to the nearest corner.
     for step in 1..line.size - 1 {
       expect distance(line[step], struck) > distance(line[step - 1], struck)
     }

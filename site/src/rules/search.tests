@@ -44,8 +44,8 @@ test "a shard that has to move over takes an open gap before it disturbs another
   expect afresh([[0, 1, 2], [1, 2], [0]], 3) == [2, 1, 0]
 }
 
-// The page relies on this, since it has no way to show a shard leaving the mosaic, or a leftover
-// from an earlier plate coming back.
+// A shard leaves the mosaic only when a closer one replaces it, which comes after the search. A
+// leftover from an earlier plate has gone from the bench, so the page couldn't bring it back.
 test "one more shard ousts none, and moves others only if that's its one way in" (few: FewMatches) {
   matches = few.map(gaps => gaps.map(gap => Int(gap)))
   for newest, wanted in matches {

@@ -6,7 +6,7 @@ import ./plate { Shard }
 import ./toss { Toss }
 
 // `replaces` is a shard that takes a gap from a rougher one, which leaves the mosaic.
-// `tries` is one that's held up to the gap most like it, and then put back.
+// `tries` is one that's held up to the open gap most like it, and then put back.
 pub type Errand =
   | fills(gap: Int)
   | replaces(gap: Int)

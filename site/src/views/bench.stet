@@ -66,8 +66,8 @@ pub view Bench() {
   </svg>
 }
 
-// Cracks only run outward, so a growing circle uncovers them from start to end. It grows to the
-// bench's own width, which is more than any plate's.
+// Cracks run outward, except perhaps in their last step, so a growing circle uncovers them from
+// start to end. It grows to the bench's own width, which is more than any plate's.
 view Cracks(cracks: [List<Point>], from: Vector) {
   live lines = cracks.map(crack => paths.line(crack)).join("")
 
@@ -106,8 +106,7 @@ view ChalkMarks(marks: [Chalk]) {
 // Where the stone will strike, and the way that each crack will set off. The spin moves it round
 // the dotted ring.
 view StrikeMark(strike: Strike, clay: Clay) {
-  live starts =
-    clay.headings(strike.force).map(heading => "M0 0L{pair(polar(230.0, heading))}")
+  live starts = clay.headings(strike.force).map(heading => "M0 0L{pair(polar(230.0, heading))}")
 
   <circle class="orbit" r={strike.spot.length().round()}/>
   <g class="strike" transform="translate({pair(strike.spot)})">

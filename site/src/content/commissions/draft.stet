@@ -79,7 +79,8 @@ fn either_way(amount: Int, edit dice: Rng) -> Int {
   if dice.below(2) == 0 { amount } else { -amount }
 }
 
-// As the sliders start, the blue mark would hide a number that was this near.
+// The last test keeps a number away from where the blue mark starts. The mark can't hide one, since
+// numbers lie over it. But the test has to stay, as it decides which shards the commissions want.
 fn has_clear_number(piece: [Point], flaws: [Vector]) -> Bool {
   center = centroid(piece)
   covers(piece, Point.near(center))
