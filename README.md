@@ -1,56 +1,85 @@
 # Break It for the Mosaic
 
-A puzzle in HTML and SVG. Toss old plates onto a stone so that they crack into the shards that a
-mosaic still needs. There are five mosaics, 999 numbered commissions, and ten kinds of plate.
+This is a puzzle that you play in a web browser. A mosaic maker has a picture with gaps in it, and a
+few old plates. You toss the plates onto a stone, so that they crack into the shards that the gaps
+need. There are five mosaics, 999 numbered commissions, and ten kinds of plate.
 
-It's written in Stet, whose pages are experimental. It has only been tried in Chromium.
+The page is HTML and SVG, and is written in Stet. To start it, run this in the project's folder, and
+open http://127.0.0.1:8080. You need Stet, and Node 22.15 or later.
 
-    stet run --watch                  # serves it at http://127.0.0.1:8080
-    stet prove --thorough             # proves the claims
-    stet test --thorough --scripts    # needs Node 22.15 or later, Python 3.10 or later, and Chromium
+    stet run --watch
 
-## How to play
+## A first game
 
-The shards that are wanted are chalked on each plate. Work out where one blow would crack it along
-those lines, bring the blue mark there, and toss. Later mosaics have less of their chalk left. No
-flaw overlaps a gap's number. The numbers lie over the blue mark and the last strike's dot, which
-show faintly through them.
+The page opens on the Regatta, whose boats lack three sails. The shards that would make them are
+chalked on the large red plate. Your job is to work out where one blow would crack it along those
+lines, and to bring the blue mark there.
 
-| Control | Or drag | What it decides |
+| Slider | Or drag | What it decides |
 |-|-|-|
 | Height | the arc, up or down | how many cracks start, and how long the plate spins for |
 | Reach | the arc, left or right | how far from its middle the plate strikes |
 | Spin | round the large plate | which side of the plate strikes |
 
-- A shard fits a gap if its main glaze is the gap's, and their shapes overlap by an estimated 80% or
-  more. It may be turned but not flipped, and whatever overhangs the gap is nipped off.
-- No shard is set for good. Those from earlier plates move over, but only if that fills more gaps.
-- A shard that would be left over takes a filled gap instead, if it fits at least five percentage
-  points more closely than the shard that's there, by the same estimate, unrounded. If several could
-  take one gap, the closest does, and one that could take several goes where it fits best. Only the
-  plate that has just broken is tried, so an earlier leftover never comes back.
-- The fitter fills the most gaps, and needn't find the closest arrangement. "The closest does" covers
-  only replacements, and not a gap that's open or that a shard moves out of. A replaced shard tries
-  no other gap, so even the maker's tosses can leave a rough one.
-- The rougher shard stays in view until the closer one arrives. Then it's lifted out and fades away
-  for good, or goes at once with reduced motion. The remark counts these replacements apart from the
-  shards that found a gap. A shard that loses out to another of its own plate was never set, so it
-  counts as neither, unless it replaces one elsewhere. Each shard that's set gets a chime.
-- A plate that misses the stone lands in the straw, and goes back on its pile.
+1. Set Height to "125 cm", Reach to "22 mm short", and Spin to "17°/s counterclockwise". The arrow
+   keys move a slider by one step.
+2. Press "Toss the plate". It breaks, and its shards fill gaps 2 and 3. The maker says, "2 of the 4
+   shards found a gap. That was the right force, but 14 mm from the right spot."
+3. Press "Next plate". A dark dot shows where the last one struck. Set Reach to "25 mm short" and Spin
+   to "50°/s counterclockwise", and toss again. The picture is finished, with two stars.
+4. Press "Try again", and make that second toss first, at 125 cm. One plate fills all three gaps, and
+   earns three stars. "On to the Goldfish" leads to the next mosaic. Later ones have less chalk left.
+
+## The rules
+
+In this section, what's in **bold** is proved.
+
+### Tossing and breaking
+
+- **A toss uses a plate just when it hits the stone, its pile has one left, and a gap is open. Any
+  other toss changes nothing.** A plate that misses lands in the straw, and goes back on its pile.
+- The same toss always breaks a plate the same way, and starts as many cracks as the page says.
+- Cracks run outward from the strike, and bend toward flaws. **Every crack ends on the rim or on an
+  earlier crack.**
+- **A plate's shards cover its outline without overlapping, and each keeps its part of the pattern.**
 - After a hit with the right force, the maker says how far it was from the right spot, to the nearest
   millimeter. If that rounds to 0, it's "less than 1 mm".
-- The same toss always breaks a plate the same way.
-- When the plates run out, half the gaps earn one star. Filling them all earns two, or three if you
-  broke no more plates than there are piles.
-- The browser keeps your best stars, which never go down, each mosaic's game, and whether the sound
-  is off. A plate counts from the moment that it breaks, and leaving before then calls the toss off.
-  If two tabs play one mosaic, the game that's kept is the last to break a plate. A game that was
-  saved before shards replaced each other opens as if they always had.
+- No flaw overlaps a gap's number. The numbers lie over the blue mark and the last strike's dot,
+  which show faintly through them.
+
+### Fitting
+
+A shard fits a gap if its main glaze is the gap's, and their shapes overlap by an estimated 80% or
+more. It may be turned but not flipped, and whatever overhangs the gap is nipped off.
+
+- **Each shard fills at most one gap, and only one that it fits.**
+- **The fitter fills the most gaps.** It tries every shard of every plate so far against every gap.
+  It needn't find the closest arrangement, so a gap can get rougher when its shard moves over. A
+  filled gap stays filled.
+- **A set shard moves over only if that fills more gaps** than leaving it where it was, along with
+  all those that didn't move over. So none moves just to make way for a closer one.
+- **None of a plate's shards is left over that fits a gap five points more closely** than the shard
+  in it. It replaces that one instead. Those are percentage points of the same estimate, unrounded.
+- **A shard leaves the mosaic only for a closer one from the new plate, which takes that very gap and
+  is at least five points closer. None of that plate's leftovers fits there more closely.** So if
+  several could replace one shard, the closest does. That doesn't go for a gap that's open, or that
+  a shard moves out of. One that could replace several goes where it fits best.
+- **A shard that's been replaced or left over never comes back.** It tries no other gap, so even the
+  maker's tosses can leave a rough one.
+- **Shards travel to where the fitter put them,** and each one that's set gets a chime. A replaced
+  shard stays in view until the closer one arrives. Then it's lifted out and fades away, or goes at
+  once with reduced motion.
+- The remark counts replacements apart from the shards that found a gap. A shard that loses out to
+  another of its own plate was never set, so it counts as neither, unless it replaces one elsewhere.
+
+### Stars, and starting again
+
+- A game is over when every gap is filled, or the plates run out. **Half the gaps earn one star, and
+  all of them two, or three if you broke no more plates than there are piles.** Each of the five
+  mosaics can earn three, even by tosses that are a few millimeters out.
+- **Awarding stars never lowers a best, or changes another mosaic's.**
 - A game that's over stays as it ended. "Try again" starts a new one at once, and "Start over" asks
-  first if a plate has been broken. Both clear the mosaic's saved game, whichever tab saved it, as does
-  agreeing to "Show me how". With no plate broken, "Start over" clears nothing that's saved.
-- With no number in its address, the page opens on the first mosaic with fewer than two stars, or
-  else on the commissions.
+  first if a plate has been broken.
 - When a press takes its button or dialog away, another on the same spot within half a second does
   nothing. So a double click or tap can't act on what has just appeared.
 
@@ -71,130 +100,107 @@ It's the same for everyone, and keeps its own game and best stars.
 - While one is shown, the address ends in its number, as in `#42`. Opening or pasting that address
   shows it. Anything else after the `#` is ignored, and the address is put right. Moving between
   mosaics adds nothing to the browser's history, and takes away any question that's being asked.
-- **"Show me how"** is offered when a commission is out of plates, and asks first. Agreeing starts a
-  new game. From then on, the remark gives the maker's toss for a pile that still has chalk, and a
-  game of that commission earns two stars at most, in any tab. A game that had already ended keeps
-  its stars, and so does your best.
+- "Show me how" is offered when a commission is out of plates. **It marks a commission as shown only
+  after a yes in a dialog,** and then starts a new game. From then on, the remark gives the maker's
+  toss for a pile that still has chalk, and a game of that commission counts as helped, in any tab.
+  **Help costs the third star, and no other.** A game that had already ended keeps its stars, and so
+  does your best.
+
+### What the browser keeps
+
+- It keeps your best stars, each mosaic's game, and whether the sound is off. A plate counts from the
+  moment that it breaks, and leaving before then calls the toss off.
+- If two tabs play one mosaic, the game that's kept is the last to break a plate.
+- "Try again", "Start over" and agreeing to "Show me how" all clear the mosaic's saved game, whichever
+  tab saved it. With no plate broken, "Start over" clears nothing that's saved.
+- A game that was saved before shards replaced each other opens as if they always had.
+- With no number in its address, the page opens on the first mosaic with fewer than two stars, or
+  else on the commissions.
 
 ## Limits
 
-- **Estimates decide a fit.** Over 45,000 tosses, the overlap was up to 4 points out. A shard was let
-  in at 78.8%, and one was refused at 81%. Where two glazes nearly tie, the lesser was picked by up
-  to 4.2 points.
-- **The whole game is in view** in any window of at least 360 by 640, or at least 740 by 360. There
-  the plate is at least 150 pixels across, and the gaps' numbered discs at least 12. A smaller window
-  may scroll up and down. The arc gets the room that's left, and on the smallest screens its captions
-  are too small to read. The Height slider gives the number of cracks too.
-- **Those windows grow in step with the browser's font,** from 16 pixels up to 24, as the text does.
-  At 20 they're 450 by 800 and 925 by 450, and at 24 they're 540 by 960 and 1110 by 540. A smaller
-  window, down to 360 by 640 or 740 by 360, may scroll up and down, but no text covers other text,
-  and every tab and control can be reached. A font above 24 pixels hasn't been tried.
-- **In high contrast** (forced colors), light or dark, all text outside the pictures has a contrast
-  of at least 4.5 to 1, unless its control is disabled. The chosen pile and tab take the theme's
-  highlight, and the pictures keep their colors. That was measured in Chromium's two emulated themes.
-- **A commission opens in under a second** on the machine that it was built on, where each of the 999
+- Stet's pages are experimental, and this one has only been tried in Chromium.
+- Estimates decide a fit. Over 45,000 tosses, the overlap was up to 4 points out. A shard was let in
+  at 78.8%, and one was refused at 81%. Where two glazes nearly tie, the lesser was picked by up to
+  4.2 points.
+- A crack's last step may go sideways or back. In 1.9 million hits, it went back by 3.3 mm at most.
+- The whole game is in view in any window of at least 360 by 640, or at least 740 by 360. There the
+  plate is at least 150 pixels across, and the gaps' numbered discs at least 12. A smaller window may
+  scroll up and down. The arc gets the room that's left, and on the smallest screens its captions are
+  too small to read. The Height slider gives the number of cracks too.
+- Those windows grow in step with the browser's font, from 16 pixels up to 24, as the text does. At
+  20 they're 450 by 800 and 925 by 450, and at 24 they're 540 by 960 and 1110 by 540. In a smaller
+  window, down to 360 by 640 or 740 by 360, no text covers other text, and every tab and control can
+  be reached. Nothing is promised for a font above 24 pixels, which hasn't been checked.
+- In high contrast (forced colors), light or dark, all text outside the pictures has a contrast of at
+  least 4.5 to 1, unless its control is disabled. The chosen pile and tab take the theme's highlight,
+  and the pictures keep their colors. That was measured in Chromium's two emulated themes.
+- A commission opens in under a second on the machine that it was built on, where each of the 999
   took at most 0.2 s. Loading the page on a game of six hard tosses, with all 999 saved, took 0.8 s.
   That was measured by hand, and a slow phone may take longer.
-- **Storage has no lock,** so if two tabs save within a few milliseconds, one save may be lost.
+- Storage has no lock, so if two tabs save within a few milliseconds, one save may be lost.
 
-## The rules that it keeps
+## What's proved, and what's only tested
 
-### Proved, and where each proof stops
+    stet prove --thorough             # proves the claims
+    stet test --thorough --scripts    # also needs Python 3.10 or later, and Chromium
 
-The proofs are about the game's rules, and they all stop at the same places:
+### Proved
 
-- What the page draws, what it saves, and how it brings a game back are only tested.
-- They take a shard's glaze, and how closely it fits, from the estimates, which are only tested.
-- It isn't proved that the code always ends, or never panics.
+The proofs don't cover what the page draws, what it saves, or how it brings a game back. They take a
+shard's glaze, and how closely it fits, from the estimates. All of those are only tested. Nor is it
+proved that the code always ends, or never panics.
 
-**Breaking a plate**
+| Rule | Its claims | Only tested |
+|-|-|-|
+| A toss uses a plate | `Game.toss` and `Wreck.of_toss`. The fitter then gets each shard once, and the count of filled gaps doesn't go down | Where it strikes, and whether that's a hit |
+| Cracks run outward and bend | `Clay.fracture` proves only that each crack, even a fork, is steered with all the flaws and the spot that was struck | That they do run outward and bend |
+| Where a crack ends | `Clay.fracture` | That it crosses none on the way, and that the cracks are just the shards' edges |
+| Shards cover the plate | `Plate.shatter`. On a grid about 2,000 points across, each point of the plate is in exactly one shard, and no other is in any | Telling whether a point is in a shape (`covers`), and that the plate comes apart at all |
+| Shards keep the pattern | `Plate.shatter`. Each carries the whole pattern unchanged, and its outline stays where it was on the plate | |
+| At most one gap | `Fitter`: `is_valid`, `lists_every_fit` | |
+| The most gaps | `Fitter`: `fills_the_most`, `lists_every_fit` | That a filled gap stays filled |
+| Moving over | `Fitter.add` and `Wreck.of_toss`: `moved_only_to_fill_more`, which is about a whole plate, replacements and all | |
+| No closer shard is left over | `Fitter.add` and `Wreck.of_toss`: `wastes_none` | |
+| Leaving only for a closer one | `Fitter.add`: `replaced_only_by_closer` | Which of several gaps a closer shard takes |
+| Never coming back | `Fitter.add`: `brought_none_back` | |
+| Traveling | `Wreck.of_toss`. None sets out twice, or turns up in a gap without traveling. One counts as a replacement just when the shard that was in its gap leaves the mosaic | That every leftover is held up to a gap too |
+| Stars | `Game.stars` | When a game ends |
+| Bests | `award`, which keeps them by name | That no two mosaics or commissions share a name |
+| Help | `Game.stars_earned`, and the claim in `app.stet` | Which games count as helped, and when the maker's toss is shown |
 
-- **A plate's shards cover its outline without overlapping** (`Plate.shatter`). Every point of the
-  plate is in exactly one shard, and no shard reaches outside it, on a grid about 2,000 points
-  across. Telling whether a point is in a shape (`covers`) is only tested. So is that the plate
-  comes apart at all.
-- **Each shard keeps its part of the pattern.** It carries the plate's whole pattern unchanged, and
-  its outline stays where it was on the plate.
-- **Every crack ends on the rim or on an earlier crack** (`Clay.fracture`). That it crosses none on
-  the way, and that the cracks are just the shards' edges, is only tested.
-- **Cracks run outward and bend toward flaws,** but that's only tested. What's proved is that the
-  code that steers each crack, even a fork, is given all the flaws and the spot that was struck. A
-  crack's last step may go sideways or back. In 1.9 million hits, it went back by 3.3 mm at most.
-
-**Fitting its shards**
-
-- **Each shard fills at most one gap,** and only one of its own glaze that it overlaps by 80% or more
-  (`Fitter`).
-- **The fitter fills the most gaps** (`Fitter`). It tries every shard of every plate so far against
-  every gap, and no other way of placing those that fit fills more. It needn't be the way that fits
-  most closely, so a gap can get rougher when its shard moves over.
-- **A set shard moves over only if that fills more gaps** than leaving it where it was, along with
-  all those that didn't move over. That holds of a whole plate, replacements and all (`Fitter.add`,
-  `Wreck.of_toss`), so none moves just to make way for a closer one. That a filled gap stays filled
-  is only tested.
-- **None of a plate's shards is left over that fits a gap five points more closely** than the shard
-  in it, once they've settled (`Fitter.add`, `Wreck.of_toss`).
-- **A shard leaves the mosaic only for a closer one** from the new plate, which takes that very gap
-  and is at least five points closer (`Fitter.add`). None of that plate's leftovers fits there more
-  closely. Which of several gaps a closer shard takes is only tested.
-- **A shard that's been replaced or left over never comes back** (`Fitter.add`).
-- **Shards travel to where the fitter put them** (`Wreck.of_toss`). None sets out twice, and none
-  turns up in a gap without traveling. A shard counts as a replacement just when the one that was in
-  its gap leaves the mosaic. That every leftover is held up to a gap too is only tested.
-
-**Plates and stars**
-
-- **A toss uses a plate just when** it hits the stone, its pile has one left, and a gap is open
-  (`Game.toss`, `Wreck.of_toss`). The fitter then gets each of its shards once, and the count of
-  filled gaps doesn't go down. Any other toss changes nothing. Where it strikes, and whether that's
-  a hit, are only tested.
-- **Half the gaps earn one star, and all of them two,** or three if you broke no more plates than
-  there are piles (`Game.stars`). When a game ends is only tested.
-- **Help costs the third star, and no other** (`Game.stars_earned`). The step that marks a
-  commission as shown comes only after a yes in a dialog (`app.stet`). Which games count as helped,
-  and when the maker's toss is shown, are only tested.
-- **Awarding stars never lowers a best, or changes another mosaic's** (`award`). Bests are kept by
-  name, and that no two mosaics or commissions share a name is only tested.
-
-### Checked as it runs
-
-Each cut is checked as it's made, and one that would tangle a shard is left out. A plate's rim is
-checked too, and a tangled one panics. These checks are proved to be enough for the shards to
-cover the plate without overlapping.
+Covering the plate rests on two checks that are made as the game runs, and are proved to be enough.
+A cut that would tangle a shard is left out, and a plate whose rim is tangled panics.
 
 ### Only tested
 
-| Rule | Its tests, in `site/src/` |
+| What | Its tests, in `site/src/` |
 |-|-|
-| Forks and cracks from the strike both bend toward any of five flaws, and run outward | `rules/fracture`, `rules/crack` |
-| A hit starts as many cracks as the page says | `rules/fracture`, `content/series` |
-| On a sample of real shards, the estimates of overlap and glaze are within three percentage points of a count by the millimeter | `content/series` |
-| Every mosaic can be finished with three stars, even by tosses a few millimeters out, and its gaps keep their areas | `content/series` |
-| All 999 commissions have the piles and chalk that they should, and gaps that are their own, in the frame and apart. Each earns three stars by tosses that are exact or as far out as allowed, and none unaimed | `content/commissions/commissions` |
-| A number is the same puzzle for everyone, and its plates, flaws and gaps haven't changed since they were vetted | `content/commissions/commissions`, `addressing` |
-| No flaw overlaps a gap's number | `drawing`, `content/commissions/commissions` |
-| Each commission keeps its own game and stars, and is found by its tab, its steps, its number or its address | `commissioning`, `finding`, `addressing`, `content/puzzle` |
-| "Show me how" asks, gives the maker's toss, and holds in every tab | `showing` |
+| How many cracks start, and how they and their forks run, with up to five flaws | `rules/fracture`, `rules/crack`, `content/series` |
+| On a sample of real shards, the estimates of overlap and glaze are within three points of a count by the millimeter | `content/series` |
+| The five mosaics can be finished, and their gaps keep their areas | `content/series` |
+| All 999 commissions: their piles, chalk and stars, and that their gaps are their own, in the frame, apart, and unchanged since they were vetted | `content/commissions/commissions` |
+| Finding a commission, and keeping its game and stars | `commissioning`, `finding`, `addressing`, `content/puzzle` |
+| "Show me how" | `showing` |
+| The bench shows the flaws, chalk, numbers, cracks and leftovers that the rules worked with | `drawing`, `content/commissions/commissions` |
 | Each plate and shard shows its own pattern through its own outline, wherever it's drawn | `glazing`, `views/paths` |
-| A shard lies in its gap as it was found to fit, and its overhang is nipped off | `setting` |
-| A shard that moves over shows just once in every frame | `setting` |
-| A rougher shard stays until the closer one arrives and then fades, its gap's number stays away, and the remark counts it | `replacing` |
-| After a reload, every gap holds the shard that it held, and an older saved game gets its replacements | `replacing`, `rules/game` |
-| A game is as it was left, and the last plate's stars are kept however soon you leave | `resuming`, `saving` |
-| A game that's over stays as it ended, until it's started again | `keeping`, `rules/game` |
-| "Start over" asks just when a plate is broken, and declining loses nothing | `starting_over` |
-| A double click or tap does what a single one does, where the first half takes its button away | `pressing` |
-| The bench shows the flaws, chalk, cracks and leftovers that the rules worked with | `drawing` |
-| The whole game is in view and large enough, on mosaics and commissions, in 27 windows, with a mouse or a touch screen | `layout` |
-| The maker's advice, dragging, interrupted tosses, and saving | `maker`, `rules/advice`, `dragging`, `flight`, `saving` |
+| A shard lies in its gap as it was found to fit, and one that moves over shows just once in every frame | `setting` |
+| Replacing, during which the gap's number stays away | `replacing` |
+| Saving and resuming: a game is as it was left, with the same shard in each gap, and the last plate's stars are kept however soon you leave | `saving`, `resuming`, `keeping`, `replacing`, `rules/game` |
+| Starting over, where declining loses nothing | `starting_over` |
+| Double clicks and taps, dragging, and interrupted tosses | `pressing`, `dragging`, `flight` |
+| The maker's remarks, and the first game above | `maker`, `rules/advice`, `app` |
+| The layout of mosaics and commissions, in 28 windows, with a mouse or a touch screen | `layout` |
 
-The page's tests read its SVG and its layout, and not its pixels. `test/browser.py` checks on the
-built page that no style turns off the clip of a plate or a set shard, that the remark and the
-labels keep their size on a small screen, that the longest report has room there, that a toss is
-heard, that muting or leaving silences it, and that a commission opens with all 999 saved. Nothing
-checks what the sounds are like. `test/fonts.py` checks the limits for larger fonts, in a sample of
-windows. `test/contrast.py` reads the pixels with forced colors on, and `test/mark.py` those of a
-number that has the blue mark on it.
+Those read the page's SVG and its layout. The scripts in `test/` check the built page in Chromium:
+
+- `browser.py` checks that no style turns off the clip of a plate or a set shard, that the remark and
+  the labels keep their size on a small screen, that the longest report has room there, that a toss
+  is heard, that muting or leaving silences it, and that a commission opens with all 999 saved.
+  Nothing checks what the sounds are like.
+- `fonts.py` checks the limits for larger fonts, in a sample of windows.
+- `contrast.py` reads the pixels with forced colors on, and `mark.py` those of a number that has the
+  blue mark on it.
 
 The tests try each commission's tosses at five slips. `slow/vet.stet`, which the gate doesn't run,
 tries all 35 in whole millimeters and degrees, and finds that each fills its own pile's gaps. Since
@@ -202,7 +208,15 @@ the fitter fills the most gaps, they then finish the commission in any order and
 
 ## The code
 
+A `Puzzle` is a `Mosaic`, which is one of the five, or a commission. Its `Design` has its picture and
+its `Kit`, which is its piles and how worn their chalk is. A `Game` is one attempt at it, and a
+`Sitting` is that game as the page has it.
+
 - `site/src/rules/` has the geometry, the cracks, the fitter and the game, with no vars or views.
+  The fitter's promises are in `fitter.stet`, and build on the rules in `assignment.stet`. It fills
+  gaps by `search.stet`, and then sets closer shards by `replacement.stet`. The two `_proof.stet`
+  files have the lemmas. The search is used in place of `graph`'s, whose claim doesn't say that the
+  result is the largest.
 - `site/src/content/` has the plates and the pictures. A mosaic's gaps are traced from its maker's
   own tosses, so a change to how cracks run reshapes them. `content/series.tests` then fails, and
   you should look at all five pictures before you update it.
@@ -210,13 +224,13 @@ the fitter fills the most gaps, they then finish the commission in any order and
   `site/src/content/commissions/` drafts their piles. Most drafts aren't fair to play, so
   `ledger.txt` says which to use. `slow/vet.stet` writes it, in about three minutes on four cores,
   and has the command at its top. People share numbers, so change nothing that alters a commission.
-- `site/src/play.stet` has the page's state, `site/src/record.stet` saves it, and `site/src/views/`
-  draws it. A game is saved as its tosses, so a change to the cracks or the fitter also changes
-  saved games.
-- `site/layouts.css` has every rule that depends on the window's size, in one block for each layout.
+- In `site/src/`, `play.stet` has the page's state, `sitting.stet` says how a game opens,
+  `words.stet` chooses the maker's remark, `views/` draws it all, and `record.stet` saves it. A game
+  is saved as its tosses, so a change to the cracks or the fitter also changes saved games.
+- `site/layouts.css` has every rule that depends on the window's size, in one block for each layout:
+  a laptop's, an upright one, a sideways one, and one for a large font in a narrow window.
 
 It uses Stet's look, icons, tabs and dialog. It leaves out toasts, since the maker's advice has to
 stay in view while you aim; shortcuts, since the sliders and buttons already take keys; and tooltips,
 since the help covers the controls, on a touch screen too. A commission's number is typed in a plain
-field, since a combobox's list of 999 bare numbers would help nobody choose. It has its own matching in place of
-`graph`'s, whose claim doesn't say that the result is the largest.
+field, since a combobox's list of 999 bare numbers would help nobody choose.

@@ -35,6 +35,25 @@ test "the right toss fills the gaps, and leaves the spare shard on the bench" {
   expect open_gaps(tab) == ["1", "2", "3"] and tab.is_visible("Picnic, 3 left")
 }
 
+test "the first game in README.md goes as it's told there" {
+  set_time_limit(120s)
+  tab = open_tab("/")
+  toss_plate(tab, aims.two_sails)
+  expect readings(tab) == ["125 cm, 4 cracks", "22 mm short", "17°/s counterclockwise"]
+  expect open_gaps(tab) == ["1"]
+  expect remark(tab)
+    == "2 of the 4 shards found a gap. That was the right force, but 14 mm from the right spot."
+  tab.click("Next plate")
+  expect tab.count(css(".last-strike")) == 1
+  aim(tab, aims.all_sails)
+  expect readings(tab) == ["125 cm, 4 cracks", "25 mm short", "50°/s counterclockwise"]
+  toss_plate(tab, aims.all_sails)
+  expect tab.is_visible("Finished!") and stars(tab) == 2
+  tab.click("Try again")
+  toss_plate(tab, aims.all_sails)
+  expect stars(tab) == 3 and tab.is_visible("On to the Goldfish")
+}
+
 test "taking aim again clears a broken plate away" {
   tab = open_tab("/")
   toss_plate(tab, aims.smash)
