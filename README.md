@@ -131,7 +131,7 @@ It's the same for everyone, and keeps its own game and best stars.
 - Those windows grow in step with the browser's font, from 16 pixels up to 24, as the text does. At
   20 they're 450 by 800 and 925 by 450, and at 24 they're 540 by 960 and 1110 by 540. In a smaller
   window, down to 360 by 640 or 740 by 360, no text covers other text, and every tab and control can
-  be reached. Nothing is promised for a font above 24 pixels, which hasn't been checked.
+  be reached. A font above 24 pixels hasn't been tried.
 - In high contrast (forced colors), light or dark, all text outside the pictures has a contrast of at
   least 4.5 to 1, unless its control is disabled. The chosen pile and tab take the theme's highlight,
   and the pictures keep their colors. That was measured in Chromium's two emulated themes.
@@ -158,7 +158,7 @@ proved that the code always ends, or never panics.
 | Where a crack ends | `Clay.fracture` | That it crosses none on the way, and that the cracks are just the shards' edges |
 | Shards cover the plate | `Plate.shatter`. On a grid about 2,000 points across, each point of the plate is in exactly one shard, and no other is in any | Telling whether a point is in a shape (`covers`), and that the plate comes apart at all |
 | Shards keep the pattern | `Plate.shatter`. Each carries the whole pattern unchanged, and its outline stays where it was on the plate | |
-| At most one gap | `Fitter`: `is_valid`, `lists_every_fit` | |
+| At most one gap | `Fitter`: `is_valid`, `lists_every_fit`, `no_gap_gets_a_poor_shard` | |
 | The most gaps | `Fitter`: `fills_the_most`, `lists_every_fit` | That a filled gap stays filled |
 | Moving over | `Fitter.add` and `Wreck.of_toss`: `moved_only_to_fill_more`, which is about a whole plate, replacements and all | |
 | No closer shard is left over | `Fitter.add` and `Wreck.of_toss`: `wastes_none` | |
@@ -174,33 +174,24 @@ A cut that would tangle a shard is left out, and a plate whose rim is tangled pa
 
 ### Only tested
 
-| What | Its tests, in `site/src/` |
-|-|-|
-| How many cracks start, and how they and their forks run, with up to five flaws | `rules/fracture`, `rules/crack`, `content/series` |
-| On a sample of real shards, the estimates of overlap and glaze are within three points of a count by the millimeter | `content/series` |
-| The five mosaics can be finished, and their gaps keep their areas | `content/series` |
-| All 999 commissions: their piles, chalk and stars, and that their gaps are their own, in the frame, apart, and unchanged since they were vetted | `content/commissions/commissions` |
-| Finding a commission, and keeping its game and stars | `commissioning`, `finding`, `addressing`, `content/puzzle` |
-| "Show me how" | `showing` |
-| The bench shows the flaws, chalk, numbers, cracks and leftovers that the rules worked with | `drawing`, `content/commissions/commissions` |
-| Each plate and shard shows its own pattern through its own outline, wherever it's drawn | `glazing`, `views/paths` |
-| A shard lies in its gap as it was found to fit, and one that moves over shows just once in every frame | `setting` |
-| Replacing, during which the gap's number stays away | `replacing` |
-| Saving and resuming: a game is as it was left, with the same shard in each gap, and the last plate's stars are kept however soon you leave | `saving`, `resuming`, `keeping`, `replacing`, `rules/game` |
-| Starting over, where declining loses nothing | `starting_over` |
-| Double clicks and taps, dragging, and interrupted tosses | `pressing`, `dragging`, `flight` |
-| The maker's remarks, and the first game above | `maker`, `rules/advice`, `app` |
-| The layout of mosaics and commissions, in 28 windows, with a mouse or a touch screen | `layout` |
+The other rules are only tested, in the `.tests` files of `site/src/`. These check a few things more:
 
-Those read the page's SVG and its layout. The scripts in `test/` check the built page in Chromium:
+- `content/series`: on a sample of real shards, the estimates of overlap and glaze are within three
+  points of a count by the millimeter, and the five mosaics' gaps keep their areas.
+- `content/commissions/commissions`: the gaps of all 999 are their own, in the frame, apart, and
+  unchanged since they were vetted.
+- `drawing`, `glazing`, `setting` and `replacing`: the page draws what the rules worked with. Each
+  piece shows its own pattern through its own outline, a shard lies as it was found to fit, one that
+  moves over shows just once in every frame, and a replaced gap's number stays away.
+- `resuming`, `saving` and `replacing`: a game is as it was left, shard for shard, and its last
+  plate's stars are kept however soon you leave.
+- `layout` tries 28 windows, with a mouse and with a touch screen.
 
-- `browser.py` checks that no style turns off the clip of a plate or a set shard, that the remark and
-  the labels keep their size on a small screen, that the longest report has room there, that a toss
-  is heard, that muting or leaving silences it, and that a commission opens with all 999 saved.
-  Nothing checks what the sounds are like.
-- `fonts.py` checks the limits for larger fonts, in a sample of windows.
-- `contrast.py` reads the pixels with forced colors on, and `mark.py` those of a number that has the
-  blue mark on it.
+Those read the page's SVG and its layout. The scripts in `test/` check the built page: `fonts.py`
+samples larger fonts, `contrast.py` reads the pixels in high contrast, and `mark.py` those of a number
+on the blue mark. `browser.py` checks that no style turns off a clip, that the words keep their size
+and have room on a small screen, that a toss is heard until you mute or leave, and that a commission
+opens with all 999 saved. Nothing checks what the sounds are like.
 
 The tests try each commission's tosses at five slips. `slow/vet.stet`, which the gate doesn't run,
 tries all 35 in whole millimeters and degrees, and finds that each fills its own pile's gaps. Since
